@@ -1,0 +1,49 @@
+fn cupping(text: Str) -> Sheet { Sheet.parse("cupping.sheet", text) }
+
+test "a sheet's kind is the first word of its name" {
+  name = each("cupping.sheet", "Cupping-ann.SHEET", "cupping2.sheet", "cupping (copy).sheet")
+  expect is_sheet_name(name) and kind_of(name) == "cupping"
+}
+
+test "notes and editors' files aren't sheets" {
+  expect not is_sheet_name(each("notes.txt", "cupping.sheet~", ".#cupping.sheet", "sheet"))
+}
+
+test "fields are read as people type them" {
+  sheet =
+    cupping("\u{feff}Grader:  Ann \r\nLovely and floral.\nWater Activity : 0.55\nscore: 11.5 %")
+  expect sheet.value("grader") == "Ann"
+  expect sheet.number("water_activity") == 0.55
+  expect sheet.number("score") == 11.5
+}
+
+test "a doubtful number is no number" {
+  text = each(
+    "",
+    "score:",
+    "score: 84,5",
+    "score: 84\nscore: 70",
+    "score: 84.0001",
+    "score: 1000000001",
+    "score: NaN",
+    "score: 84 or so",
+  )
+  expect cupping(text).number("score") is none
+}
+
+expect Sheet.parse("cupping.sheet", [0xff]).flaw == :not_text
+
+test "spacing doesn't change the digest, and words do" {
+  expect cupping("score: 84\n").digest == cupping("score:  84\r\n\r\n").digest
+  expect cupping("score: 84").digest != cupping("score: 84\nbright").digest
+}
+
+test "only changing or dropping a number is a correction" {
+  sheet = cupping("grader: An\nscore: 84\nbody:")
+  expect sheet.is_corrected_by(cupping(each("score: 85", "score: high", "")))
+  expect not sheet.is_corrected_by(cupping("grader: Ann\nscore: 84.0\nbody: 7"))
+}
+
+test "any bytes can be read" (contents: List<u8>, name: Text) {
+  expect (Sheet.parse(name, contents).flaw is none) == (contents.utf8() is not none)
+}
