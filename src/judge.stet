@@ -1,0 +1,118 @@
+// Decides which stage a lot belongs in, given where it has been and what its sheets say.
+import ./rules { Rules, all_met, is_permitted }
+import ./sheets { Sheet }
+import ./stages { Stage }
+
+// A stage that a lot turned up in. Unless its move there was seen, it may have come by way of
+// others.
+pub data Stop { stage: Stage, is_seen: Bool }
+
+// A route lists every stage, from the first to the last.
+pub type Ruling = stays | legal(route: List<Stage>) | illegal(from: Stage)
+
+pub data Verdict {
+  rulings: List<Ruling>,  // one for each stop
+  is_withdrawn: Bool,     // it had got to Approved, but its sheets no longer pass
+  home: Stage,
+}
+
+pub fn judge(lab_rules: Rules, start: Stage, stops: [Stop], lot_sheets: [Sheet]) -> Verdict {
+  // A lot stays in Approved only if its sheets satisfy the rules.
+  claim if result.home == :approved {
+    lab_rules.approval.size > 0 and all_met(lab_rules.approval, lot_sheets)
+  }
+
+  // An approval that still holds is never taken from a lot that nobody has moved.
+  claim if stops.is_empty() and start == :approved and lab_rules.approves(lot_sheets) {
+    result.home == :approved
+  }
+
+  // A drag from any other stage stands if the rules permit it, and is undone if they don't.
+  claim if stops.size == 1 and stops[0].is_seen and start != :approved {
+    result.home
+      == if is_permitted(lab_rules, start, stops[0].stage, lot_sheets) {
+        stops[0].stage
+      } else {
+        start
+      }
+  }
+
+  claim result.rulings.size == stops.size
+
+  var rulings = List<Ruling>(), reached = start
+  for at, stop in stops {
+    invariant rulings.size == at
+    invariant if at == 0 { reached == start }
+    invariant if at == 1 and stops[0].is_seen {
+      reached
+        == if is_permitted(lab_rules, start, stops[0].stage, lot_sheets) {
+          stops[0].stage
+        } else {
+          start
+        }
+    }
+
+    ruling = rule_on(lab_rules, reached, stop, lot_sheets)
+    if ruling is :legal(_) { reached = stop.stage }
+    rulings.push(ruling)
+  }
+
+  is_withdrawn = reached == :approved and not lab_rules.approves(lot_sheets)
+  Verdict { rulings, is_withdrawn, home: if is_withdrawn { :cupped } else { reached } }
+}
+
+fn rule_on(lab_rules: Rules, from: Stage, stop: Stop, lot_sheets: [Sheet]) -> Ruling {
+  // A reconstructed route is one that could have happened: every step of it is permitted.
+  claim if result is :legal(route) {
+    route.size >= 2
+      and route[0] == from
+      and route[route.size - 1] == stop.stage
+      and every i in 1..route.size { is_permitted(lab_rules, route[i - 1], route[i], lot_sheets) }
+  }
+
+  claim if stop.is_seen and from != stop.stage {
+    (result is :legal(_)) == is_permitted(lab_rules, from, stop.stage, lot_sheets)
+  }
+
+  claim (result is :stays) == (from == stop.stage)
+
+  if from == stop.stage { return :stays }
+  if lab_rules.allows(from, stop.stage, lot_sheets) { return :legal([from, stop.stage]) }
+  if stop.is_seen { return :illegal(from) }
+
+  for detour in detours {
+    route = [from] + detour + [stop.stage]
+    if is_legal(lab_rules, route, lot_sheets) { return :legal(route) }
+  }
+
+  :illegal(from)
+}
+
+fn is_legal(lab_rules: Rules, route: [Stage], lot_sheets: [Sheet]) -> Bool {
+  claim if result {
+    every i in 1..route.size { is_permitted(lab_rules, route[i - 1], route[i], lot_sheets) }
+  }
+
+  for step in 1..route.size {
+    invariant every i in 1..step { is_permitted(lab_rules, route[i - 1], route[i], lot_sheets) }
+
+    if not lab_rules.allows(route[step - 1], route[step], lot_sheets) { return false }
+  }
+
+  true
+}
+
+// Every list of stages that a shortest route could have between its two ends, shortest first.
+const detours: List<List<Stage>> = list_detours()
+
+fn list_detours() -> List<List<Stage>> {
+  var all = List<List<Stage>>(), longest: List<List<Stage>> = [[]]
+  for _ in 0..Stage.all.size - 2 {
+    longest = longest.flat_map(
+      detour => Stage.all.filter(next => not detour.has(next)).map(next => detour + [next])
+    )
+    all.extend(longest)
+  }
+
+  all
+}
