@@ -1,0 +1,165 @@
+// All that's known about the lots. It changes only by `Ledger.apply`, so replaying the journal
+// rebuilds it exactly.
+import json { Json }
+import ./sheets { Sheet }
+import ./stages { Place, Stage }
+
+// Lots are numbered from 1, and shown as L1.
+pub type LotId = Int where it >= 1
+
+// What makes a folder the same folder. A rename keeps both parts, and a copy has neither. An inode
+// number alone wouldn't do, since a new folder often gets that of one that was just removed.
+pub data FolderId { inode: Int, born_nanos: Int }
+
+// How we know that something happened. All but `seen` are inferences, each named for its cause.
+pub table Basis | mark: Str {
+  seen          | ""
+  downtime      | "inferred after downtime"
+  overflow      | "inferred after a watch overflow"
+  unreported    | "inferred from the folders"
+  interrupted   | "inferred after an interruption"
+}
+
+// A move that the daemon is about to make. It's saved first, so that after a crash it isn't taken
+// for a grader's drag. It's a return if there are reasons for one, and otherwise an advance.
+pub data Plan { to: Stage, reasons: List<Text> = [] }
+
+pub fn Plan.is_return(self) -> Bool { not @reasons.is_empty() }
+
+pub type Route = List<Stage> where it.size >= 2
+
+pub type Event =
+  | arrived(FolderId, Place)
+  | moved(Place)
+  | left
+  | accepted(Route)
+  | refused(reasons: List<Text>)
+  | withdrawn(reasons: List<Text>)
+  | sheet_saved(Sheet)
+  | sheet_renamed(from: Text, to: Text)
+  | sheet_removed(Text)
+  | planned(Plan)
+  | abandoned
+  | carried_out(Plan, Place)
+  | note_written
+
+pub data Entry { at: Moment, lot: LotId, basis: Basis, event: Event }
+
+pub Entry is Json
+
+// The explanation that a returned lot is owed.
+pub data Note { at: Moment, from: Place, to: Place, reasons: List<Text> }
+
+pub data Lot {
+  id: LotId,
+  folder: FolderId,
+  // Where its folder was last found, even if it has left the lab since.
+  place: Place,
+  has_left: Bool = false,
+  // The stage that it has legally reached. Its folder is elsewhere only until it's put back.
+  stage: Stage = :received,
+  sheets: Map<Text, Sheet> = Map(),
+  is_corrected: Bool = false,
+  // A grader moved it back, so it doesn't advance by itself until one of its sheets changes.
+  is_held: Bool = false,
+  plan: Plan? = none,
+  owed_note: Note? = none,
+  history: List<Entry> = [],
+}
+
+pub fn Lot.title(self) -> Text { "L{@id} \"{@place.name()}\"" }
+
+pub fn Lot.is_home(self) -> Bool { @place.stage == @stage and not @place.is_nested() }
+
+// Whether the event changes or takes away a number that's on record.
+pub fn Lot.is_correction(self, event: Event) -> Bool {
+  match event {
+    :sheet_saved(sheet) =>
+      sheet.flaw is none and @sheets.get(sheet.name) is some(had) and had.is_corrected_by(sheet)
+    :sheet_removed(name) =>
+      @sheets.get(name) is some(had) and had.is_corrected_by(Sheet.parse(name, ""))
+    else => false
+  }
+}
+
+pub fn Lot.apply(edit self, entry: Entry) {
+  if @is_correction(entry.event) { @is_corrected = true }
+  match entry.event {
+    :arrived(_, place) | :moved(place) => (@place, @has_left) = (place, false)
+    :left => @has_left = true
+    :accepted(route) => {
+      @stage = route[route.size - 1]
+      @is_held = @stage.rank < route[route.size - 2].rank
+    }
+    :refused(_) => {}
+    :withdrawn(_) => @stage = :cupped
+    :sheet_saved(sheet) => @save_sheet(sheet)
+    :sheet_renamed(from, to) => if @sheets.swap_remove(from) is some(had) {
+      @sheets[to] = Sheet { ..had, name: to }
+    }
+    :sheet_removed(name) => {
+      _ = @sheets.swap_remove(name)
+      @is_held = false
+    }
+    :planned(plan) => @plan = plan
+    :abandoned => @plan = none
+    :carried_out(plan, place) => {
+      if plan.is_return() {
+        @owed_note = Note { at: entry.at, from: @place, to: place, reasons: plan.reasons }
+      }
+
+      (@place, @stage, @plan, @has_left) = (place, place.stage, none, false)
+    }
+    :note_written => @owed_note = none
+  }
+
+  @history.push(entry)
+}
+
+fn Lot.save_sheet(edit self, sheet: Sheet) {
+  // A sheet keeps its last good fields while it can't be read, so a correction can't slip past.
+  if sheet.flaw is not none and edit @sheets.get(sheet.name) is some(had) {
+    had.flaw = sheet.flaw
+    return
+  }
+
+  @sheets[sheet.name] = sheet
+  @is_held = false
+}
+
+pub type Ledger {
+  pub readonly lots: List<Lot> = [],
+  by_folder: Map<FolderId, LotId> = Map(),
+  // Two lots share a place when one has replaced the other, until the other has been found.
+  by_place: Map<Place, List<LotId>> = Map(),
+}
+
+pub fn Ledger.new() -> Ledger { Ledger {} }
+pub fn Ledger.lot(self, id: LotId) -> read Lot { @lots[id - 1] }
+pub fn Ledger.next_id(self) -> LotId { @lots.size + 1 }
+pub fn Ledger.lot_with(self, folder: FolderId) -> LotId? { try @by_folder.get(folder) }
+pub fn Ledger.lots_at(self, place: Place) -> List<LotId> { copy (@by_place.get(place) else []) }
+
+// An entry has to be about a known lot, or else be the arrival of the next one.
+pub fn Ledger.accepts(self, entry: Entry) -> Bool {
+  if entry.event is :arrived(_, _) { entry.lot == @next_id() } else { entry.lot <= @lots.size }
+}
+
+pub fn Ledger.apply(edit self, entry: Entry) {
+  require @accepts(entry)
+
+  id = entry.lot
+  if entry.event is :arrived(folder, place) {
+    @lots.push(Lot { id, folder, place })
+    @by_folder[folder] = id
+  }
+
+  edit lot = @lots[id - 1]
+  if edit @by_place.get(lot.place) is some(ids) {
+    ids.retain(other => other != id)
+    if ids.is_empty() { _ = @by_place.swap_remove(lot.place) }
+  }
+
+  lot.apply(entry)
+  if not lot.has_left { @by_place.get_or_insert(lot.place, []).push(id) }
+}
