@@ -1,0 +1,73 @@
+import system { FakeDisk, FakeLog }
+import ./ledger { FolderId }
+import ./samples { cupping }
+import ./stages { Place }
+
+with Fs, Disk, FileInfo, FileControl = FakeDisk.new(), Log = FakeLog.new()
+
+const file = "lab/.lots/journal"
+
+fn lab() -> io.Folder { io.Folder.open_or_create("lab") }
+fn lot_count() -> Int { Journal.open(lab()).book.lots.size }
+
+fn Journal.add_lot(edit self) {
+  (lot, at) = (@book.next_id(), Clock.now())
+  place = Place { stage: :received, path: "lot\n{lot}" }
+  @record(Entry {
+    at,
+    lot,
+    basis: :downtime,
+    event: :arrived(FolderId { inode: lot, born_nanos: 0 }, place),
+  })
+
+  @record(Entry { at, lot, basis: :seen, event: :sheet_saved(cupping("ann", "84")) })
+  @save(lab())
+}
+
+fn with_lots(count: Int) -> Journal {
+  var journal = Journal.open(lab())
+  for _ in 0..count { journal.add_lot() }
+  journal
+}
+
+test "what was saved is read back after a power cut" {
+  var journal = with_lots(2)
+  journal.record_rules("approval")
+  journal.save(lab())
+  Disk.restart(each(0..4))
+  reopened = Journal.open(lab())
+  expect reopened.book == journal.book and reopened.rules_text == "approval"
+}
+
+test "a torn end is set aside, and the journal goes on" {
+  _ = with_lots(2)
+  whole = Fs.files[file]
+  Fs.files[file] = whole[..whole.size - each(1, 2, 100)]
+  expect with_lots(2).book.lots.size == 3 and lot_count() == 3
+  expect io.list_names("lab/.lots").any(name => name.starts_with("journal.torn-"))
+}
+
+test "damage before the end is refused, and left as it is" {
+  _ = with_lots(3)
+  lines = Fs.files[file].utf8_lossy().lines().map(line => "{line}\n")
+  damaged = lines[0] + each("", lines[1].replace("84", "94")) + lines[2]
+  Fs.files[file] = damaged.bytes
+  expect lot_count() fails Damage.bad_line(2)
+  expect Fs.files[file] == damaged.bytes
+}
+
+test "a failed save loses nothing, and repeats nothing" {
+  var journal = with_lots(1)
+  if each(true, false) { Fs.free_bytes = 10 } else { Fs.failing_syncs = 1 }
+  expect journal.add_lot() fails io.Error { .. }
+  Fs.free_bytes = 1 << 20
+  journal.add_lot()
+  Disk.restart(0)
+  expect Journal.open(lab()).book == journal.book
+}
+
+test "a journal that's replaced under the daemon isn't added to" {
+  var journal = with_lots(1)
+  io.remove(file)
+  expect journal.add_lot() fails Damage.changed
+}
