@@ -1,0 +1,136 @@
+// Turns the watch's reports into a list of folders to look at, and says when each has settled.
+// The reports are only hints: what's recorded is what a later look finds.
+import system
+import unix
+import ./rules { Timing }
+import ./sheets
+import ./stages { Place, Stage }
+
+// The places that the watch saw a folder move through, ending with the one that it's in.
+pub data Trail {
+  places: List<Place>,
+  // The watch saw it being made, or arriving from outside the stages, at the first place.
+  is_from_outside: Bool = false,
+} where places.size > 0
+
+// A place that's waiting for a look.
+pub data Pending {
+  trail: Trail,
+  since: MonotonicTime,
+  last_change: MonotonicTime,
+  // When a folder last came or went. A look that began earlier may have been at another folder.
+  last_move: MonotonicTime? = none,
+  not_before: MonotonicTime,
+  is_reported: Bool = false,
+  sheet_changes: Map<Text, MonotonicTime> = Map(),
+  // The sheets that have been written to, and not closed since.
+  unclosed: Set<Text> = Set(),
+}
+
+fn Pending.new(place: Place, now: MonotonicTime) -> Pending {
+  Pending { trail: Trail { places: [place] }, since: now, last_change: now, not_before: now }
+}
+
+pub fn Pending.due_at(self, timing: Timing) -> MonotonicTime {
+  max(min(@last_change + timing.settle, @since + timing.patience), @not_before)
+}
+
+pub type Activity {
+  pub readonly pending: Map<Place, Pending> = Map(),
+  // The first halves of renames, by the number that the second half will have.
+  departures: Map<Int, Place> = Map(),
+  // How many times a folder has come or gone, at any depth.
+  pub readonly folder_changes: Int = 0,
+}
+
+pub fn Activity.new() -> Activity { Activity {} }
+
+// Asks for a look at a place, though nothing was reported there.
+pub fn Activity.mark(edit self, place: Place, now: MonotonicTime) {
+  if not @pending.has(place) { @pending[place] = Pending.new(place, now) }
+}
+
+pub fn Activity.postpone(edit self, place: Place, until: MonotonicTime) {
+  if edit @pending.get(place) is some(waiting) { waiting.not_before = until }
+}
+
+pub fn Activity.finish(edit self, place: Place) {
+  _ = @pending.swap_remove(place)
+  if @pending.is_empty() { @departures.clear() }
+}
+
+// Reports were lost, so no trail is known to be whole.
+pub fn Activity.forget_reports(edit self, now: MonotonicTime) {
+  for place in @pending.keys() {
+    @pending[place] = Pending { ..Pending.new(place, now), last_move: now }
+  }
+
+  @departures.clear()
+  @folder_changes += 1
+}
+
+// Takes in a change at or below a name in a stage's folder, and ignores any other.
+pub fn Activity.observe(edit self, change: unix.Change, now: MonotonicTime) {
+  path = system.decode_file_name(change.name)
+  (folder, some(below_stage)) = path.cut('/') else return
+  (name, inner) = below_stage.cut('/')
+  place = Place { stage: Stage.of_folder(folder) else return, path: name }
+
+  is_move = not change.was_listed and change.kind is :created | :removed | :moved_away | :moved_here
+  if is_move and change.is_folder { @folder_changes += 1 }
+  if is_move and inner is none { @follow(change, place, now) }
+
+  edit waiting = @report(place, now)
+  if is_move and inner is none { waiting.last_move = now }
+  if inner is some(file) and sheets.is_sheet_name(file) and not file.contains("/") {
+    waiting.sheet_changes[file] = now
+    if change.was_listed or change.kind is :metadata_changed { return }
+    if change.kind is :written {
+      waiting.unclosed.add(file)
+    } else {
+      waiting.unclosed.swap_remove(file)
+    }
+  }
+}
+
+fn Activity.report(edit self, place: Place, now: MonotonicTime) -> edit Pending {
+  edit waiting = @pending.get_or_insert(place, Pending.new(place, now))
+  (waiting.last_change, waiting.not_before, waiting.is_reported) = (now, now, true)
+  waiting
+}
+
+fn Activity.follow(edit self, change: unix.Change, place: Place, now: MonotonicTime) {
+  if change.kind is :moved_away { @departures[change.move_id] = place }
+  if change.kind is :moved_away | :removed { return }
+
+  var arriving = Pending {
+    ..Pending.new(place, now),
+    trail: Trail { places: [place], is_from_outside: true },
+  }
+
+  if change.kind is :moved_here and @departures.swap_remove(change.move_id) is some(from) {
+    arriving = @pending.swap_remove(from) else Pending.new(from, now)
+    arriving.trail.places.push(place)
+  }
+
+  // The folder that was here before is gone, and the ledger may still have it further back.
+  if @pending.swap_remove(place) is some(replaced) {
+    for earlier in replaced.trail.places { _ = @report(earlier, now) }
+  }
+
+  @pending[place] = arriving
+}
+
+pub fn Activity.due(self, now: MonotonicTime, timing: Timing, max_count: Size) -> List<Place> {
+  var places = List<Place>()
+  for place, waiting in @pending {
+    if places.size == max_count { break }
+    if waiting.due_at(timing) <= now { places.push(place) }
+  }
+
+  places
+}
+
+pub fn Activity.next_due(self, timing: Timing) -> MonotonicTime? {
+  @pending.map((_, waiting) => waiting.due_at(timing)).min()
+}
