@@ -1,0 +1,180 @@
+// All that the daemon does to the graders' folders. Any of them may be dragged at any moment, so
+// each step checks that it has the folder that it meant. No link is followed.
+import io
+import unix
+import ./ledger { FolderId }
+import ./sheets { Sheet }
+import ./stages { Place, Stage }
+
+// A port, because the disk that tests use has no birth times.
+pub port Births {
+  nanos(folder: io.Folder) -> Int fails io.Error
+}
+
+type DiskBirths {}
+
+DiskBirths is Births {
+  fn nanos(self, folder: io.Folder) -> Int {
+    match FileInfo.id_of(folder.handle) {
+      :ok(identity) => identity.created else fail folder.error("", :unsupported)
+      :unsupported => fail folder.error("", :unsupported)
+      :failed(reason) => fail folder.error("", reason)
+    }
+  }
+}
+
+default Births = DiskBirths {}
+
+pub fn make_stages(top: io.Folder) {
+  for stage in Stage.all {
+    if top.stat(stage.folder)?.kind != :folder { top.make_folders(stage.folder) }
+  }
+}
+
+pub fn list_places(top: io.Folder) -> List<Place> {
+  var places = List<Place>()
+  for stage in Stage.all {
+    for name in top.list_names(stage.folder) { places.push(Place { stage, path: name }) }
+  }
+
+  places
+}
+
+fn open(top: io.Folder, place: Place) -> io.Folder? {
+  top.subfolder(place.in_lab()) catch io.Error { reason: :missing | :not_folder | :link, .. } {
+    return none
+  }
+}
+
+fn identify(folder: io.Folder) -> FolderId {
+  stat = folder.stat() else fail folder.error("", :missing)
+  FolderId { inode: stat.inode, born_nanos: Births.nanos(folder) }
+}
+
+fn folder_at(top: io.Folder, place: Place) -> FolderId? { identify(try open(top, place)) }
+
+// What one look at a lot's folder found.
+pub data Sighting {
+  place: Place,
+  folder: FolderId,
+  sheets: List<Sheet> = [],
+  open_sheets: Set<Text> = Set(),
+}
+
+// Returns none if there's no folder there. The system can't say whether another user's file is
+// open, so for those we go by `unclosed`.
+pub fn look(top: io.Folder, place: Place, unclosed: Set<Text>) -> Sighting? {
+  folder = try open(top, place)
+  var sighting = Sighting { place, folder: identify(folder) }
+  for name in folder.list_names() {
+    if not sheets.is_sheet_name(name) { continue }
+    sheet = read_sheet(folder, name) else continue
+    if sheet.flaw is none or sheet.flaw is some(:not_text) {
+      if folder.is_open_for_writing(name) else unclosed.has(name) { sighting.open_sheets.add(name) }
+    }
+
+    sighting.sheets.push(sheet)
+  }
+
+  sighting
+}
+
+// A failing disk says nothing about a sheet, so it isn't a flaw, and can't cost a lot its approval.
+fn read_sheet(folder: io.Folder, name: Str) -> Sheet? {
+  contents = folder.read(name, sheets.max_bytes) catch e {
+    return match e.reason {
+      :missing => none
+      :denied => Sheet.flawed(name, :denied)
+      :too_large => Sheet.flawed(name, :too_large)
+      :is_folder | :link | :not_file => Sheet.flawed(name, :not_a_file)
+      :changed => Sheet.flawed(name, :being_saved)
+      else => fail e
+    }
+  }
+
+  Sheet.parse(name, contents)
+}
+
+// Looks for folders at any depth, since a lot is easily dropped into another.
+pub fn search(top: io.Folder, wanted: [FolderId]) -> Map<FolderId, Place> {
+  inodes = Set.of(wanted.map(folder => folder.inode))
+  var found = Map<FolderId, Place>()
+  for stage in Stage.all {
+    entries = top.walk(
+      stage.folder,
+      _ => true,
+      (_, e) => {
+        if e.reason != :denied { fail e }
+      },
+    )
+    for entry in entries {
+      if entry.stat.kind != :folder or not inodes.has(entry.stat.inode) { continue }
+      place = Place { stage, path: entry.name }
+      if folder_at(top, place) is some(folder) { found[folder] = place }
+    }
+  }
+
+  found
+}
+
+pub type MoveResult =
+  | moved(Place)
+  // A grader got there first, or has moved it on already.
+  | overtaken
+  // Another folder took its name at the last instant. That was moved instead, and then moved back.
+  | mistaken(by_way_of: Place)
+
+// Moves a lot into a stage, under another name if its own is taken there.
+pub fn move(top: io.Folder, folder: FolderId, from: Place, stage: Stage) -> MoveResult {
+  if folder_at(top, from) != folder { return :overtaken }
+  to = rename_to_free_name(top, from, stage) else return :overtaken
+  arrived = folder_at(top, to) else return :overtaken
+  if arrived == folder { return :moved(to) }
+
+  top.rename_new(to.in_lab(), from.in_lab())
+  :mistaken(to)
+}
+
+fn rename_to_free_name(top: io.Folder, from: Place, stage: Stage) -> Place? {
+  var attempt = 0
+  loop {
+    attempt += 1
+    to = Place { stage, path: numbered(from.name(), attempt) }
+    top.rename_new(from.in_lab(), to.in_lab()) catch e {
+      match e.reason {
+        :exists => continue
+        :missing => return none
+        else => fail e
+      }
+    }
+
+    return to
+  }
+}
+
+// A name can have 255 bytes, so a long one is cut to leave room for the number.
+fn numbered(name: Str, attempt: Int) -> Text {
+  if attempt == 1 { name } else { "{name.first_bytes(230)} ({attempt})" }
+}
+
+// Returns false if the lot isn't there. After a crash, the same note may be there already.
+pub fn leave_note(top: io.Folder, lot: FolderId, place: Place, text: Str) -> Bool {
+  folder = open(top, place) else return false
+  if identify(folder) != lot { return false }
+
+  var attempt = 0
+  loop {
+    attempt += 1
+    name = "{numbered("RETURNED", attempt)}.txt"
+    if folder.stat(name) is some(taken) {
+      if taken.kind == :file and taken.size == text.size and folder.read(name) == text.bytes {
+        return true
+      }
+
+      continue
+    }
+
+    folder.save_new(name, text) catch io.Error { reason: :exists, .. } { continue }
+    return true
+  }
+}
