@@ -20,6 +20,8 @@ pub table Basis | mark: Str {
   interrupted   | "inferred after an interruption"
 }
 
+pub type Cause = Basis where it != :seen
+
 // A move that the daemon is about to make. It's saved first, so that after a crash it isn't taken
 // for a grader's drag. It's a return if there are reasons for one, and otherwise an advance.
 pub data Plan { to: Stage, reasons: List<Text> = [] }
@@ -70,6 +72,14 @@ pub data Lot {
 pub fn Lot.title(self) -> Text { "L{@id} \"{@place.name()}\"" }
 
 pub fn Lot.is_home(self) -> Bool { @place.stage == @stage and not @place.is_nested() }
+
+pub fn Lot.sheet_list(self) -> List<Sheet> { @sheets.values().sorted_by(sheet => sheet.name[..]) }
+
+// Whether this is what's on record under the sheet's name.
+pub fn Lot.has_sheet(self, sheet: Sheet) -> Bool {
+  had = @sheets.get(sheet.name) else return false
+  if sheet.flaw is none { had == sheet } else { had.flaw == sheet.flaw }
+}
 
 // Whether the event changes or takes away a number that's on record.
 pub fn Lot.is_correction(self, event: Event) -> Bool {

@@ -1,0 +1,175 @@
+// Compares a look at a lot's folder with the ledger. It works out what has changed, the verdict on
+// that, and any move that the daemon should now make.
+import ./activity { Trail }
+import ./folders { Sighting }
+import ./judge { Stop }
+import ./ledger { Basis, Cause, Entry, Event, Ledger, Lot, Plan }
+import ./needs
+import ./rules { Rules, is_permitted }
+import ./sheets { Sheet }
+import ./stages { Place, Stage }
+
+pub data Evidence {
+  sighting: Sighting,
+  trail: Trail,
+  // The sheets that the watch reported, if it has watched the lot since its last review.
+  reported_sheets: Set<Text> = Set(),
+  // What to call any change that the watch didn't report.
+  cause: Cause = :unreported,
+}
+
+data Hop { place: Place, basis: Basis }
+
+// Returns the moves that took a folder from where the ledger has it to the end of its trail.
+fn trace(last: Place?, trail: Trail, cause: Cause) -> List<Hop> {
+  // A move is called seen only if the watch reported that very move, or the folder's arrival.
+  claim every i in 0..result.size {
+    result[i].basis != :seen
+      or (i == 0 and trail.is_from_outside and result[i].place == trail.places[0])
+      or any step in 1..trail.places.size {
+        trail.places[step] == result[i].place
+          and trail.places[step - 1] == if i == 0 { last } else { result[i - 1].place }
+      }
+  }
+
+  // No move is left out: they end where the folder is.
+  claim (result.last()?.place else last) == trail.places.last()
+
+  if last is some(place) and trail.places.find(place) is some(at) {
+    return trail.places[at + 1..].map(next => Hop { place: next, basis: :seen })
+  }
+
+  var hops = trail.places.map(next => Hop { place: next, basis: :seen })
+  if not trail.is_from_outside { hops[0].basis = cause }
+  hops
+}
+
+// A working copy of a lot, whose history has only the entries that this review adds.
+type Review { lot: Lot, now: Moment }
+
+fn Review.record(edit self, event: Event, basis: Basis = :seen) {
+  @lot.apply(Entry { at: @now, lot: @lot.id, basis, event })
+}
+
+// Returns the entries to add to the ledger.
+pub fn review(book: Ledger, lab_rules: Rules, evidence: Evidence, now: Moment) -> List<Entry> {
+  (folder, known) = (evidence.sighting.folder, book.lot_with(evidence.sighting.folder))
+  lot = if known is some(id) {
+    Lot { ..book.lot(id), history: [] }
+  } else {
+    Lot { id: book.next_id(), folder, place: evidence.trail.places[0], has_left: true }
+  }
+
+  var hops = trace(if lot.has_left { none } else { lot.place }, evidence.trail, evidence.cause)
+  var current = Review { lot, now }
+  if known is none {
+    current.record(:arrived(folder, hops[0].place), hops[0].basis)
+  }
+
+  if hops.first() is some(hop) and current.finish_plan(hop) { _ = hops.remove(0) }
+
+  current.record_sheets(evidence)
+  lot_sheets = current.lot.sheet_list()
+  reasons = current.record_verdict(lab_rules, hops, lot_sheets, is_new: known is none)
+  current.replan(lab_rules, lot_sheets, reasons)
+  current.lot.history
+}
+
+// A lot that turns up where the daemon was about to move it was moved just before a failure.
+fn Review.finish_plan(edit self, hop: Hop) -> Bool {
+  plan = copy (@lot.plan else return false)
+  if @lot.has_left or hop.place.stage != plan.to or hop.place.is_nested() { return false }
+  @record(:carried_out(plan, hop.place), :interrupted)
+  true
+}
+
+fn Review.record_sheets(edit self, evidence: Evidence) {
+  found = evidence.sighting.sheets
+  names = Set.of(found.map(sheet => sheet.name))
+  var missing = @lot.sheets.values().filter(had => not names.has(had.name))
+  for sheet in found {
+    if @lot.has_sheet(sheet) { continue }
+    basis = evidence.basis_for(sheet.name)
+    is_new_name = not @lot.sheets.has(sheet.name)
+    if is_new_name
+        and missing.find_where(had => Sheet { ..had, name: sheet.name } == sheet) is some(at) {
+      @record(:sheet_renamed(missing.remove(at).name, sheet.name), basis)
+    } else {
+      @record(:sheet_saved(sheet), basis)
+    }
+  }
+
+  for had in missing {
+    @record(:sheet_removed(had.name), evidence.basis_for(had.name))
+  }
+}
+
+fn Evidence.basis_for(self, sheet_name: Str) -> Basis {
+  claim (result == :seen) == @reported_sheets.has(sheet_name)
+
+  if @reported_sheets.has(sheet_name) { :seen } else { @cause }
+}
+
+// Records each move with its ruling. Returns why the lot has to be put back, if it does.
+fn Review.record_verdict(
+  edit self,
+  lab_rules: Rules,
+  hops: [Hop],
+  lot_sheets: [Sheet],
+  is_new: Bool,
+) -> List<Text> {
+  // A lot that couldn't be put back yet is judged again where it is.
+  tried = if hops.is_empty() { [Hop { place: @lot.place, basis: :seen }] } else { copy hops }
+  stops = tried
+    .filter(hop => not hop.place.is_nested())
+    .map(hop => Stop { stage: hop.place.stage, is_seen: hop.basis == :seen })
+  verdict = judge.judge(lab_rules, @lot.stage, stops, lot_sheets)
+
+  var reasons = List<Text>(), ruled = 0
+  for at, hop in tried {
+    if not hops.is_empty() and not (is_new and at == 0) { @record(:moved(hop.place), hop.basis) }
+    reasons = []
+    if hop.place.is_nested() {
+      reasons = ["a lot can't be kept inside another folder"]
+    } else {
+      match verdict.rulings[ruled] {
+        :stays => {}
+        :legal(route) => @record(:accepted(route), hop.basis)
+        :illegal(from) => reasons = lab_rules.objections(from, hop.place.stage, lot_sheets)
+      }
+
+      ruled += 1
+    }
+
+    if not hops.is_empty() and not reasons.is_empty() { @record(:refused(copy reasons)) }
+  }
+
+  if verdict.is_withdrawn {
+    shortfalls = needs.shortfalls(lab_rules.approval, lot_sheets)
+    @record(:withdrawn(shortfalls))
+    reasons.push("its sheets no longer satisfy the rules for approval")
+    reasons.extend(shortfalls)
+  }
+
+  reasons
+}
+
+fn Review.replan(edit self, lab_rules: Rules, lot_sheets: [Sheet], reasons: [Text]) {
+  wanted: Plan? = if not @lot.is_home() {
+    Plan { to: @lot.stage, reasons: copy reasons }
+  } else {
+    next_advance(lab_rules, @lot, lot_sheets).map(to => Plan { to })
+  }
+
+  if wanted == @lot.plan { return }
+  @record(if wanted is some(plan) { :planned(plan) } else { :abandoned })
+}
+
+// If a lot qualifies for two automatic moves, the rules disagree, and a person has to choose.
+pub fn next_advance(lab_rules: Rules, lot: Lot, lot_sheets: [Sheet]) -> Stage? {
+  claim if result is some(to) { is_permitted(lab_rules, lot.stage, to, lot_sheets) }
+
+  if lot.is_held { return none }
+  [only] = lab_rules.automatic_exits(lot.stage, lot_sheets, lot.is_corrected) else return none
+  only
+}
