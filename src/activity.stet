@@ -22,6 +22,7 @@ pub data Pending {
   last_move: MonotonicTime? = none,
   not_before: MonotonicTime,
   is_reported: Bool = false,
+  first_sheet_change: MonotonicTime? = none,
   sheet_changes: Map<Text, MonotonicTime> = Map(),
   // The sheets that have been written to, and not closed since.
   unclosed: Set<Text> = Set(),
@@ -35,10 +36,22 @@ pub fn Pending.due_at(self, timing: Timing) -> MonotonicTime {
   max(min(@last_change + timing.settle, @since + timing.patience), @not_before)
 }
 
+// Returns the sheets that have changed too recently to be taken as finished.
+pub fn Pending.unsettled_sheets(self, now: MonotonicTime, timing: Timing) -> List<Text> {
+  @sheet_changes.keys().filter(name => @sheet_changes[name] + timing.settle > now)
+}
+
+// A sheet that's kept open can't put off the verdict forever.
+pub fn Pending.waits_for_sheets(self, now: MonotonicTime, timing: Timing) -> Bool {
+  now < (@first_sheet_change else @since) + timing.patience
+}
+
 pub type Activity {
   pub readonly pending: Map<Place, Pending> = Map(),
   // The first halves of renames, by the number that the second half will have.
   departures: Map<Int, Place> = Map(),
+  // Renames that the daemon made by mistake and undid, whose reports are still to come.
+  disowned: Set<(Place, Place)> = Set(),
   // How many times a folder has come or gone, at any depth.
   pub readonly folder_changes: Int = 0,
 }
@@ -59,6 +72,11 @@ pub fn Activity.finish(edit self, place: Place) {
   if @pending.is_empty() { @departures.clear() }
 }
 
+// Keeps a folder's trip to another place and back out of its trail, since no grader made it.
+pub fn Activity.disown_round_trip(edit self, place: Place, by_way_of: Place) {
+  @disowned.extend([(place, by_way_of), (by_way_of, place)])
+}
+
 // Reports were lost, so no trail is known to be whole.
 pub fn Activity.forget_reports(edit self, now: MonotonicTime) {
   for place in @pending.keys() {
@@ -66,6 +84,7 @@ pub fn Activity.forget_reports(edit self, now: MonotonicTime) {
   }
 
   @departures.clear()
+  @disowned.clear()
   @folder_changes += 1
 }
 
@@ -83,19 +102,22 @@ pub fn Activity.observe(edit self, change: unix.Change, now: MonotonicTime) {
   edit waiting = @report(place, now)
   if is_move and inner is none { waiting.last_move = now }
   if inner is some(file) and sheets.is_sheet_name(file) and not file.contains("/") {
-    waiting.sheet_changes[file] = now
-    if change.was_listed or change.kind is :metadata_changed { return }
-    if change.kind is :written {
-      waiting.unclosed.add(file)
-    } else {
-      waiting.unclosed.swap_remove(file)
-    }
+    waiting.observe_sheet(file, change, now)
   }
+}
+
+fn Pending.observe_sheet(edit self, name: Str, change: unix.Change, now: MonotonicTime) {
+  // The watch lists a folder's files again after each drag, though nobody has touched them.
+  if change.was_listed and not @trail.is_from_outside { return }
+  @first_sheet_change = @first_sheet_change else now
+  @sheet_changes[name] = now
+  if change.was_listed or change.kind is :metadata_changed { return }
+  if change.kind is :written { @unclosed.add(name) } else { @unclosed.swap_remove(name) }
 }
 
 fn Activity.report(edit self, place: Place, now: MonotonicTime) -> edit Pending {
   edit waiting = @pending.get_or_insert(place, Pending.new(place, now))
-  (waiting.last_change, waiting.not_before, waiting.is_reported) = (now, now, true)
+  (waiting.last_change, waiting.is_reported) = (now, true)
   waiting
 }
 
@@ -110,7 +132,11 @@ fn Activity.follow(edit self, change: unix.Change, place: Place, now: MonotonicT
 
   if change.kind is :moved_here and @departures.swap_remove(change.move_id) is some(from) {
     arriving = @pending.swap_remove(from) else Pending.new(from, now)
-    arriving.trail.places.push(place)
+    if @disowned.swap_remove((from, place)) {
+      arriving.trail.places[arriving.trail.places.size - 1] = place
+    } else {
+      arriving.trail.places.push(place)
+    }
   }
 
   // The folder that was here before is gone, and the ledger may still have it further back.

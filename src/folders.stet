@@ -1,5 +1,6 @@
 // All that the daemon does to the graders' folders. Any of them may be dragged at any moment, so
 // each step checks that it has the folder that it meant. No link is followed.
+import error
 import io
 import unix
 import ./ledger { FolderId }
@@ -24,6 +25,25 @@ DiskBirths is Births {
 }
 
 default Births = DiskBirths {}
+
+// Fails unless this is a lab, on a disk where lots can be told apart and moved in one step.
+pub fn check_lab(top: io.Folder) {
+  stats = Stage.all.filter_map(stage => top.stat(stage.folder))
+  if stats.is_empty() {
+    fail error.other("this isn't a lab yet, so run `lots init` on it first")
+  }
+
+  device = top.stat()?.device
+  if not stats.all(stat => stat.kind == :folder and stat.device == device) {
+    fail error.other("each stage has to be an ordinary folder, on the same disk as the lab")
+  }
+
+  _ = Births.nanos(top) catch io.Error { reason: :unsupported, .. } {
+    fail error.other(
+      "this disk doesn't record when a folder was made, so copies can't be told apart"
+    )
+  }
+}
 
 pub fn make_stages(top: io.Folder) {
   for stage in Stage.all {

@@ -1,36 +1,48 @@
 // lots: a coffee grading workflow made of ordinary folders.
 import cli
 import io
-import system
+import sockets
+import ./daemon
+import ./folders
+import ./rulebook
 import ./rules_language
-import ./stages { Stage }
+import ./watcher { rules_file }
 
 // Tracks coffee lots as graders drag their folders from stage to stage.
 type Command =
   | init(lab: cli.File)   // make the stage folders and a sample rules.txt
   | check(lab: cli.File)  // look for mistakes in rules.txt
+  | watch(lab: cli.File)  // enforce the rules until stopped
 
 Command is cli.Cli
 
+// How long the daemon has to finish its round after a signal.
+const grace = 30s
+
 fn init(path: Path) {
   top = io.Folder.open_or_create(path)
-  for stage in Stage.all { top.make_folders(stage.folder) }
-  top.save_new("rules.txt", rules_language.sample) catch io.Error { reason: :exists, .. } {}
+  folders.make_stages(top)
+  top.save_new(rules_file, rules_language.sample) catch io.Error { reason: :exists, .. } {}
 }
 
 fn check_rules(path: Path) {
-  parsed = rules_language.parse(io.Folder.open_to_read(path).read_text("rules.txt"))
-  Console.print(
-    "rules.txt is fine: {parsed.moves.size.with_noun("move", "moves")}, and {parsed.approval.size.with_noun("need", "needs")} for approval."
-  )
+  (_, parsed) = rulebook.read(io.Folder.open_to_read(path))
+  moves = parsed.moves.size.with_noun("move", "moves")
+  needs = parsed.approval.size.with_noun("need", "needs")
+  Console.print("rules.txt is fine: {moves}, and {needs} for approval.")
+}
+
+fn run(command: Command) {
+  match command {
+    :init(lab) => init(lab.path())
+    :check(lab) => check_rules(lab.path())
+    :watch(lab) =>
+      _ = sockets.until_signal([:int, :term, :hup], grace, () => daemon.run(lab.path()))
+  }
 }
 
 fn main() -> u8 {
   command = cli.read<Command>("lots") catch e { return cli.report(e) }
-  match command {
-    :init(lab) => init(lab.path()) catch e { return io.report(1, "lots: {e}") }
-    :check(lab) => check_rules(lab.path()) catch e { return io.report(1, "lots: rules.txt: {e}") }
-  }
-
+  run(command) catch e { return io.report(1, "lots: {e}") }
   0
 }

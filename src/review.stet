@@ -18,6 +18,19 @@ pub data Evidence {
   cause: Cause = :unreported,
 }
 
+// Returns the sheets that may be half saved: those that are open or `unsettled`, unless they still
+// say what's on record.
+pub fn unfinished_sheets(book: Ledger, sighting: Sighting, unsettled: [Text]) -> Set<Text> {
+  known = book.lot_with(sighting.folder)
+  var names = sighting.open_sheets.union(Set.of(unsettled))
+  names.retain(name => match sighting.sheets.first_where(sheet => sheet.name == name) {
+    some(sheet) => not (known is some(id) and book.lot(id).has_sheet(sheet))
+    none => known is some(id) and book.lot(id).sheets.has(name)
+  })
+
+  names
+}
+
 data Hop { place: Place, basis: Basis }
 
 // Returns the moves that took a folder from where the ledger has it to the end of its trail.

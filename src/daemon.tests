@@ -1,0 +1,133 @@
+import server/scenarios { run_command, wait }
+import ./fake_births { FakeBirths }
+import ./folders { Births }
+import ./scene {
+  add_lot, delete, drag, in_lab, layout, make, on_disk, put, settle, start_daemon, stop, text_of,
+}
+
+with Births = FakeBirths {}
+
+test "lots advance as far as their sheets take them" with scenarios {
+  in_lab(_ => {
+    add_lot("kenya")
+    add_lot("peru", second_score: "80")
+    make("Received/java")
+    settle()
+    expect layout() == "Received/java Cupped/peru Approved/kenya"
+  })
+}
+
+test "an illegal drag is undone with a note, and a legal one stands" with scenarios {
+  in_lab(_ => {
+    add_lot("peru", second_score: "80")
+    drag("Cupped/peru", "Approved/peru")
+    settle()
+    expect layout() == "Cupped/peru"
+    expect text_of("Cupped/peru/RETURNED.txt").contains("at most 1.5, but the spread is 4 (84 in")
+
+    drag("Cupped/peru", "Rejected/peru")
+    settle()
+    expect layout() == "Rejected/peru"
+  })
+}
+
+test "a lot whose place has been taken comes back under another name" with scenarios {
+  in_lab(_ => {
+    make("Received/java")
+    settle()
+    drag("Received/java", "Cupped/java")
+    make("Received/java")
+    settle()
+    expect layout() == "Received/java Received/java (2)"
+    expect text_of("Received/java (2)/RETURNED.txt").contains("It has a new name")
+  })
+}
+
+test "a lot that's dropped into another is taken out again" with scenarios {
+  in_lab(_ => {
+    add_lot("kenya")
+    add_lot("peru", second_score: "80")
+    drag("Cupped/peru", "Approved/kenya/peru")
+    settle()
+    expect layout() == "Cupped/peru Approved/kenya"
+  })
+}
+
+test "an approval goes when a sheet does, and then it takes a person" with scenarios {
+  in_lab(_ => {
+    add_lot("kenya")
+    delete("Approved/kenya/moisture.sheet")
+    settle()
+    put("Cupped/kenya/moisture.sheet", "percent: 10.5")
+    settle()
+    expect layout() == "Cupped/kenya"
+
+    drag("Cupped/kenya", "Approved/kenya")
+    settle()
+    expect layout() == "Approved/kenya"
+  })
+}
+
+test "a lot that's sent back isn't pushed forward again until a sheet changes" with scenarios {
+  in_lab(_ => {
+    add_lot("kenya")
+    drag("Approved/kenya", "Cupped/kenya")
+    settle()
+    expect layout() == "Cupped/kenya"
+    put("Cupped/kenya/cupping-cy.sheet", "grader: Cy\nscore: 84.5")
+    settle()
+    expect layout() == "Approved/kenya"
+  })
+}
+
+test "a sheet may take its time to be saved, but not forever" with scenarios {
+  in_lab(_ => {
+    add_lot("kenya")
+    on_disk(top => {
+      file = top.open_to_write("Approved/kenya/moisture.sheet")
+      file.resize(0)
+      file.add("percent: 1")
+      wait(30s)
+      file.add("1\n")
+    })
+
+    settle()
+    expect layout() == "Approved/kenya"
+
+    on_disk(top => {
+      file = top.open_to_write("Approved/kenya/moisture.sheet")
+      file.add("by: ")
+      wait(70s)
+      expect top.read_text("Cupped/kenya/RETURNED.txt")
+        .contains("moisture.sheet is still being saved")
+      file.add("Ann\n")
+    })
+
+    settle()
+    expect layout() == "Approved/kenya"
+  })
+}
+
+test "new rules apply to approved lots, and broken ones never do" with scenarios {
+  in_lab(daemon => {
+    add_lot("kenya")
+    good = text_of("rules.txt")
+    put("rules.txt", "need luck")
+    settle()
+    stop(daemon)
+    _ = start_daemon()
+    add_lot("peru")
+    expect layout() == "Approved/kenya Approved/peru"
+
+    put("rules.txt", good.replace("at least 80", "at least 90"))
+    settle()
+    expect layout() == "Cupped/kenya Cupped/peru"
+  })
+}
+
+test "a lab has one daemon, and a daemon needs a lab" with scenarios {
+  in_lab(_ => {
+    expect run_command("watch lab").stderr == "lots: another daemon is watching this lab\n"
+    expect run_command("watch lab/Received").stderr.contains("run `lots init`")
+  })
+}

@@ -1,0 +1,52 @@
+// The rules in force. A rules.txt that can't be used leaves the last good rules in force, even
+// across a restart.
+import io
+import system
+import ./journal { Journal }
+import ./rules { Rules }
+import ./rules_language
+import ./watcher { rules_file }
+
+pub data BadRules { problem: Text }
+
+pub BadRules is Shown {
+  fn text(self) -> LogLine { "rules.txt: {system.unquoted_line(@problem)}" }
+}
+
+// Returns the file's text, and the rules in it.
+pub fn read(top: io.Folder) -> (Text, Rules) {
+  // Half a file can make sense, and have a need missing.
+  is_open = top.is_open_for_writing(rules_file) catch e { fail BadRules { problem: "{e.reason}" } }
+  if is_open == true { fail BadRules { problem: "it's still open for writing" } }
+  text = top.read_text(rules_file) catch e { fail BadRules { problem: "{e.reason}" } }
+  (text, rules_language.parse(text) catch e { fail BadRules { problem: "{e}" } })
+}
+
+pub data Rulebook { in_force: Rules, problem: BadRules? = none }
+
+pub fn Rulebook.open(top: io.Folder, edit log: Journal) -> Rulebook {
+  last_good: Rules? = if log.rules_text is some(text) {
+    rules_language.parse(text) catch _ { none }
+  } else {
+    none
+  }
+
+  var book = Rulebook { in_force: last_good else read(top).1 }
+  _ = book.reload(top, edit log)
+  book
+}
+
+// Returns whether the rules have changed.
+pub fn Rulebook.reload(edit self, top: io.Folder, edit log: Journal) -> Bool {
+  (text, parsed) = read(top) catch e {
+    if @problem != e { Log.line("{e} (the last good rules stay in force)") }
+    @problem = e
+    return false
+  }
+
+  (@in_force, @problem) = (parsed, none)
+  if log.rules_text == text { return false }
+  log.record_rules(text)
+  Log.line("new rules are in force")
+  true
+}

@@ -1,0 +1,64 @@
+// Helpers for tests that run the real main on a simulated machine, and play the graders.
+import io
+import server/scenarios { HostProcess, main_host, read_file, run_command, start_command, wait }
+import ./main as program
+
+// Long enough for a lot to go through every stage by itself.
+pub fn settle() { wait(15s) }
+
+pub fn start_daemon() -> HostProcess {
+  daemon = start_command("watch lab")
+  wait(3s)
+  daemon
+}
+
+// Runs a scene in a new lab whose daemon is watching.
+pub fn in_lab(scene: fn(HostProcess)) {
+  scenarios.run(program.main, autostart: false, () => {
+    expect run_command("init lab").exit_code == 0
+    scene(start_daemon())
+  })
+}
+
+pub fn stop(daemon: HostProcess) {
+  daemon.signal(:term)
+  expect daemon.wait_for_exit(10s) == 0
+}
+
+pub fn on_disk<R: Owned>(act: fn(io.Folder) -> R fails io.Error) -> R {
+  main_host().run_function(() => act(io.Folder.open_to_edit("lab")) catch e { panic("{e}") })
+}
+
+pub fn make(path: Str) { on_disk(top => top.make_folders(path)) }
+pub fn put(path: Str, text: Str) { on_disk(top => top.save(path, text)) }
+pub fn drag(from: Str, to: Str) { on_disk(top => top.rename_new(from, to)) }
+pub fn delete(path: Str) { on_disk(top => top.remove_tree(path)) }
+pub fn text_of(path: Str) -> Text { read_file("lab/{path}") else panic("there's no {path}") }
+
+// Every sheet names its sample, so that no two lots look like copies.
+pub fn put_sheets(lot: Str, sample: Str, second_score: Str = "85") {
+  put("{lot}/roast.sheet", "sample: {sample}")
+  put("{lot}/moisture.sheet", "sample: {sample}\npercent: 11")
+  put("{lot}/cupping-ann.sheet", "sample: {sample}\ngrader: Ann\nscore: 84")
+  put("{lot}/cupping-bo.sheet", "sample: {sample}\ngrader: Bo\nscore: {second_score}")
+}
+
+// Makes a lot that goes by itself to Approved, or with a low score as far as Cupped.
+pub fn add_lot(name: Str, second_score: Str = "85") {
+  make("Received/{name}")
+  put_sheets("Received/{name}", name, second_score)
+  settle()
+}
+
+// Lists what's in the stages, as in "Received/a Approved/b".
+pub fn layout() -> Text {
+  stages = ["Received", "Roasted", "Cupped", "Approved", "Rejected"]
+  on_disk(top => {
+    var paths = List<Text>()
+    for stage in stages {
+      for name in top.list_names(stage) { paths.push("{stage}/{name}") }
+    }
+
+    paths.join(" ")
+  })
+}

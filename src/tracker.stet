@@ -1,0 +1,317 @@
+// Keeps the ledger and the folders in step. Each round looks at the folders that have settled,
+// makes sure that nothing changed meanwhile, saves what it found, and only then moves anything.
+import io
+import system
+import unix
+import ./activity { Activity, Pending }
+import ./folders { Sighting }
+import ./journal { Journal }
+import ./ledger { Basis, Cause, Entry, Event, LotId }
+import ./review { Evidence }
+import ./rulebook { Rulebook }
+import ./rules { Timing }
+import ./sheets { Sheet }
+import ./stages { Place, Stage }
+import ./watcher { Watcher }
+import ./wording
+
+// Graders' questions are answered between rounds, so a round has to be short.
+const round_size = 64
+const retry_delay = 5s
+
+// The lab's folder was moved or removed.
+pub data LabGone {}
+
+pub LabGone is Shown {
+  fn text(self) -> LogLine { "the lab's folder was moved or removed" }
+}
+
+pub unique type Tracker {
+  top: io.Folder,
+  watch: Watcher,
+  pub readonly log: Journal,
+  pub readonly lab_rules: Rulebook,
+  pub readonly waiting: Activity = Activity.new(),
+  // The lots that haven't been looked at since a gap in the watch, and the latest gap's cause.
+  unverified: Map<LotId, Cause> = Map(),
+  latest_cause: Cause = :downtime,
+  // The lots that aren't where the ledger has them, and how we know.
+  missing: Map<LotId, Basis> = Map(),
+  next_search: MonotonicTime,
+  next_scan: MonotonicTime,
+  next_reload: MonotonicTime? = none,
+  resume_at: MonotonicTime,
+  // What's failing at the moment, for the whole lab and for single folders.
+  pub readonly failure: Text? = none,
+  pub readonly troubles: Map<Place, Text> = Map(),
+  is_lab_gone: Bool = false,
+}
+
+pub fn Tracker.start(path: Path, take top: io.Folder) -> Tracker {
+  var log = Journal.open(top)
+  folders.make_stages(top)
+
+  // The watch begins before anything is read, so that no change can fall between the two.
+  watch = Watcher.start(path, top)
+  lab_rules = Rulebook.open(top, edit log)
+  now = Clock.monotonic()
+  var tracker = Tracker {
+    top,
+    watch,
+    log,
+    lab_rules,
+    next_search: now,
+    next_scan: now,
+    resume_at: now,
+  }
+
+  tracker.note_gap(:downtime)
+  tracker
+}
+
+fn Tracker.timing(self) -> Timing { @lab_rules.in_force.timing }
+
+// Waits for changes, until there's work to do or the task is canceled.
+pub fn Tracker.wait(edit self) {
+  var until = min(@next_scan, @next_reload else @next_scan)
+  if @waiting.next_due(@timing()) is some(due) { until = min(until, due) }
+  if not @missing.is_empty() { until = min(until, @next_search) }
+
+  // Even with work to do it waits for a moment, in which a question can arrive.
+  timeout = max(max(until, @resume_at) - Clock.monotonic(), 1ms)
+  changes = @watch.wait(timeout) catch e { return @pause_after(e) }
+  for change in changes { @observe(change) }
+}
+
+fn Tracker.observe(edit self, change: unix.Change) {
+  now = Clock.monotonic()
+  name = system.decode_file_name(change.name)
+  if change.kind is :watch_ended {
+    @is_lab_gone = true
+  } else if change.kind is :events_lost {
+    Log.line("the watch lost some changes, so every folder will be compared with the journal")
+    @note_gap(:overflow)
+  } else if Stage.of_folder(name) is not none {
+    @note_gap(:unreported)
+  } else if name == watcher.rules_file {
+    @next_reload = now + @timing().settle
+  } else {
+    @waiting.observe(change, now)
+  }
+}
+
+fn Tracker.note_gap(edit self, cause: Cause) {
+  now = Clock.monotonic()
+  for lot in @log.book.lots { _ = @unverified.get_or_insert(lot.id, cause) }
+  @waiting.forget_reports(now)
+  (@latest_cause, @next_scan, @next_reload) = (cause, now, now + @timing().settle)
+}
+
+fn Tracker.catch_up(edit self) {
+  var changes = List<unix.Change>()
+  @watch.catch_up(@top, change => changes.push(change)) catch e {
+    // A later call could take this one's fence for its own, so nothing reported so far is trusted.
+    @note_gap(:unreported)
+    fail e
+  }
+
+  for change in changes { @observe(change) }
+}
+
+// Does one round of whatever is due. A failing disk only delays the work.
+pub fn Tracker.work(edit self) {
+  if @is_lab_gone { fail LabGone {} }
+  if Clock.monotonic() < @resume_at { return }
+  @do_round() catch io.Error(e) { return @pause_after(e) }
+  @failure = none
+}
+
+fn Tracker.pause_after(edit self, error: io.Error) {
+  if @failure != error.unquoted() { Log.line("{error} (trying again every {retry_delay})") }
+  (@failure, @resume_at) = (error.unquoted(), Clock.monotonic() + retry_delay)
+}
+
+fn Tracker.do_round(edit self) {
+  @log.save(@top)
+  now = Clock.monotonic()
+  if @next_reload is some(time) and time <= now {
+    @next_reload = none
+    if @lab_rules.reload(@top, edit @log) { @next_scan = now }
+  }
+
+  if @next_scan <= now { @scan(now) }
+
+  due = @waiting.due(now, @timing(), round_size)
+  if not due.is_empty() {
+    @carry_out(@review_places(due, now))
+  } else if not @missing.is_empty() and @next_search <= now {
+    @search_for_missing(now)
+  }
+
+  // The gap has been dealt with, so it can't explain a folder that turns up later.
+  if @waiting.pending.is_empty() and @next_scan > Clock.monotonic() { @latest_cause = :unreported }
+
+  @log.save(@top)
+}
+
+// Asks for a look at every place that has a lot, on the disk or in the ledger.
+fn Tracker.scan(edit self, now: MonotonicTime) {
+  folders.make_stages(@top)
+  for place in folders.list_places(@top) { @waiting.mark(place, now) }
+  for lot in @log.book.lots {
+    if not lot.has_left { @waiting.mark(lot.place, now) }
+  }
+
+  @next_scan = now + @timing().audit
+  @next_reload = @next_reload else now + @timing().settle
+}
+
+// Returns the lots that were reviewed.
+fn Tracker.review_places(edit self, places: [Place], started: MonotonicTime) -> List<LotId> {
+  var looks = List<(Place, Sighting?)>()
+  for place in places {
+    sighting = folders.look(@top, place, @waiting.pending[place].unclosed) catch e {
+      @note_trouble(place, e)
+      continue
+    }
+
+    looks.push((place, sighting))
+  }
+
+  @catch_up()
+
+  var reviewed = List<LotId>()
+  for (place, sighting) in looks {
+    pending = copy (@waiting.pending.get(place) else continue)
+    has_moved = pending.last_move is some(time) and time >= started
+    if has_moved or pending.due_at(@timing()) > started { continue }
+    if sighting is some(found) {
+      reviewed.push(@review_lot(found, pending, started) else continue)
+    } else {
+      @finish(pending, found: none)
+    }
+  }
+
+  reviewed
+}
+
+// Returns none if a sheet is still being saved.
+fn Tracker.review_lot(
+  edit self,
+  take sighting: Sighting,
+  pending: Pending,
+  now: MonotonicTime,
+) -> LotId? {
+  (place, folder) = (sighting.place, sighting.folder)
+  known = @log.book.lot_with(folder)
+  unfinished =
+    review.unfinished_sheets(@log.book, sighting, pending.unsettled_sheets(now, @timing()))
+  if not unfinished.is_empty() and pending.waits_for_sheets(now, @timing()) {
+    @waiting.postpone(place, now + @timing().settle)
+    return none
+  }
+
+  sighting.sheets.retain(sheet => not unfinished.has(sheet.name))
+  for name in unfinished { sighting.sheets.push(Sheet.flawed(name, :being_saved)) }
+
+  var evidence = Evidence { sighting, trail: pending.trail, cause: @latest_cause }
+  var was_watched = pending.trail.is_from_outside
+  if known is some(id) {
+    gap = @unverified.swap_remove(id)
+    evidence.cause = gap else :unreported
+    was_watched = gap is none and not pending.trail.is_from_outside
+  }
+
+  if was_watched {
+    evidence.reported_sheets = Set.of(pending.sheet_changes.keys())
+  }
+
+  for entry in review.review(@log.book, @lab_rules.in_force, evidence, Clock.now()) {
+    @record(entry)
+  }
+
+  id = @log.book.lot_with(folder) else panic("a review records a new lot's arrival")
+  @finish(pending, found: id)
+
+  // Whatever goes wrong from here on, a lot with work left on it gets another look.
+  lot = @log.book.lot(id)
+  if lot.plan is not none or lot.owed_note is not none or not unfinished.is_empty() {
+    @waiting.mark(place, now)
+  }
+
+  id
+}
+
+// Ends the wait at a trail's last place. Any other lot that the ledger has on the trail is missing.
+fn Tracker.finish(edit self, pending: Pending, found: LotId?) {
+  places = pending.trail.places
+  @waiting.finish(places[places.size - 1])
+  for place in places {
+    _ = @troubles.swap_remove(place)
+    for id in @log.book.lots_at(place) {
+      _ = @missing.get_or_insert(id, if pending.is_reported { :seen } else { :unreported })
+    }
+  }
+
+  if found is some(id) { _ = @missing.swap_remove(id) }
+}
+
+fn Tracker.note_trouble(edit self, place: Place, error: io.Error) {
+  now = Clock.monotonic()
+  @troubles[place] = error.unquoted()
+  @waiting.mark(place, now)
+  @waiting.postpone(place, now + retry_delay)
+}
+
+fn Tracker.record(edit self, entry: Entry) { @log.record(entry) }
+
+fn Tracker.record_event(edit self, lot: LotId, event: Event, basis: Basis = :seen) {
+  @record(Entry { at: Clock.now(), lot, basis, event })
+}
+
+// A lot has left only if a search of the whole lab misses it while no folder is moving.
+fn Tracker.search_for_missing(edit self, now: MonotonicTime) {
+  changes_before = @waiting.folder_changes
+  found = folders.search(@top, @missing.keys().map(id => @log.book.lot(id).folder))
+  @catch_up()
+  @next_search = Clock.monotonic() + @timing().settle
+  for id in @missing.keys() {
+    if found.get(@log.book.lot(id).folder) is some(place) {
+      @waiting.mark(place, now)
+    } else if @waiting.folder_changes == changes_before {
+      basis = @missing.swap_remove(id) else panic("it's one of the keys")
+      @record_event(
+        id,
+        :left,
+        if @unverified.swap_remove(id) is some(cause) { cause } else { basis },
+      )
+    }
+  }
+}
+
+fn Tracker.carry_out(edit self, reviewed: [LotId]) {
+  // No lot is moved until its plan is safely in the journal.
+  claim before folders.move(_, _, _, _) { Journal.save returned _ }
+
+  @log.save(@top)
+  for id in reviewed {
+    @tend(id) catch e { @note_trouble(@log.book.lot(id).place, e) }
+  }
+}
+
+fn Tracker.tend(edit self, id: LotId) {
+  (folder, from) = (@log.book.lot(id).folder, @log.book.lot(id).place)
+  if @log.book.lot(id).plan is some(plan) {
+    match folders.move(@top, folder, from, plan.to) {
+      :moved(to) => @record_event(id, :carried_out(plan, to))
+      :overtaken => return
+      :mistaken(by_way_of) => return @waiting.disown_round_trip(from, by_way_of)
+    }
+  }
+
+  lot = @log.book.lot(id)
+  if lot.owed_note is some(note)
+      and folders.leave_note(@top, folder, lot.place, wording.note_text(id, note)) {
+    @record_event(id, :note_written)
+  }
+}
