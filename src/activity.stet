@@ -160,3 +160,8 @@ pub fn Activity.due(self, now: MonotonicTime, timing: Timing, max_count: Size) -
 pub fn Activity.next_due(self, timing: Timing) -> MonotonicTime? {
   @pending.map((_, waiting) => waiting.due_at(timing)).min()
 }
+
+// Whether the folder that was at this place is waiting for a look, here or wherever it went.
+pub fn Activity.involves(self, place: Place) -> Bool {
+  @pending.any((_, waiting) => waiting.trail.places.has(place))
+}

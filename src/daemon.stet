@@ -3,6 +3,8 @@ import error
 import io
 import tasks
 import ./folders
+import ./questions
+import ./socket { Server }
 import ./tracker { Tracker }
 
 // Watches a lab until the task is canceled.
@@ -16,9 +18,11 @@ pub fn run(path: Path) {
 
   folders.check_lab(top)
   var lab = Tracker.start(path, top)
+  var server = Server.listen(path)
   Log.line("watching {path.display()}")
   while not tasks.is_canceled() {
     tasks.uncanceled(forever, () => lab.work())
-    lab.wait()
+    server.wait_beside(() => lab.wait())
+    server.reply(question => questions.answer(lab, question))
   }
 }

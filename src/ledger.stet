@@ -12,12 +12,12 @@ pub type LotId = Int where it >= 1
 pub data FolderId { inode: Int, born_nanos: Int }
 
 // How we know that something happened. All but `seen` are inferences, each named for its cause.
-pub table Basis | mark: Str {
+pub table Basis | source: Str {
   seen          | ""
-  downtime      | "inferred after downtime"
-  overflow      | "inferred after a watch overflow"
-  unreported    | "inferred from the folders"
-  interrupted   | "inferred after an interruption"
+  downtime      | "after downtime"
+  overflow      | "after a watch overflow"
+  unreported    | "from the folders"
+  interrupted   | "after an interruption"
 }
 
 pub type Cause = Basis where it != :seen
@@ -72,6 +72,9 @@ pub data Lot {
 pub fn Lot.title(self) -> Text { "L{@id} \"{@place.name()}\"" }
 
 pub fn Lot.is_home(self) -> Bool { @place.stage == @stage and not @place.is_nested() }
+
+// Whether the daemon still has to do something to its folder.
+pub fn Lot.has_work(self) -> Bool { @plan is not none or @owed_note is not none }
 
 pub fn Lot.sheet_list(self) -> List<Sheet> { @sheets.values().sorted_by(sheet => sheet.name[..]) }
 

@@ -6,13 +6,16 @@ import ./daemon
 import ./folders
 import ./rulebook
 import ./rules_language
+import ./socket
 import ./watcher { rules_file }
 
 // Tracks coffee lots as graders drag their folders from stage to stage.
 type Command =
-  | init(lab: cli.File)   // make the stage folders and a sample rules.txt
-  | check(lab: cli.File)  // look for mistakes in rules.txt
-  | watch(lab: cli.File)  // enforce the rules until stopped
+  | init(lab: cli.File)                // make the stage folders and a sample rules.txt
+  | check(lab: cli.File)               // look for mistakes in rules.txt
+  | watch(lab: cli.File)               // enforce the rules until stopped
+  | history(lab: cli.File, lot: Text)  // ask what has happened to a lot, by its name or number
+  | why(lab: cli.File, lot: Text)      // ask what's holding a lot up
 
 Command is cli.Cli
 
@@ -32,12 +35,16 @@ fn check_rules(path: Path) {
   Console.print("rules.txt is fine: {moves}, and {needs} for approval.")
 }
 
+fn ask(path: Path, question: Str) { io.with_stdout(add => add(socket.ask(path, question))) }
+
 fn run(command: Command) {
   match command {
     :init(lab) => init(lab.path())
     :check(lab) => check_rules(lab.path())
     :watch(lab) =>
       _ = sockets.until_signal([:int, :term, :hup], grace, () => daemon.run(lab.path()))
+    :history(lab, lot) => ask(lab.path(), "history {lot}")
+    :why(lab, lot) => ask(lab.path(), "why {lot}")
   }
 }
 

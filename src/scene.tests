@@ -62,3 +62,17 @@ pub fn layout() -> Text {
     paths.join(" ")
   })
 }
+
+pub fn ask(command: Str, lot: Str = "") -> Text {
+  answered = run_command("{command} lab {lot}")
+  expect answered.stderr == "" and answered.exit_code == 0
+  answered.stdout
+}
+
+// Returns a lot's history without its times, its heading or its sheets.
+pub fn moves_of(lot: Str) -> List<Text> {
+  ask("history", lot)
+    .lines()[1..]
+    .map(line => Text(line[21..]))
+    .filter(line => not line.contains(".sheet added"))
+}

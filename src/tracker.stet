@@ -6,7 +6,7 @@ import unix
 import ./activity { Activity, Pending }
 import ./folders { Sighting }
 import ./journal { Journal }
-import ./ledger { Basis, Cause, Entry, Event, LotId }
+import ./ledger { Basis, Cause, Entry, Event, Lot, LotId }
 import ./review { Evidence }
 import ./rulebook { Rulebook }
 import ./rules { Timing }
@@ -234,10 +234,7 @@ fn Tracker.review_lot(
   @finish(pending, found: id)
 
   // Whatever goes wrong from here on, a lot with work left on it gets another look.
-  lot = @log.book.lot(id)
-  if lot.plan is not none or lot.owed_note is not none or not unfinished.is_empty() {
-    @waiting.mark(place, now)
-  }
+  if @log.book.lot(id).has_work() or not unfinished.is_empty() { @waiting.mark(place, now) }
 
   id
 }
@@ -246,8 +243,9 @@ fn Tracker.review_lot(
 fn Tracker.finish(edit self, pending: Pending, found: LotId?) {
   places = pending.trail.places
   @waiting.finish(places[places.size - 1])
+  has_work = found is some(id) and @log.book.lot(id).has_work()
   for place in places {
-    _ = @troubles.swap_remove(place)
+    if not (has_work and place == places.last()) { _ = @troubles.swap_remove(place) }
     for id in @log.book.lots_at(place) {
       _ = @missing.get_or_insert(id, if pending.is_reported { :seen } else { :unreported })
     }
@@ -258,12 +256,22 @@ fn Tracker.finish(edit self, pending: Pending, found: LotId?) {
 
 fn Tracker.note_trouble(edit self, place: Place, error: io.Error) {
   now = Clock.monotonic()
+  if not @troubles.has(place) { Log.line("{error} (trying again every {retry_delay})") }
   @troubles[place] = error.unquoted()
   @waiting.mark(place, now)
   @waiting.postpone(place, now + retry_delay)
 }
 
-fn Tracker.record(edit self, entry: Entry) { @log.record(entry) }
+fn Tracker.record(edit self, entry: Entry) {
+  line = if entry.event is :arrived(folder, place) {
+    wording.entry_line(Lot { id: entry.lot, folder, place }, entry)
+  } else {
+    wording.entry_line(@log.book.lot(entry.lot), entry)
+  }
+
+  if line is some(text) { Log.line("L{entry.lot}: {system.unquoted_line(text)}") }
+  @log.record(entry)
+}
 
 fn Tracker.record_event(edit self, lot: LotId, event: Event, basis: Basis = :seen) {
   @record(Entry { at: Clock.now(), lot, basis, event })

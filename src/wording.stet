@@ -1,7 +1,9 @@
 // What graders read about a lot.
 import printf
 import time
-import ./ledger { LotId, Note }
+import ./ledger { Entry, Lot, LotId, Note }
+import ./sheets { Field, Sheet }
+import ./stages { Place }
 
 // Names come from graders, and could hold anything.
 pub fn safe(text: Str) -> Text { printf.replace_control_chars(text) }
@@ -17,5 +19,83 @@ pub fn note_text(id: LotId, note: Note) -> Text {
   }
 
   text.add("\nNothing in it was changed. You can delete this note.\n")
+  text
+}
+
+// Returns an entry's line in a history, given the lot as it was before. The daemon's own
+// bookkeeping has no line.
+pub fn entry_line(before: Lot, entry: Entry) -> Text? {
+  // An inference is never shown as a fact.
+  claim if result is some(line) and entry.basis != :seen { line.starts_with("[inferred") }
+
+  what = safe(try describe(before, entry))
+  if entry.basis == :seen { what } else { "[inferred {entry.basis.source}] {what}" }
+}
+
+fn describe(before: Lot, entry: Entry) -> Text? {
+  correction = if before.is_correction(entry.event) { "correction: " } else { "" }
+  match entry.event {
+    :arrived(_, place) => "arrived as {place.in_lab()}"
+    :moved(place) => describe_move(before, place)
+    :left => "left the lab from {before.place.in_lab()}"
+    :accepted(route) => {
+      stages = route.map(stage => stage.folder).join(" -> ")
+      if entry.basis == :seen {
+        "accepted: {stages}"
+      } else {
+        "accepted, as it could have gone {stages}"
+      }
+    }
+    :refused(reasons) => "refused: {reasons.join("; ")}"
+    :withdrawn(reasons) => "approval withdrawn: {reasons.join("; ")}"
+    :sheet_saved(sheet) => "{correction}{sheet.name} {describe_save(before, sheet)}"
+    :sheet_renamed(from, to) => "{from} renamed to {to}"
+    :sheet_removed(name) => "{correction}{name} removed"
+    :carried_out(plan, place) =>
+      "{if plan.is_return() { "returned" } else { "advanced automatically" }} to {place.in_lab()}"
+    :planned(_) | :abandoned | :note_written => none
+  }
+}
+
+fn describe_move(before: Lot, to: Place) -> Text {
+  from = before.place
+  if before.has_left { return "came back to the lab as {to.in_lab()}" }
+  if from.stage == to.stage and not from.is_nested() and not to.is_nested() {
+    return "renamed from {from.path} to {to.path}"
+  }
+
+  "moved from {from.in_lab()} to {to.in_lab()}"
+}
+
+fn describe_save(before: Lot, sheet: Sheet) -> Text {
+  if sheet.flaw is some(flaw) { return flaw.words }
+  had = before.sheets.get(sheet.name) else {
+    return if sheet.fields.is_empty() { "added" } else { "added: {list_fields(sheet.fields)}" }
+  }
+
+  if had.fields == sheet.fields { return "saved, with the same fields" }
+  (old_fields, new_fields) = (fields_only_in(had, sheet), fields_only_in(sheet, had))
+  if old_fields.is_empty() and new_fields.is_empty() { return "saved, with its fields rearranged" }
+  "changed: {list_fields(old_fields)} -> {list_fields(new_fields)}"
+}
+
+fn fields_only_in(sheet: Sheet, other: Sheet) -> List<Field> {
+  others = Set.of(other.fields)
+  sheet.fields.filter(field => not others.has(field))
+}
+
+fn list_fields(fields: [Field]) -> Text {
+  if fields.is_empty() { return "nothing" }
+  fields.map(field => "{field.name} {field.value}").join(", ")
+}
+
+pub fn history(lot: Lot) -> Text {
+  var text = "{safe(lot.title())} (times are UTC, as of when each thing was recorded)\n"
+  var replayed = Lot { id: lot.id, folder: lot.folder, place: lot.place }
+  for entry in lot.history {
+    if entry_line(replayed, entry) is some(line) { text.add("{clock_time(entry.at)}  {line}\n") }
+    replayed.apply(entry)
+  }
+
   text
 }

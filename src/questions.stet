@@ -1,0 +1,116 @@
+// Answers graders' questions.
+import ./ledger { Ledger, Lot, LotId }
+import ./review
+import ./rules { Rules }
+import ./sheets { Sheet }
+import ./socket { Answer }
+import ./stages { Stage }
+import ./tracker { Tracker }
+import ./wording { safe }
+
+data Unanswerable { reason: Text }
+
+pub fn answer(lab: Tracker, question: Str) -> Answer {
+  book = lab.log.book
+  text = match question.trim_suffix("\r").cut(' ') {
+    ("history", some(name)) => wording.history(book.lot(find(book, name)))
+    ("why", some(name)) => why(lab, book.lot(find(book, name)))
+    else => fail Unanswerable { reason: "ask `history LOT` or `why LOT`" }
+  } catch Unanswerable { reason } {
+    return :refused(safe(reason))
+  }
+
+  :ok(text)
+}
+
+// Finds a lot by its number, or else its path or name, or else a name that it used to have.
+fn find(book: Ledger, wanted: Str) -> LotId {
+  name = wanted.trim_suffix("/")
+  number = name.strip_prefix("L")?.to_int()
+  if number is some(id) and 1 <= id <= book.lots.size and name == "L{id}" { return id }
+
+  var matches = ids_where(
+    book,
+    lot => not lot.has_left and (lot.place.in_lab() == name or lot.place.name() == name),
+  )
+  if matches.is_empty() { matches = ids_where(book, lot => was_named(lot, name)) }
+  if matches is [only] { return only }
+  if matches.is_empty() {
+    fail Unanswerable {
+      reason: "no lot is called \"{name}\" (a new folder takes a moment to be noticed)",
+    }
+  }
+
+  choices = matches.map(id => "L{id} ({whereabouts(book.lot(id))})").join(", ")
+  fail Unanswerable { reason: "\"{name}\" could be {choices}, so ask by its number" }
+}
+
+fn ids_where(book: Ledger, is_match: fn(Lot) -> Bool) -> List<LotId> {
+  book.lots.filter_map(lot => if is_match(lot) { lot.id } else { none })
+}
+
+fn was_named(lot: Lot, name: Str) -> Bool {
+  lot.history.any(entry => match entry.event {
+    :arrived(_, place) | :moved(place) | :carried_out(_, place) => place.name() == name
+    else => false
+  })
+}
+
+fn whereabouts(lot: Lot) -> Text {
+  if lot.has_left { "no longer in the lab" } else { "in {lot.place.stage.folder}" }
+}
+
+fn why(lab: Tracker, lot: Lot) -> Text {
+  var lines: List<Text> = ["{lot.title()} is {whereabouts(lot)}."]
+  if lab.failure is some(failure) { lines.push("The daemon is held up: {failure}") }
+  if lab.troubles.get(lot.place) is some(trouble) {
+    lines.push("The daemon is having trouble with it: {trouble}")
+  } else if lab.waiting.involves(lot.place) {
+    lines.push("Its folder is waiting to be checked, so this may be out of date.")
+  }
+
+  if lot.has_left {
+    lines.push("If its folder comes back, it will go on from {lot.stage.folder}.")
+  } else if lot.plan is some(plan) and plan.is_return() {
+    lines.push("It has to go back to {plan.to.folder}:")
+    lines.extend(plan.reasons.map(reason => "  - {reason}"))
+  } else {
+    lines.extend(prospects(lab.lab_rules.in_force, lot, lot.sheet_list()))
+  }
+
+  lines.map(line => "{safe(line)}\n").join("")
+}
+
+// Says what each way forward is waiting for.
+fn prospects(lab_rules: Rules, lot: Lot, lot_sheets: [Sheet]) -> List<Text> {
+  if lot.stage.is_final() { return ["Nothing is holding it up: it has been decided."] }
+  exits = lab_rules.exits(lot.stage).filter(to => to.rank > lot.stage.rank)
+  if exits.is_empty() { return ["No rule leads forward from {lot.stage.folder}."] }
+
+  var lines = List<Text>()
+  for to in exits {
+    objections = lab_rules.objections(lot.stage, to, lot_sheets)
+    if objections.is_empty() {
+      lines.push("To {to.folder}: {who_moves_it(lab_rules, lot, lot_sheets, to)}.")
+    } else {
+      lines.push("To {to.folder}, it:")
+      lines.extend(objections.map(objection => "  - {objection}"))
+    }
+  }
+
+  lines
+}
+
+fn who_moves_it(lab_rules: Rules, lot: Lot, lot_sheets: [Sheet], to: Stage) -> Str {
+  if review.next_advance(lab_rules, lot, lot_sheets) == to {
+    "it's about to move there by itself"
+  } else if not lab_rules.automatic_exits(lot.stage, lot_sheets, is_corrected: false).has(to) {
+    "a grader may drag it there"
+  } else if not lab_rules.automatic_exits(lot.stage, lot_sheets, lot.is_corrected).has(to) {
+    "a grader has to drag it there, because one of its numbers was corrected"
+  } else if lot.is_held {
+    "it was sent back, so it waits for a drag or a change to its sheets"
+  } else {
+    "a grader has to choose, because it qualifies for more than one automatic move"
+  }
+}
