@@ -161,7 +161,11 @@ pub fn Activity.next_due(self, timing: Timing) -> MonotonicTime? {
   @pending.map((_, waiting) => waiting.due_at(timing)).min()
 }
 
-// Whether the folder that was at this place is waiting for a look, here or wherever it went.
-pub fn Activity.involves(self, place: Place) -> Bool {
-  @pending.any((_, waiting) => waiting.trail.places.has(place))
+// If the folder that was at this place is waiting for a look, returns where it is now.
+pub fn Activity.current_place(self, place: Place) -> Place? {
+  for current, waiting in @pending {
+    if waiting.trail.places.has(place) { return current }
+  }
+
+  none
 }

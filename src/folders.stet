@@ -3,6 +3,7 @@
 import error
 import io
 import unix
+import ./copies
 import ./ledger { FolderId }
 import ./sheets { Sheet }
 import ./stages { Place, Stage }
@@ -79,6 +80,7 @@ pub data Sighting {
   folder: FolderId,
   sheets: List<Sheet> = [],
   open_sheets: Set<Text> = Set(),
+  tags: List<Text> = [],
 }
 
 // Returns none if there's no folder there. The system can't say whether another user's file is
@@ -87,6 +89,7 @@ pub fn look(top: io.Folder, place: Place, unclosed: Set<Text>) -> Sighting? {
   folder = try open(top, place)
   var sighting = Sighting { place, folder: identify(folder) }
   for name in folder.list_names() {
+    if copies.is_tag(name) { sighting.tags.push(name) }
     if not sheets.is_sheet_name(name) { continue }
     sheet = read_sheet(folder, name) else continue
     if sheet.flaw is none or sheet.flaw is some(:not_text) {
@@ -177,11 +180,21 @@ fn numbered(name: Str, attempt: Int) -> Text {
   if attempt == 1 { name } else { "{name.first_bytes(230)} ({attempt})" }
 }
 
+// Returns none unless the folder there is this lot's. A drag can't change what the result refers
+// to.
+fn open_lot(top: io.Folder, lot: FolderId, place: Place) -> io.Folder? {
+  folder = try open(top, place)
+  if identify(folder) == lot { folder } else { none }
+}
+
+pub fn leave_tag(top: io.Folder, lot: FolderId, place: Place, tag: Str) {
+  folder = open_lot(top, lot, place) else return
+  if not folder.exists(tag) { folder.create_new(tag, replacing: none).close() }
+}
+
 // Returns false if the lot isn't there. After a crash, the same note may be there already.
 pub fn leave_note(top: io.Folder, lot: FolderId, place: Place, text: Str) -> Bool {
-  folder = open(top, place) else return false
-  if identify(folder) != lot { return false }
-
+  folder = open_lot(top, lot, place) else return false
   var attempt = 0
   loop {
     attempt += 1

@@ -18,6 +18,8 @@ pub table Basis | source: Str {
   overflow      | "after a watch overflow"
   unreported    | "from the folders"
   interrupted   | "after an interruption"
+  tag           | "from a copied tag"
+  likeness      | "from identical sheets"
 }
 
 pub type Cause = Basis where it != :seen
@@ -44,6 +46,7 @@ pub type Event =
   | abandoned
   | carried_out(Plan, Place)
   | note_written
+  | copied_from(LotId)
 
 pub data Entry { at: Moment, lot: LotId, basis: Basis, event: Event }
 
@@ -61,6 +64,10 @@ pub data Lot {
   // The stage that it has legally reached. Its folder is elsewhere only until it's put back.
   stage: Stage = :received,
   sheets: Map<Text, Sheet> = Map(),
+  // The digest of every sheet that it has ever had.
+  digests: Set<Text> = Set(),
+  // The lots that it's a copy of.
+  originals: List<LotId> = [],
   is_corrected: Bool = false,
   // A grader moved it back, so it doesn't advance by itself until one of its sheets changes.
   is_held: Bool = false,
@@ -124,6 +131,7 @@ pub fn Lot.apply(edit self, entry: Entry) {
       (@place, @stage, @plan, @has_left) = (place, place.stage, none, false)
     }
     :note_written => @owed_note = none
+    :copied_from(original) => @originals.push(original)
   }
 
   @history.push(entry)
@@ -137,6 +145,7 @@ fn Lot.save_sheet(edit self, sheet: Sheet) {
   }
 
   @sheets[sheet.name] = sheet
+  if sheet.flaw is none { @digests.add(sheet.digest) }
   @is_held = false
 }
 
@@ -145,6 +154,8 @@ pub type Ledger {
   by_folder: Map<FolderId, LotId> = Map(),
   // Two lots share a place when one has replaced the other, until the other has been found.
   by_place: Map<Place, List<LotId>> = Map(),
+  by_digest: Map<Text, List<LotId>> = Map(),
+  pub readonly copies: Set<LotId> = Set(),
 }
 
 pub fn Ledger.new() -> Ledger { Ledger {} }
@@ -153,8 +164,11 @@ pub fn Ledger.next_id(self) -> LotId { @lots.size + 1 }
 pub fn Ledger.lot_with(self, folder: FolderId) -> LotId? { try @by_folder.get(folder) }
 pub fn Ledger.lots_at(self, place: Place) -> List<LotId> { copy (@by_place.get(place) else []) }
 
-// An entry has to be about a known lot, or else be the arrival of the next one.
+pub fn Ledger.lots_with(self, digest: Str) -> [LotId] { @by_digest.get(digest) else [] }
+
+// An entry has to be about known lots, or else be the arrival of the next one.
 pub fn Ledger.accepts(self, entry: Entry) -> Bool {
+  if entry.event is :copied_from(original) and original > @lots.size { return false }
   if entry.event is :arrived(_, _) { entry.lot == @next_id() } else { entry.lot <= @lots.size }
 }
 
@@ -171,6 +185,13 @@ pub fn Ledger.apply(edit self, entry: Entry) {
   if edit @by_place.get(lot.place) is some(ids) {
     ids.retain(other => other != id)
     if ids.is_empty() { _ = @by_place.swap_remove(lot.place) }
+  }
+
+  if entry.event is :copied_from(_) { @copies.add(id) }
+  if entry.event is :sheet_saved(sheet)
+      and sheet.flaw is none
+      and not lot.digests.has(sheet.digest) {
+    @by_digest.get_or_insert(sheet.digest, []).push(id)
   }
 
   lot.apply(entry)

@@ -1,4 +1,5 @@
 // Answers graders' questions.
+import ./copies
 import ./ledger { Ledger, Lot, LotId }
 import ./review
 import ./rules { Rules }
@@ -62,10 +63,15 @@ fn whereabouts(lot: Lot) -> Text {
 
 fn why(lab: Tracker, lot: Lot) -> Text {
   var lines: List<Text> = ["{lot.title()} is {whereabouts(lot)}."]
+  book = lab.log.book
+  for id in lot.originals {
+    lines.push("It's a copy of {book.lot(id).title()}, so it needs sheets of its own.")
+  }
+
   if lab.failure is some(failure) { lines.push("The daemon is held up: {failure}") }
   if lab.troubles.get(lot.place) is some(trouble) {
     lines.push("The daemon is having trouble with it: {trouble}")
-  } else if lab.waiting.involves(lot.place) {
+  } else if lab.waiting.current_place(lot.place) is not none {
     lines.push("Its folder is waiting to be checked, so this may be out of date.")
   }
 
@@ -75,7 +81,7 @@ fn why(lab: Tracker, lot: Lot) -> Text {
     lines.push("It has to go back to {plan.to.folder}:")
     lines.extend(plan.reasons.map(reason => "  - {reason}"))
   } else {
-    lines.extend(prospects(lab.lab_rules.in_force, lot, lot.sheet_list()))
+    lines.extend(prospects(lab.lab_rules.in_force, lot, copies.judged_sheets(book, lot)))
   }
 
   lines.map(line => "{safe(line)}\n").join("")

@@ -1,6 +1,7 @@
 // Compares a look at a lot's folder with the ledger. It works out what has changed, the verdict on
 // that, and any move that the daemon should now make.
 import ./activity { Trail }
+import ./copies
 import ./folders { Sighting }
 import ./judge { Stop }
 import ./ledger { Basis, Cause, Entry, Event, Ledger, Lot, Plan }
@@ -81,8 +82,10 @@ pub fn review(book: Ledger, lab_rules: Rules, evidence: Evidence, now: Moment) -
 
   if hops.first() is some(hop) and current.finish_plan(hop) { _ = hops.remove(0) }
 
+  earlier_digests = copy current.lot.digests
   current.record_sheets(evidence)
-  lot_sheets = current.lot.sheet_list()
+  current.record_originals(book, lab_rules, evidence.sighting.tags, earlier_digests)
+  lot_sheets = copies.judged_sheets(book, current.lot)
   reasons = current.record_verdict(lab_rules, hops, lot_sheets, is_new: known is none)
   current.replan(lab_rules, lot_sheets, reasons)
   current.lot.history
@@ -121,6 +124,24 @@ fn Evidence.basis_for(self, sheet_name: Str) -> Basis {
   claim (result == :seen) == @reported_sheets.has(sheet_name)
 
   if @reported_sheets.has(sheet_name) { :seen } else { @cause }
+}
+
+fn Review.record_originals(
+  edit self,
+  book: Ledger,
+  lab_rules: Rules,
+  tags: [Text],
+  earlier_digests: Set<Text>,
+) {
+  for id in copies.tagged_lots(book, tags) {
+    if copies.can_be_original(book, id, @lot) { @record(:copied_from(id), :tag) }
+  }
+
+  fresh = @lot.digests.difference(earlier_digests).keys()
+  if fresh.is_empty() { return }
+  while copies.lookalike(book, lab_rules, @lot, fresh) is some(id) {
+    @record(:copied_from(id), :likeness)
+  }
 }
 
 // Records each move with its ruling. Returns why the lot has to be put back, if it does.

@@ -33,6 +33,18 @@ pub fn make(path: Str) { on_disk(top => top.make_folders(path)) }
 pub fn put(path: Str, text: Str) { on_disk(top => top.save(path, text)) }
 pub fn drag(from: Str, to: Str) { on_disk(top => top.rename_new(from, to)) }
 pub fn delete(path: Str) { on_disk(top => top.remove_tree(path)) }
+
+pub fn copy_lot(from: Str, to: Str, with_hidden_files: Bool = true) {
+  on_disk(top => {
+    top.make_folders(to)
+    for name in top.list_names(from) {
+      if with_hidden_files or not name.starts_with(".") {
+        top.copy_file("{from}/{name}", "{to}/{name}")
+      }
+    }
+  })
+}
+
 pub fn text_of(path: Str) -> Text { read_file("lab/{path}") else panic("there's no {path}") }
 
 // Every sheet names its sample, so that no two lots look like copies.

@@ -11,13 +11,14 @@ pub type Number = Exact3 where -1_000_000_000 <= it <= 1_000_000_000
 // Sheets are kept in memory and in the journal, so a stray video mustn't be taken for one.
 pub const max_bytes = 1 << 20
 
-// Why a sheet can't be read.
+// Why a sheet can't be used.
 pub table Flaw | words: Str {
   being_saved  | "is still being saved"
   not_text     | "isn't UTF-8 text"
   too_large    | "is larger than 1 MiB"
   not_a_file   | "isn't an ordinary file"
   denied       | "may not be read"
+  copied       | "is a copy of another lot's sheet"
 }
 
 pub data Field { name: Text, value: Text }

@@ -4,9 +4,10 @@ import io
 import system
 import unix
 import ./activity { Activity, Pending }
+import ./copies
 import ./folders { Sighting }
 import ./journal { Journal }
-import ./ledger { Basis, Cause, Entry, Event, Lot, LotId }
+import ./ledger { Basis, Cause, Entry, Event, FolderId, Lot, LotId }
 import ./review { Evidence }
 import ./rulebook { Rulebook }
 import ./rules { Timing }
@@ -157,7 +158,12 @@ fn Tracker.do_round(edit self) {
 // Asks for a look at every place that has a lot, on the disk or in the ledger.
 fn Tracker.scan(edit self, now: MonotonicTime) {
   folders.make_stages(@top)
-  for place in folders.list_places(@top) { @waiting.mark(place, now) }
+  for place in folders.list_places(@top) {
+    // Folders that may be new go last, so that a copy is compared with up-to-date originals.
+    is_known = not @log.book.lots_at(place).is_empty()
+    @waiting.mark(place, if is_known { now } else { now + @timing().settle })
+  }
+
   for lot in @log.book.lots {
     if not lot.has_left { @waiting.mark(lot.place, now) }
   }
@@ -180,22 +186,34 @@ fn Tracker.review_places(edit self, places: [Place], started: MonotonicTime) -> 
 
   @catch_up()
 
+  // Of two new folders with the same sheets, the younger is the copy.
+  looks.sort_by(((_, sighting)) => sighting?.folder.born_nanos else 0)
   var reviewed = List<LotId>()
   for (place, sighting) in looks {
     pending = copy (@waiting.pending.get(place) else continue)
     has_moved = pending.last_move is some(time) and time >= started
     if has_moved or pending.due_at(@timing()) > started { continue }
+    @note_missing(pending, found: sighting?.folder)
     if sighting is some(found) {
       reviewed.push(@review_lot(found, pending, started) else continue)
     } else {
-      @finish(pending, found: none)
+      @waiting.finish(place)
     }
   }
 
   reviewed
 }
 
-// Returns none if a sheet is still being saved.
+// Whether this is a copy of a lot whose own latest sheets may not be on record yet.
+fn Tracker.is_ahead_of_original(self, sighting: Sighting) -> Bool {
+  copies.tagged_lots(@log.book, sighting.tags).any(id => {
+    original = @log.book.lot(id)
+    is_waiting = @waiting.current_place(original.place) is some(place) and place != sighting.place
+    not original.has_left and (is_waiting or @missing.has(id))
+  })
+}
+
+// Returns none if it's too soon to judge the lot.
 fn Tracker.review_lot(
   edit self,
   take sighting: Sighting,
@@ -206,7 +224,8 @@ fn Tracker.review_lot(
   known = @log.book.lot_with(folder)
   unfinished =
     review.unfinished_sheets(@log.book, sighting, pending.unsettled_sheets(now, @timing()))
-  if not unfinished.is_empty() and pending.waits_for_sheets(now, @timing()) {
+  is_early = not unfinished.is_empty() or (known is none and @is_ahead_of_original(sighting))
+  if is_early and pending.waits_for_sheets(now, @timing()) {
     @waiting.postpone(place, now + @timing().settle)
     return none
   }
@@ -231,7 +250,8 @@ fn Tracker.review_lot(
   }
 
   id = @log.book.lot_with(folder) else panic("a review records a new lot's arrival")
-  @finish(pending, found: id)
+  @waiting.finish(place)
+  _ = @missing.swap_remove(id)
 
   // Whatever goes wrong from here on, a lot with work left on it gets another look.
   if @log.book.lot(id).has_work() or not unfinished.is_empty() { @waiting.mark(place, now) }
@@ -239,19 +259,15 @@ fn Tracker.review_lot(
   id
 }
 
-// Ends the wait at a trail's last place. Any other lot that the ledger has on the trail is missing.
-fn Tracker.finish(edit self, pending: Pending, found: LotId?) {
-  places = pending.trail.places
-  @waiting.finish(places[places.size - 1])
-  has_work = found is some(id) and @log.book.lot(id).has_work()
-  for place in places {
-    if not (has_work and place == places.last()) { _ = @troubles.swap_remove(place) }
+// A lot that the ledger has on a trail is missing, unless it's the folder at the trail's end.
+fn Tracker.note_missing(edit self, pending: Pending, found: FolderId?) {
+  for place in pending.trail.places {
+    if found is none or place != pending.trail.places.last() { _ = @troubles.swap_remove(place) }
     for id in @log.book.lots_at(place) {
+      if @log.book.lot(id).folder == found { continue }
       _ = @missing.get_or_insert(id, if pending.is_reported { :seen } else { :unreported })
     }
   }
-
-  if found is some(id) { _ = @missing.swap_remove(id) }
 }
 
 fn Tracker.note_trouble(edit self, place: Place, error: io.Error) {
@@ -271,6 +287,16 @@ fn Tracker.record(edit self, entry: Entry) {
 
   if line is some(text) { Log.line("L{entry.lot}: {system.unquoted_line(text)}") }
   @log.record(entry)
+
+  // A sheet that an original gains stops counting for its copies.
+  if entry.event is :sheet_saved(_) {
+    for id in @log.book.copies {
+      lot = @log.book.lot(id)
+      if lot.originals.has(entry.lot) and not lot.has_left {
+        @waiting.mark(lot.place, Clock.monotonic())
+      }
+    }
+  }
 }
 
 fn Tracker.record_event(edit self, lot: LotId, event: Event, basis: Basis = :seen) {
@@ -303,7 +329,13 @@ fn Tracker.carry_out(edit self, reviewed: [LotId]) {
 
   @log.save(@top)
   for id in reviewed {
-    @tend(id) catch e { @note_trouble(@log.book.lot(id).place, e) }
+    place = copy @log.book.lot(id).place
+    @tend(id) catch e {
+      @note_trouble(@log.book.lot(id).place, e)
+      continue
+    }
+
+    _ = @troubles.swap_remove(place)
   }
 }
 
@@ -322,4 +354,6 @@ fn Tracker.tend(edit self, id: LotId) {
       and folders.leave_note(@top, folder, lot.place, wording.note_text(id, note)) {
     @record_event(id, :note_written)
   }
+
+  folders.leave_tag(@top, folder, @log.book.lot(id).place, copies.tag_of(@log.book.lot(id)))
 }

@@ -1,0 +1,76 @@
+// Recognizes copies, and keeps the sheets that they came with from counting.
+//
+// The daemon leaves an empty, hidden tag in each lot's folder. A tag never identifies a lot, since
+// it's copied with everything else, but that's just why it gives a copy away.
+import ./ledger { Ledger, Lot, LotId }
+import ./rules { Rules }
+import ./sheets { Sheet }
+
+const tag_prefix = ".lot-"
+
+pub fn is_tag(name: Str) -> Bool { name.starts_with(tag_prefix) }
+
+// The folder's birth time keeps another lab's L7 from being taken for this one's.
+pub fn tag_of(lot: Lot) -> Text { "{tag_prefix}{lot.id}-{lot.folder.born_nanos}" }
+
+// Returns the lots that these tags were made for.
+pub fn tagged_lots(book: Ledger, tags: [Text]) -> List<LotId> {
+  tags.filter_map(tag => {
+    id = try LotId.of(try tag.trim_prefix(tag_prefix).cut('-').0.to_int())
+    if id <= book.lots.size and tag_of(book.lot(id)) == tag { id } else { none }
+  })
+}
+
+// Copying files back from a copy doesn't turn its original into one.
+pub fn can_be_original(book: Ledger, candidate: LotId, lot: Lot) -> Bool {
+  candidate != lot.id
+    and not lot.originals.has(candidate)
+    and not book.lot(candidate).originals.has(lot.id)
+}
+
+// Catches a copy that was made without its tag. Returns a lot that has had one of the `fresh`
+// digests, and enough of the same sheets for this one to be approved on those alone.
+pub fn lookalike(book: Ledger, lab_rules: Rules, lot: Lot, fresh: [Text]) -> LotId? {
+  readable = judged_sheets(book, lot).filter(sheet => sheet.flaw is none)
+
+  // Such a lot shares a sheet of each kind that approval needs, so the rarest kind is enough.
+  by_kind = lab_rules.approval.map(need => readable.filter(sheet => sheet.kind == need.test.kind()))
+  rarest = try by_kind.min_by(group => group.sum(sheet => book.lots_with(sheet.digest).size))
+  for sheet in rarest {
+    for id in book.lots_with(sheet.digest) {
+      had = book.lot(id).digests
+      if not can_be_original(book, id, lot) or not fresh.any(digest => had.has(digest)) { continue }
+      if lab_rules.approves(readable.filter(each => had.has(each.digest))) { return id }
+    }
+  }
+
+  none
+}
+
+spec fn is_inherited(book: Ledger, lot: Lot, sheet: Sheet) -> Bool {
+  any id in lot.originals {
+    id <= book.lots.size and book.lots[id - 1].digests.has(sheet.digest)
+  }
+}
+
+// Returns a lot's sheets as the rules see them. One that an original has ever had is flawed, and
+// not just left out, so that it can't sit in an approved lot with a bad score on it.
+pub fn judged_sheets(book: Ledger, lot: Lot) -> List<Sheet> {
+  claim every sheet in result { sheet.flaw is not none or not is_inherited(book, lot, sheet) }
+
+  lot.sheet_list().map(sheet => {
+    is_copied = lot.originals.any(id => book.lot(id).digests.has(sheet.digest))
+    if is_copied and sheet.flaw is none { Sheet { ..sheet, flaw: :copied } } else { sheet }
+  })
+}
+
+// A copy's approval rests on none of its originals' sheets, whatever the rules are.
+pub proof fn approval_is_never_inherited(book: Ledger, lab_rules: Rules, lot: Lot) {
+  claim if lab_rules.approves(judged_sheets(book, lot)) {
+    every need in lab_rules.approval {
+      every sheet in judged_sheets(book, lot) {
+        sheet.kind != need.test.kind() or not is_inherited(book, lot, sheet)
+      }
+    }
+  }
+}

@@ -1,0 +1,93 @@
+import server/scenarios
+import ./fake_births { FakeBirths }
+import ./folders { Births }
+import ./scene {
+  add_lot, ask, copy_lot, delete, drag, in_lab, layout, make, moves_of, put, put_sheets, settle,
+  start_daemon, stop, text_of,
+}
+
+with Births = FakeBirths {}
+
+test "however and whenever a lot is copied, the copy starts from Received" with scenarios {
+  in_lab(daemon => {
+    add_lot("kenya")
+    (has_tag, is_down, stage) = (each(true, false), each(true, false), each("Approved", "Received"))
+    if is_down { stop(daemon) }
+    copy_lot("Approved/kenya", "{stage}/copy", has_tag)
+    if is_down { _ = start_daemon() }
+    settle()
+    expect layout() == "Received/copy Approved/kenya"
+    source = if has_tag { "a copied tag" } else { "identical sheets" }
+    expect moves_of("copy")
+      .has("[inferred from {source}] a copy of L1, whose sheets don't count for it")
+  })
+}
+
+test "a copy that takes its original's place doesn't take its approval" with scenarios {
+  in_lab(daemon => {
+    add_lot("kenya")
+    stop(daemon)
+    copy_lot("Approved/kenya", "spare", each(true, false))
+    delete("Approved/kenya")
+    drag("spare", "Approved/kenya")
+    _ = start_daemon()
+    settle()
+    expect layout() == "Received/kenya"
+    expect ask("why", "kenya").starts_with("L2 ")
+      and ask("why", "L1").contains("no longer in the lab")
+  })
+}
+
+test "a copy doesn't get the sheets that its original gained during downtime" with scenarios {
+  in_lab(daemon => {
+    make("Received/kenya")
+    settle()
+    stop(daemon)
+    put_sheets("Received/kenya", "kenya")
+    drag("Received/kenya", "Approved/kenya")
+    copy_lot("Approved/kenya", "Approved/copy")
+    _ = start_daemon()
+    settle()
+    expect layout() == "Received/copy Approved/kenya"
+  })
+}
+
+test "sheets that are copied into an existing lot don't count either" with scenarios {
+  in_lab(_ => {
+    make("Received/older")
+    add_lot("kenya")
+    copy_lot("Approved/kenya", "Received/older", with_hidden_files: false)
+    settle()
+    expect layout() == "Received/older Approved/kenya"
+  })
+}
+
+test "a copy can earn its own approval, which a copy of it doesn't inherit" with scenarios {
+  in_lab(_ => {
+    add_lot("kenya")
+    copy_lot("Approved/kenya", "Received/second")
+    settle()
+    expect ask("why", "second").contains("roast.sheet is a copy of another lot's sheet")
+    put_sheets("Received/second", "second")
+    settle()
+    copy_lot("Approved/second", "Approved/third")
+    settle()
+    expect layout() == "Received/third Approved/kenya Approved/second"
+
+    // One sheet can't serve both, and the original has the first claim on it.
+    put("Approved/kenya/moisture.sheet", text_of("Approved/second/moisture.sheet"))
+    settle()
+    expect layout() == "Received/third Cupped/second Approved/kenya"
+  })
+}
+
+test "two lots may happen to have the same moisture sheet" with scenarios {
+  in_lab(_ => {
+    add_lot("kenya")
+    make("Received/peru")
+    put_sheets("Received/peru", "peru")
+    put("Received/peru/moisture.sheet", text_of("Approved/kenya/moisture.sheet"))
+    settle()
+    expect layout() == "Approved/kenya Approved/peru"
+  })
+}
