@@ -3,12 +3,32 @@ import error
 import io
 import tasks
 import ./folders
+import ./journal { Journal }
 import ./questions
 import ./socket { Server }
 import ./tracker { Tracker }
+import ./watcher
 
 // Watches a lab until the task is canceled.
 pub fn run(path: Path) {
+  // The daemon has no way to remove or replace a grader's file. Beyond its journal, its fence and
+  // its socket, all that it can do is make new names, by calls that fail if the name is taken.
+  claim never uses files except [
+    files.read,
+    io.Folder.open_to_edit,
+    io.Folder.lock,
+    io.Folder.make_folders,
+    io.Folder.rename_new,
+    io.Folder.save_new,
+    io.Folder.create_new,
+    io.Folder.sync,
+    io.File.close,
+    Journal.open,
+    Journal.save,
+    watcher.touch_fence,
+    Server.listen,
+  ]
+
   top = io.Folder.open_to_edit(path)
 
   // The system releases the lock however this process ends, so it's never left stale.

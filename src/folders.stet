@@ -200,11 +200,10 @@ pub fn leave_note(top: io.Folder, lot: FolderId, place: Place, text: Str) -> Boo
     attempt += 1
     name = "{numbered("RETURNED", attempt)}.txt"
     if folder.stat(name) is some(taken) {
-      if taken.kind == :file and taken.size == text.size and folder.read(name) == text.bytes {
-        return true
-      }
-
-      continue
+      is_ours = taken.kind == :file and taken.size == text.size and folder.read(name) == text.bytes
+      if not is_ours { continue }
+      folder.sync()  // The earlier attempt may have failed before its name was durable.
+      return true
     }
 
     folder.save_new(name, text) catch io.Error { reason: :exists, .. } { continue }

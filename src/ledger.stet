@@ -52,7 +52,8 @@ pub data Entry { at: Moment, lot: LotId, basis: Basis, event: Event }
 
 pub Entry is Json
 
-// The explanation that a returned lot is owed.
+// The explanation that a returned lot is owed. It has the time of the plan and not of the move, so
+// that it reads the same after a crash, and isn't left twice.
 pub data Note { at: Moment, from: Place, to: Place, reasons: List<Text> }
 
 pub data Lot {
@@ -72,6 +73,7 @@ pub data Lot {
   // A grader moved it back, so it doesn't advance by itself until one of its sheets changes.
   is_held: Bool = false,
   plan: Plan? = none,
+  planned_at: Moment = Moment.epoch(),
   owed_note: Note? = none,
   history: List<Entry> = [],
 }
@@ -121,11 +123,11 @@ pub fn Lot.apply(edit self, entry: Entry) {
       _ = @sheets.swap_remove(name)
       @is_held = false
     }
-    :planned(plan) => @plan = plan
+    :planned(plan) => (@plan, @planned_at) = (plan, entry.at)
     :abandoned => @plan = none
     :carried_out(plan, place) => {
       if plan.is_return() {
-        @owed_note = Note { at: entry.at, from: @place, to: place, reasons: plan.reasons }
+        @owed_note = Note { at: @planned_at, from: @place, to: place, reasons: plan.reasons }
       }
 
       (@place, @stage, @plan, @has_left) = (place, place.stage, none, false)

@@ -17,8 +17,11 @@ fn is_skipped(path: [u8], _is_folder: Bool) -> Bool {
   not (is_in_stage or [rules_file, journal.own_folder, fence].any(name => name.bytes == path))
 }
 
+// Closing a file that was open for writing is reported, and works even on a full disk.
+pub fn touch_fence(top: io.Folder, create: Bool) { top.open_to_write(fence, create).close() }
+
 pub fn Watcher.start(path: Path, top: io.Folder) -> Watcher {
-  _ = top.open_to_write(fence)
+  touch_fence(top, create: true)
   Watcher { tree: file_watch.watch_tree_filtered(path, [], is_skipped) }
 }
 
@@ -30,11 +33,7 @@ pub fn Watcher.wait(edit self, timeout: Duration) -> List<unix.Change> {
 // Passes on every change that was made before this call. Reports come in order, so it touches a
 // file of its own and reads until that's reported, or until reports are lost.
 pub fn Watcher.catch_up(edit self, top: io.Folder, handle: fn(unix.Change)) {
-  file = top.open_to_write(fence, create: false) catch io.Error { reason: :missing, .. } {
-    fail Damage.changed
-  }
-
-  file.close()
+  touch_fence(top, create: false) catch io.Error { reason: :missing, .. } { fail Damage.changed }
   deadline = Clock.monotonic() + fence_timeout
   var has_caught_up = false
   while not has_caught_up {

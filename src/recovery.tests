@@ -1,0 +1,176 @@
+// What happens after downtime, and when a crash or a grader interrupts the daemon.
+import file_details
+import sim
+import server/scenarios { HostProcess, set_disk_fault, wait }
+import ./fake_births { FakeBirths }
+import ./folders { Births }
+import ./scene {
+  add_lot, ask, delete, drag, in_lab, layout, make, moves_of, on_disk, put, put_sheets, settle,
+  start_daemon, stop, text_of,
+}
+
+with Births = FakeBirths {}
+
+test "what happened during downtime is reconstructed, judged and marked as inferred"
+    with scenarios {
+  in_lab(daemon => {
+    for name in ["a", "b", "c"] { make("Received/{name}") }
+    settle()
+    daemon.signal(each(:term, :kill))
+    _ = daemon.wait_for_exit(10s)
+    put_sheets("Received/a", "a")
+    drag("Received/a", "Approved/kenya")
+    drag("Received/b", "Approved/b")
+    delete("Received/c")
+    _ = start_daemon()
+    settle()
+
+    expect layout() == "Received/b Approved/kenya"
+    expect ask("history", "kenya")
+      .lines()[2..]
+      .all(line => line.contains("[inferred after downtime]"))
+    expect moves_of("kenya").last()
+      == "[inferred after downtime] accepted, as it could have gone Received -> Roasted -> Cupped -> Approved"
+    expect moves_of("b")[1] == "[inferred after downtime] moved from Received/b to Approved/b"
+    expect moves_of("c").last() == "[inferred after downtime] left the lab from Received/c"
+  })
+}
+
+test "two lots that swapped names during downtime keep their own histories" with scenarios {
+  in_lab(daemon => {
+    add_lot("kenya")
+    add_lot("peru", second_score: "80")
+    stop(daemon)
+    drag("Approved/kenya", "spare")
+    drag("Cupped/peru", "Approved/kenya")
+    drag("spare", "Approved/peru")
+    _ = start_daemon()
+    settle()
+    expect layout() == "Cupped/kenya Approved/peru" and ask("why", "L1").starts_with("L1 \"peru\"")
+  })
+}
+
+test "a restart with nothing changed adds nothing to a history" with scenarios {
+  in_lab(daemon => {
+    add_lot("kenya")
+    before = ask("history", "kenya")
+    stop(daemon)
+    _ = start_daemon()
+    wait(6m)
+    expect ask("history", "kenya") == before
+  })
+}
+
+test "the audit finds a sheet that was changed through a hard link" with scenarios {
+  in_lab(_ => {
+    add_lot("kenya")
+    on_disk(top => {
+      file_details.make_hard_link_in(top, "Approved/kenya/moisture.sheet", "elsewhere")
+      wait(10s)
+      top.open_to_write("elsewhere").add("9")
+    })
+
+    wait(6m)
+    expect layout() == "Cupped/kenya"
+  })
+}
+
+test "a stage's folder may be renamed away and brought back" with scenarios {
+  in_lab(_ => {
+    add_lot("kenya")
+    drag("Approved", "Old")
+    settle()
+    drag("Old/kenya", "Approved/kenya")
+    settle()
+    expect layout() == "Approved/kenya"
+    expect moves_of("kenya").has("[inferred from the folders] left the lab from Approved/kenya")
+  })
+}
+
+test "with a full disk, nothing is moved until it can be recorded" with scenarios {
+  in_lab(_ => {
+    add_lot("peru", second_score: "80")
+    drag("Cupped/peru", "Approved/peru")
+    set_disk_fault(:full)
+    settle()
+    expect layout() == "Approved/peru" and ask("why", "peru").contains("The daemon is held up")
+    set_disk_fault(:ok)
+    settle()
+    expect layout() == "Cupped/peru" and text_of("Cupped/peru/RETURNED.txt").contains("spread")
+  })
+}
+
+// Leaves a lot in Approved that doesn't belong there, with another lot in its old place.
+fn drag_illegally() {
+  add_lot("peru", second_score: "80")
+  put("Cupped/peru/notes.txt", "first")
+  drag("Cupped/peru", "Approved/peru")
+  make("Cupped/peru")
+  put("Cupped/peru/notes.txt", "second")
+}
+
+fn restart_if_dead(daemon: HostProcess) {
+  wait(10s)  // One that was told to stop finishes its round first.
+  if daemon.exit_code() is not none { _ = start_daemon() }
+  wait(30s)
+}
+
+test "whatever fails, a return loses nothing, and has one note and one entry" with scenarios {
+  set_time_limit(120s)
+  in_lab(daemon => {
+    drag_illegally()
+    simulate(() => wait(5s))
+    restart_if_dead(daemon)
+
+    lot = if layout() == "Received/peru Cupped/peru" { "Cupped/peru" } else { "Cupped/peru (2)" }
+    expect layout() == "Received/peru {lot}"
+    expect text_of("{lot}/notes.txt") == "first" and text_of("Received/peru/notes.txt") == "second"
+    expect on_disk(top => top.list_names(lot)).filter(name => name.starts_with("RETURNED"))
+      == ["RETURNED.txt"]
+    expect moves_of("L1").count(line => line.ends_with("returned to {lot}")) == 1
+    expect moves_of("L1").count(line => line.contains("moved from")) == 1
+  })
+}
+
+test "whatever fails, a lot that qualifies is advanced once" with scenarios {
+  set_time_limit(120s)
+  in_lab(daemon => {
+    make("Received/kenya")
+    put_sheets("Received/kenya", "kenya")
+    simulate(() => wait(8s))
+    restart_if_dead(daemon)
+    expect layout() == "Approved/kenya"
+    expect moves_of("kenya").size == 4
+      and moves_of("kenya")[1..].all(line => line.contains("advanced"))
+  })
+}
+
+test "a drag at any point of a return loses nothing, and moves no other lot" with scenarios {
+  set_time_limit(120s)
+  in_lab(_ => {
+    add_lot("kenya")
+    add_lot("peru", second_score: "80")
+    drag("Cupped/peru", "Approved/peru")
+    operation = each(1..=120)
+    (_, dragged) = sim.pause_at_file_operation(
+      operation,
+      1m,
+      () => wait(3s),
+      _ => {
+        // The good lot takes the bad one's name, which the daemon may be just about to use.
+        from = if layout().contains("Cupped") { "Cupped/peru" } else { "Approved/peru" }
+        drag(from, "Received/cusco")
+        drag("Approved/kenya", "Approved/peru")
+      },
+    )
+
+    if operation == 120 { expect dragged is none }  // So no operation was left out.
+    if dragged is none { return }
+    settle()
+    expect layout() == "Cupped/cusco Approved/peru"
+    expect text_of("Approved/peru/roast.sheet") == "sample: kenya"
+    expect text_of("Cupped/cusco/roast.sheet") == "sample: peru"
+    expect moves_of("L1").last() == "renamed from kenya to peru"
+    expect not on_disk(top => top.exists("Approved/peru/RETURNED.txt"))
+  })
+}
