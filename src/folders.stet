@@ -74,6 +74,10 @@ fn identify(folder: io.Folder) -> FolderId {
 
 fn folder_at(top: io.Folder, place: Place) -> FolderId? { identify(try open(top, place)) }
 
+pub fn has_stray(top: io.Folder, place: Place) -> Bool {
+  not place.is_nested() and top.stat(place.in_lab()) is some(stat) and stat.kind != :folder
+}
+
 // What one look at a lot's folder found.
 pub data Sighting {
   place: Place,

@@ -80,6 +80,7 @@ pub data Lot {
 
 pub fn Lot.title(self) -> Text { "L{@id} \"{@place.name()}\"" }
 
+pub fn Lot.is_in(self, stage: Stage) -> Bool { not @has_left and @place.stage == stage }
 pub fn Lot.is_home(self) -> Bool { @place.stage == @stage and not @place.is_nested() }
 
 // Whether the daemon still has to do something to its folder.
@@ -93,19 +94,23 @@ pub fn Lot.has_sheet(self, sheet: Sheet) -> Bool {
   if sheet.flaw is none { had == sheet } else { had.flaw == sheet.flaw }
 }
 
-// Whether the event changes or takes away a number that's on record.
-pub fn Lot.is_correction(self, event: Event) -> Bool {
-  match event {
-    :sheet_saved(sheet) =>
-      sheet.flaw is none and @sheets.get(sheet.name) is some(had) and had.is_corrected_by(sheet)
-    :sheet_removed(name) =>
-      @sheets.get(name) is some(had) and had.is_corrected_by(Sheet.parse(name, ""))
-    else => false
+// If the event changes or takes away a number that's on record, returns the sheet that had it.
+pub fn Lot.corrected_sheet(self, event: Event) -> read Sheet? {
+  newer = match event {
+    :sheet_saved(sheet) if sheet.flaw is none => copy sheet
+    :sheet_removed(name) => Sheet.parse(name, "")
+    else => return none
   }
+
+  had = try @sheets.get(newer.name)
+  if had.is_corrected_by(newer) { had } else { none }
 }
 
+// Returns the lot with none of its history applied, for replaying that.
+pub fn Lot.at_start(self) -> Lot { Lot { id: @id, folder: @folder, place: @place } }
+
 pub fn Lot.apply(edit self, entry: Entry) {
-  if @is_correction(entry.event) { @is_corrected = true }
+  if @corrected_sheet(entry.event) is not none { @is_corrected = true }
   match entry.event {
     :arrived(_, place) | :moved(place) => (@place, @has_left) = (place, false)
     :left => @has_left = true

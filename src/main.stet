@@ -16,6 +16,8 @@ type Command =
   | watch(lab: cli.File)               // enforce the rules until stopped
   | history(lab: cli.File, lot: Text)  // ask what has happened to a lot, by its name or number
   | why(lab: cli.File, lot: Text)      // ask what's holding a lot up
+  | board(lab: cli.File)               // ask what every undecided lot is waiting for
+  | report(lab: cli.File)              // ask for totals, and how the graders compare
 
 Command is cli.Cli
 
@@ -45,6 +47,8 @@ fn run(command: Command) {
       _ = sockets.until_signal([:int, :term, :hup], grace, () => daemon.run(lab.path()))
     :history(lab, lot) => ask(lab.path(), "history {lot}")
     :why(lab, lot) => ask(lab.path(), "why {lot}")
+    :board(lab) => ask(lab.path(), "board")
+    :report(lab) => ask(lab.path(), "report")
   }
 }
 

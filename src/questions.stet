@@ -1,6 +1,7 @@
 // Answers graders' questions.
 import ./copies
 import ./ledger { Ledger, Lot, LotId }
+import ./reports
 import ./review
 import ./rules { Rules }
 import ./sheets { Sheet }
@@ -16,7 +17,9 @@ pub fn answer(lab: Tracker, question: Str) -> Answer {
   text = match question.trim_suffix("\r").cut(' ') {
     ("history", some(name)) => wording.history(book.lot(find(book, name)))
     ("why", some(name)) => why(lab, book.lot(find(book, name)))
-    else => fail Unanswerable { reason: "ask `history LOT` or `why LOT`" }
+    ("board", none) => reports.board(lab)
+    ("report", none) => reports.report(book)
+    else => fail Unanswerable { reason: "ask `history LOT`, `why LOT`, `board` or `report`" }
   } catch Unanswerable { reason } {
     return :refused(safe(reason))
   }

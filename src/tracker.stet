@@ -72,6 +72,8 @@ pub fn Tracker.start(path: Path, take top: io.Folder) -> Tracker {
 
 fn Tracker.timing(self) -> Timing { @lab_rules.in_force.timing }
 
+pub fn Tracker.unchecked_count(self) -> Int { @waiting.pending.size + @missing.size }
+
 // Waits for changes, until there's work to do or the task is canceled.
 pub fn Tracker.wait(edit self) {
   var until = min(@next_scan, @next_reload else @next_scan)
@@ -197,6 +199,11 @@ fn Tracker.review_places(edit self, places: [Place], started: MonotonicTime) -> 
     if sighting is some(found) {
       reviewed.push(@review_lot(found, pending, started) else continue)
     } else {
+      // A link in Approved looks like an approved lot, so the board points it out.
+      if not place.path.starts_with(".") and folders.has_stray(@top, place) {
+        @troubles[place] = "{place.in_lab()} isn't a folder, so it isn't a lot"
+      }
+
       @waiting.finish(place)
     }
   }

@@ -33,7 +33,7 @@ pub fn entry_line(before: Lot, entry: Entry) -> Text? {
 }
 
 fn describe(before: Lot, entry: Entry) -> Text? {
-  correction = if before.is_correction(entry.event) { "correction: " } else { "" }
+  correction = if before.corrected_sheet(entry.event) is not none { "correction: " } else { "" }
   match entry.event {
     :arrived(_, place) => "arrived as {place.in_lab()}"
     :moved(place) => describe_move(before, place)
@@ -92,7 +92,7 @@ fn list_fields(fields: [Field]) -> Text {
 
 pub fn history(lot: Lot) -> Text {
   var text = "{safe(lot.title())} (times are UTC, as of when each thing was recorded)\n"
-  var replayed = Lot { id: lot.id, folder: lot.folder, place: lot.place }
+  var replayed = lot.at_start()
   for entry in lot.history {
     if entry_line(replayed, entry) is some(line) { text.add("{clock_time(entry.at)}  {line}\n") }
     replayed.apply(entry)

@@ -1,0 +1,66 @@
+import server/scenarios
+import ./fake_births { FakeBirths }
+import ./folders { Births }
+import ./scene { add_lot, ask, copy_lot, delete, drag, in_lab, make, put, settle }
+
+with Births = FakeBirths {}
+
+test "the board shows what each undecided lot is waiting for" with scenarios {
+  in_lab(_ => {
+    add_lot("kenya")
+    add_lot("peru")
+    drag("Approved/peru", "Cupped/peru")
+    make("Received/java")
+    settle()
+    expect ask("board") == """
+      Received 1, Roasted 0, Cupped 1, Approved 1, Rejected 0
+
+      Received  L3  java  needs 1 roast sheet, but there's no roast sheet
+      Cupped    L2  peru  waiting for a grader to drag it
+
+      """
+  })
+}
+
+test "the board warns of broken rules and stray files until they're mended" with scenarios {
+  in_lab(_ => {
+    put("Approved/kenya.zip", "")
+    delete("rules.txt")
+    settle()
+    expect ask("board").lines()[1..] == [
+      "! the last good rules are in force, because of rules.txt: no such file or folder",
+      "! Approved/kenya.zip isn't a folder, so it isn't a lot",
+    ]
+
+    delete("Approved/kenya.zip")
+    put("rules.txt", "approval\nneed 1 cupping sheet")
+    settle()
+    expect ask("board").lines().size == 1
+  })
+}
+
+test "the report sums up the histories, and compares the graders" with scenarios {
+  in_lab(_ => {
+    add_lot("kenya")
+    add_lot("peru")
+    copy_lot("Approved/kenya", "Approved/copy")
+    put("Approved/peru/cupping-bo.sheet", "grader: BO\nscore: 80")
+    settle()
+    expect ask("report") == """
+      Lots                     3
+      Approved                 1
+      Rejected                 0
+      Median time to decide  4 s
+      Returns                  2
+      Approvals withdrawn      1
+      Corrections              1
+      Copies                   1
+      Inferred entries         1
+
+      Grader  Scores  Average  Against others  Corrections
+      Ann          2    84.00            1.50            0
+      Bo           2    82.50           -1.50            1
+
+      """
+  })
+}
