@@ -2,6 +2,7 @@
 import cli
 import io
 import sockets
+import ./busy_lab
 import ./daemon
 import ./folders
 import ./rulebook
@@ -11,13 +12,14 @@ import ./watcher { rules_file }
 
 // Tracks coffee lots as graders drag their folders from stage to stage.
 type Command =
-  | init(lab: cli.File)                // make the stage folders and a sample rules.txt
-  | check(lab: cli.File)               // look for mistakes in rules.txt
-  | watch(lab: cli.File)               // enforce the rules until stopped
+  | init(lab: cli.File)  // make the stage folders and a sample rules.txt
+  | check(lab: cli.File)  // look for mistakes in rules.txt
+  | watch(lab: cli.File)  // enforce the rules until stopped
   | history(lab: cli.File, lot: Text)  // ask what has happened to a lot, by its name or number
-  | why(lab: cli.File, lot: Text)      // ask what's holding a lot up
-  | board(lab: cli.File)               // ask what every undecided lot is waiting for
-  | report(lab: cli.File)              // ask for totals, and how the graders compare
+  | why(lab: cli.File, lot: Text)  // ask what's holding a lot up
+  | board(lab: cli.File)  // ask what every undecided lot is waiting for
+  | report(lab: cli.File)  // ask for totals, and how the graders compare
+  | simulate(lab: cli.File, busy_lab.Options)  // run a busy lab in a new folder, and check it
 
 Command is cli.Cli
 
@@ -37,7 +39,8 @@ fn check_rules(path: Path) {
   Console.print("rules.txt is fine: {moves}, and {needs} for approval.")
 }
 
-fn ask(path: Path, question: Str) { io.with_stdout(add => add(socket.ask(path, question))) }
+fn print(text: Str) { io.with_stdout(add => add(text)) }
+fn ask(path: Path, question: Str) { print(socket.ask(path, question)) }
 
 fn run(command: Command) {
   match command {
@@ -49,6 +52,7 @@ fn run(command: Command) {
     :why(lab, lot) => ask(lab.path(), "why {lot}")
     :board(lab) => ask(lab.path(), "board")
     :report(lab) => ask(lab.path(), "report")
+    :simulate(lab, options) => print(busy_lab.run(lab.path(), options))
   }
 }
 
