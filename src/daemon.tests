@@ -1,3 +1,4 @@
+import file_details
 import server/scenarios { run_command, wait }
 import ./fake_births { FakeBirths }
 import ./folders { Births }
@@ -129,5 +130,23 @@ test "a lab has one daemon, and a daemon needs a lab" with scenarios {
   in_lab(_ => {
     expect run_command("watch lab").stderr == "lots: another daemon is watching this lab\n"
     expect run_command("watch lab/Received").stderr.contains("run `lots init`")
+  })
+}
+
+test "touching a stage's folder doesn't excuse a shortcut" with scenarios {
+  in_lab(_ => {
+    make("Received/kenya")
+    scene.put_sheets("Received/kenya", "kenya")
+    drag("Received/kenya", "Approved/kenya")
+    on_disk(top => file_details.set_metadata(top, "Approved", mode: 0o775))
+    settle()
+    expect text_of("Approved/kenya/RETURNED.txt").contains("can't go from Received to Approved")
+  })
+}
+
+test "the daemon stops if its journal is taken away" with scenarios {
+  in_lab(daemon => {
+    drag(".lots", "old")
+    expect daemon.wait_for_exit(10s) == 1 and daemon.stderr().contains("moved or removed")
   })
 }

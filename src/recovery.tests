@@ -1,7 +1,6 @@
 // What happens after downtime, and when a crash or a grader interrupts the daemon.
-import file_details
 import sim
-import server/scenarios { HostProcess, set_disk_fault, wait }
+import server/scenarios { HostProcess, main_host, set_disk_fault, wait }
 import ./fake_births { FakeBirths }
 import ./folders { Births }
 import ./scene {
@@ -61,17 +60,18 @@ test "a restart with nothing changed adds nothing to a history" with scenarios {
   })
 }
 
-test "the audit finds a sheet that was changed through a hard link" with scenarios {
+test "the audit finds a sheet whose change was never reported" with scenarios {
   in_lab(_ => {
     add_lot("kenya")
-    on_disk(top => {
-      file_details.make_hard_link_in(top, "Approved/kenya/moisture.sheet", "elsewhere")
-      wait(10s)
-      top.open_to_write("elsewhere").add("9")
+    main_host().edit_disk(disk => {
+      disk.files["lab/Approved/kenya/moisture.sheet"] = "sample: kenya\npercent: 119".bytes
     })
 
     wait(6m)
     expect layout() == "Cupped/kenya"
+    expect moves_of("kenya").has(
+      "[inferred from the folders] correction: moisture.sheet changed: percent 11 -> percent 119"
+    )
   })
 }
 

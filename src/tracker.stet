@@ -20,11 +20,10 @@ import ./wording
 const round_size = 64
 const retry_delay = 5s
 
-// The lab's folder was moved or removed.
 pub data LabGone {}
 
 pub LabGone is Shown {
-  fn text(self) -> LogLine { "the lab's folder was moved or removed" }
+  fn text(self) -> LogLine { "the lab's folder, or its .lots, was moved or removed" }
 }
 
 pub unique type Tracker {
@@ -89,13 +88,14 @@ pub fn Tracker.wait(edit self) {
 fn Tracker.observe(edit self, change: unix.Change) {
   now = Clock.monotonic()
   name = system.decode_file_name(change.name)
-  if change.kind is :watch_ended {
+  is_own_folder_gone = name == journal.own_folder and change.kind is :removed | :moved_away
+  if change.kind is :watch_ended or is_own_folder_gone {
     @is_lab_gone = true
   } else if change.kind is :events_lost {
     Log.line("the watch lost some changes, so every folder will be compared with the journal")
     @note_gap(:overflow)
   } else if Stage.of_folder(name) is not none {
-    @note_gap(:unreported)
+    if change.kind is :metadata_changed { @next_scan = now } else { @note_gap(:unreported) }
   } else if name == watcher.rules_file {
     @next_reload = now + @timing().settle
   } else {
@@ -105,7 +105,7 @@ fn Tracker.observe(edit self, change: unix.Change) {
 
 fn Tracker.note_gap(edit self, cause: Cause) {
   now = Clock.monotonic()
-  for lot in @log.book.lots { _ = @unverified.get_or_insert(lot.id, cause) }
+  for lot in @log.book.lots { @unverified[lot.id] = cause }
   @waiting.forget_reports(now)
   (@latest_cause, @next_scan, @next_reload) = (cause, now, now + @timing().settle)
 }
@@ -312,6 +312,7 @@ fn Tracker.record_event(edit self, lot: LotId, event: Event, basis: Basis = :see
 
 // A lot has left only if a search of the whole lab misses it while no folder is moving.
 fn Tracker.search_for_missing(edit self, now: MonotonicTime) {
+  @next_search = now + @timing().patience  // A search that keeps failing mustn't hold up the rest.
   changes_before = @waiting.folder_changes
   found = folders.search(@top, @missing.keys().map(id => @log.book.lot(id).folder))
   @catch_up()
@@ -321,11 +322,8 @@ fn Tracker.search_for_missing(edit self, now: MonotonicTime) {
       @waiting.mark(place, now)
     } else if @waiting.folder_changes == changes_before {
       basis = @missing.swap_remove(id) else panic("it's one of the keys")
-      @record_event(
-        id,
-        :left,
-        if @unverified.swap_remove(id) is some(cause) { cause } else { basis },
-      )
+      gap = @unverified.swap_remove(id)
+      @record_event(id, :left, if gap is some(cause) { cause } else { basis })
     }
   }
 }

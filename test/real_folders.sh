@@ -86,6 +86,15 @@ start
 test -f lab/Received/cusco/RETURNED.txt
 history_has cusco '[inferred after downtime] arrived as Approved/cusco'
 
+echo "The audit finds a sheet that was changed through a hard link outside the lab."
+ln lab/Approved/kenya/cupping-bo.sheet elsewhere
+sed -i 's/^audit .*/audit 3s/' lab/rules.txt
+sleep 1
+eventually is_idle
+printf 'grader: Bo\nscore: 60\n' > elsewhere
+eventually history_has kenya '[inferred from the folders] correction: cupping-bo.sheet'
+eventually test -d lab/Cupped/kenya
+
 echo "The daemon stops cleanly on SIGTERM, and with an error if its lab goes."
 kill -TERM $daemon
 wait $daemon
