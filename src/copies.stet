@@ -58,6 +58,10 @@ spec fn is_inherited(book: Ledger, lot: Lot, sheet: Sheet) -> Bool {
 pub fn judged_sheets(book: Ledger, lot: Lot) -> List<Sheet> {
   claim every sheet in result { sheet.flaw is not none or not is_inherited(book, lot, sheet) }
 
+  // No sheet is dropped, and a lot that isn't a copy is judged on its sheets as they are.
+  claim result.size == lot.sheets.size
+  claim if lot.originals.is_empty() { result == lot.sheet_list() }
+
   lot.sheet_list().map(sheet => {
     is_copied = lot.originals.any(id => book.lot(id).digests.has(sheet.digest))
     if is_copied and sheet.flaw is none { Sheet { ..sheet, flaw: :copied } } else { sheet }

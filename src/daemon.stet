@@ -29,6 +29,9 @@ pub fn run(path: Path) {
     Server.listen,
   ]
 
+  // Every move goes through the one function that saves the journal first.
+  claim never uses io.Folder.rename_new except [Tracker.carry_out]
+
   top = io.Folder.open_to_edit(path)
 
   // The system releases the lock however this process ends, so it's never left stale.

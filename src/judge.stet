@@ -22,8 +22,10 @@ pub fn judge(lab_rules: Rules, start: Stage, stops: [Stop], lot_sheets: [Sheet])
     lab_rules.approval.size > 0 and all_met(lab_rules.approval, lot_sheets)
   }
 
-  // An approval that still holds is never taken from a lot that nobody has moved.
-  claim if stops.is_empty() and start == :approved and lab_rules.approves(lot_sheets) {
+  // An approval that still holds is never taken from a lot that hasn't left Approved.
+  claim if start == :approved
+      and stops.all(stop => stop.stage == :approved)
+      and lab_rules.approves(lot_sheets) {
     result.home == :approved
   }
 
@@ -42,7 +44,7 @@ pub fn judge(lab_rules: Rules, start: Stage, stops: [Stop], lot_sheets: [Sheet])
   var rulings = List<Ruling>(), reached = start
   for at, stop in stops {
     invariant rulings.size == at
-    invariant if at == 0 { reached == start }
+    invariant if every i in 0..at { stops[i].stage == start } { reached == start }
     invariant if at == 1 and stops[0].is_seen {
       reached
         == if is_permitted(lab_rules, start, stops[0].stage, lot_sheets) {
