@@ -43,7 +43,6 @@ pub fn judge(lab_rules: Rules, start: Stage, stops: [Stop], lot_sheets: [Sheet])
 
   var rulings = List<Ruling>(), reached = start
   for at, stop in stops {
-    invariant rulings.size == at
     invariant if every i in 0..at { stops[i].stage == start } { reached == start }
     invariant if at == 1 and stops[0].is_seen {
       reached
@@ -96,8 +95,6 @@ fn is_legal(lab_rules: Rules, route: [Stage], lot_sheets: [Sheet]) -> Bool {
   }
 
   for step in 1..route.size {
-    invariant every i in 1..step { is_permitted(lab_rules, route[i - 1], route[i], lot_sheets) }
-
     if not lab_rules.allows(route[step - 1], route[step], lot_sheets) { return false }
   }
 

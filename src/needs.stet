@@ -76,11 +76,7 @@ fn numbers_of(relevant: [Sheet], field: Str) -> List<Number>? {
   }
 
   var numbers = List<Number>()
-  for at, sheet in relevant {
-    invariant numbers.size == at and every i in 0..at { relevant[i].number(field) == numbers[i] }
-
-    numbers.push(try sheet.number(field))
-  }
+  for sheet in relevant { numbers.push(try sheet.number(field)) }
 
   numbers
 }
