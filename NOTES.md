@@ -14,3 +14,22 @@
 5. An illegal move is undone, with a note that says why, and a legal one is left alone.
 6. A lot is never judged on a half-saved sheet.
 7. A lot keeps its history through renames, restarts and crashes.
+
+## Other rules that a user would notice
+- Every folder directly in a stage is a lot. A file or a link there isn't, and is left alone and shown on the board.
+- A new folder in a later stage is treated as if it had been dragged there from Received.
+- A lot that's dropped into another folder in a stage is taken out again.
+- A lot that's taken out of the stages keeps its history and its stage, in case it comes back.
+- Quick drags are judged one by one, on the sheets as they are once the folder has settled.
+- If a lot's name is taken where the daemon moves it, it becomes `name (2)`. Later notes are numbered in the same way.
+- A lot that a grader sends back doesn't advance by itself until one of its sheets changes.
+- A lot that qualifies for two automatic moves makes neither.
+- A need isn't met while any sheet of its kind is unreadable or copied, lacks the field, or gives it twice.
+- A sheet is UTF-8, of up to 1 MiB. A number has a decimal point, up to 3 places and perhaps a %, and is within a billion of zero.
+- A changed sheet that's still open `patience` after it was first written to counts as unreadable, until it's closed.
+- A correction is forever: `unless corrected` doesn't apply the move again to that lot. Filling in a blank or renaming a sheet isn't one.
+- New rules apply to lots that are already approved. A rules.txt that's broken, missing or open for writing leaves the last good rules in force.
+- While the journal can't be written, nothing is moved, and the board says so.
+- The daemon refuses a journal that's damaged before its last line. A damaged last line is set aside in .lots.
+- The report's table of graders uses the fields `grader` and `score`.
+- Times are in UTC. Commands exit with 1 if they fail, and 2 for a wrong command line.
