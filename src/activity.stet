@@ -72,6 +72,14 @@ pub fn Activity.finish(edit self, place: Place) {
   if @pending.is_empty() { @departures.clear() }
 }
 
+// Asks for another look at a place that has just had one. A sheet's close may still be to come,
+// and for another user's sheet, nothing else says that it's open.
+pub fn Activity.start_over(edit self, place: Place, now: MonotonicTime) {
+  unclosed = copy @pending[place].unclosed
+  @finish(place)
+  @pending[place] = Pending { ..Pending.new(place, now), unclosed }
+}
+
 // Keeps a folder's trip to another place and back out of its trail, since no grader made it.
 pub fn Activity.disown_round_trip(edit self, place: Place, by_way_of: Place) {
   @disowned.extend([(place, by_way_of), (by_way_of, place)])

@@ -257,11 +257,14 @@ fn Tracker.review_lot(
   }
 
   id = @log.book.lot_with(folder) else panic("a review records a new lot's arrival")
-  @waiting.finish(place)
   _ = @missing.swap_remove(id)
 
   // Whatever goes wrong from here on, a lot with work left on it gets another look.
-  if @log.book.lot(id).has_work() or not unfinished.is_empty() { @waiting.mark(place, now) }
+  if @log.book.lot(id).has_work() or not unfinished.is_empty() {
+    @waiting.start_over(place, now)
+  } else {
+    @waiting.finish(place)
+  }
 
   id
 }

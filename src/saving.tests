@@ -1,0 +1,58 @@
+// Sheets that are half saved. The system says whether the daemon's own user has a file open, but
+// not whether another does, so these tests try both.
+import file_details
+import io
+import server/scenarios { main_host, wait }
+import ./fake_births { FakeBirths }
+import ./folders { Births }
+import ./scene { add_lot, ask, in_lab, layout, on_disk, settle }
+
+with Births = FakeBirths {}
+
+const daemon_user = 1000
+
+fn run_as(user: Int) { main_host().edit_disk(disk => disk.user = user) }
+
+// Opens a sheet and empties it, as a grader's editor does.
+fn begin_save(top: io.Folder, path: Str, is_another_user: Bool) -> io.File {
+  file = top.open_to_write(path)
+  run_as(0)  // Only root can give a file away, but root can also see who has it open.
+  file_details.set_metadata(file, user: if is_another_user { 1001 } else { daemon_user })
+  run_as(daemon_user)
+  expect top.is_open_for_writing(path) == if is_another_user { none } else { true }
+  if file.size() > 0 { file.resize(0) }
+  file
+}
+
+test "a save that stalls is waited for, whoever is saving" with scenarios {
+  in_lab(_ => {
+    add_lot("kenya")
+    on_disk(top => {
+      file = begin_save(top, "Approved/kenya/moisture.sheet", each(false, true))
+      file.add("percent: 1")
+      wait(30s)
+      file.add("1\n")
+    })
+
+    settle()
+    expect layout() == "Approved/kenya" and not ask("history", "kenya").contains("withdrawn")
+  })
+}
+
+test "a sheet that outlasts the daemon's patience doesn't count until it's closed" with scenarios {
+  in_lab(_ => {
+    add_lot("kenya")
+    on_disk(top => {
+      // What has been written so far would pass, and the whole of it won't.
+      file = begin_save(top, "Approved/kenya/moisture.sheet", each(false, true))
+      file.add("percent: 11")
+      wait(12m)
+      expect layout() == "Cupped/kenya"
+      expect ask("why", "kenya").contains("moisture.sheet is still being saved")
+      file.add("9\n")
+    })
+
+    settle()
+    expect ask("why", "kenya").contains("but it has 119 in moisture.sheet")
+  })
+}
