@@ -26,6 +26,10 @@ pub data Pending {
   sheet_changes: Map<Text, MonotonicTime> = Map(),
   // The sheets that have been written to, and not closed since.
   unclosed: Set<Text> = Set(),
+  // The sheets that were last reported as closed, or as arriving whole.
+  closed: Set<Text> = Set(),
+  // The number of the latest rename that took an unclosed sheet's name away.
+  unclosed_move: Int? = none,
 }
 
 fn Pending.new(place: Place, now: MonotonicTime) -> Pending {
@@ -119,8 +123,18 @@ fn Pending.observe_sheet(edit self, name: Str, change: unix.Change, now: Monoton
   if change.was_listed and not @trail.is_from_outside { return }
   @first_sheet_change = @first_sheet_change else now
   @sheet_changes[name] = now
-  if change.was_listed or change.kind is :metadata_changed { return }
-  if change.kind is :written { @unclosed.add(name) } else { @unclosed.swap_remove(name) }
+  if change.kind is :metadata_changed { return }
+  if change.was_listed { return @closed.add(name) }
+
+  (was_unclosed, _) = (@unclosed.swap_remove(name), @closed.swap_remove(name))
+  match change.kind {
+    :written => @unclosed.add(name)
+    :moved_away if was_unclosed => @unclosed_move = change.move_id
+    :moved_here if @unclosed_move == change.move_id => @unclosed.add(name)
+    :moved_here | :closed_after_write => @closed.add(name)
+    // A sheet that was just created is in neither set, since no close follows a hard link.
+    else => {}
+  }
 }
 
 fn Activity.report(edit self, place: Place, now: MonotonicTime) -> edit Pending {

@@ -84,6 +84,8 @@ pub data Sighting {
   folder: FolderId,
   sheets: List<Sheet> = [],
   open_sheets: Set<Text> = Set(),
+  // The sheets that may be open for all that the system can tell, and when each was last written.
+  doubtful_sheets: Map<Text, Moment> = Map(),
   tags: List<Text> = [],
 }
 
@@ -97,7 +99,12 @@ pub fn look(top: io.Folder, place: Place, unclosed: Set<Text>) -> Sighting? {
     if not sheets.is_sheet_name(name) { continue }
     sheet = read_sheet(folder, name) else continue
     if sheet.flaw is none or sheet.flaw is some(:not_text) {
-      if folder.is_open_for_writing(name) else unclosed.has(name) { sighting.open_sheets.add(name) }
+      is_open = folder.is_open_for_writing(name)
+      if is_open else unclosed.has(name) {
+        sighting.open_sheets.add(name)
+      } else if is_open is none and folder.stat(name) is some(stat) {
+        sighting.doubtful_sheets[name] = stat.modified.moment()
+      }
     }
 
     sighting.sheets.push(sheet)

@@ -32,6 +32,23 @@ pub fn unfinished_sheets(book: Ledger, sighting: Sighting, unsettled: [Text]) ->
   names
 }
 
+// Whether a changed sheet was written after `since`, and neither the system nor the watch can say
+// that it has been closed.
+pub fn has_doubtful_save(
+  book: Ledger,
+  sighting: Sighting,
+  closed: Set<Text>,
+  since: Moment,
+) -> Bool {
+  known = book.lot_with(sighting.folder)
+  sighting.sheets.any(sheet => {
+    sighting.doubtful_sheets.get(sheet.name) is some(written)
+      and written > since
+      and not closed.has(sheet.name)
+      and not (known is some(id) and book.lot(id).has_sheet(sheet))
+  })
+}
+
 data Hop { place: Place, basis: Basis }
 
 // Returns the moves that took a folder from where the ledger has it to the end of its trail.

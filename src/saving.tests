@@ -5,7 +5,7 @@ import io
 import server/scenarios { main_host, wait }
 import ./fake_births { FakeBirths }
 import ./folders { Births }
-import ./scene { add_lot, ask, in_lab, layout, on_disk, settle }
+import ./scene { add_lot, ask, drag, in_lab, layout, on_disk, put, settle, start_daemon, stop }
 
 with Births = FakeBirths {}
 
@@ -54,5 +54,70 @@ test "a sheet that outlasts the daemon's patience doesn't count until it's close
 
     settle()
     expect ask("why", "kenya").contains("but it has 119 in moisture.sheet")
+  })
+}
+
+test "a save is waited for through a drag or a rename" with scenarios {
+  in_lab(_ => {
+    add_lot("kenya")
+    on_disk(top => {
+      file = begin_save(top, "Approved/kenya/moisture.sheet", each(false, true))
+      file.add("percent: 1")
+      if each(true, false) {
+        drag("Approved/kenya", "Approved/nyeri")
+      } else {
+        drag("Approved/kenya/moisture.sheet", "Approved/kenya/moisture-2.sheet")
+      }
+
+      wait(30s)
+      file.add("1\n")
+    })
+
+    settle()
+    expect layout().starts_with("Approved/") and not ask("history", "L1").contains("withdrawn")
+  })
+}
+
+test "a new sheet is waited for before its first word is written" with scenarios {
+  in_lab(_ => {
+    add_lot("kenya")
+    on_disk(top => {
+      file = begin_save(top, "Approved/kenya/moisture-2.sheet", each(false, true))
+      wait(30s)
+      file.add("percent: 11.5\n")
+    })
+
+    settle()
+    expect layout() == "Approved/kenya" and not ask("history", "kenya").contains("withdrawn")
+  })
+}
+
+test "a save that began while nobody was watching is waited for" with scenarios {
+  in_lab(daemon => {
+    add_lot("kenya")
+    stop(daemon)
+    on_disk(top => {
+      file = begin_save(top, "Approved/kenya/moisture.sheet", each(false, true))
+      file.add("percent: 1")
+      _ = start_daemon()
+      wait(30s)
+      file.add("1\n")
+    })
+
+    settle()
+    expect layout() == "Approved/kenya" and not ask("history", "kenya").contains("withdrawn")
+  })
+}
+
+test "another user's finished save is judged, and promptly unless it may be open" with scenarios {
+  in_lab(daemon => {
+    add_lot("kenya")
+    (downtime, delay) = each((0s, 15s), (2m, 15s), (1s, 75s))
+    if downtime > 0s { stop(daemon) }
+    on_disk(top => begin_save(top, "Approved/kenya/moisture.sheet", true).add("percent: 14"))
+    wait(downtime)
+    if downtime > 0s { _ = start_daemon() }
+    wait(delay)
+    expect layout() == "Cupped/kenya" and ask("why", "kenya").contains("it has 14 in")
   })
 }

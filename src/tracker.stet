@@ -231,7 +231,14 @@ fn Tracker.review_lot(
   known = @log.book.lot_with(folder)
   unfinished =
     review.unfinished_sheets(@log.book, sighting, pending.unsettled_sheets(now, @timing()))
-  is_early = not unfinished.is_empty() or (known is none and @is_ahead_of_original(sighting))
+  is_early = not unfinished.is_empty()
+    or review.has_doubtful_save(
+      @log.book,
+      sighting,
+      pending.closed,
+      Clock.now() - @timing().patience,
+    )
+    or (known is none and @is_ahead_of_original(sighting))
   if is_early and pending.waits_for_sheets(now, @timing()) {
     @waiting.postpone(place, now + @timing().settle)
     return none
