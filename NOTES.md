@@ -5,7 +5,7 @@
 - **Is a lab that was restored from a backup, or moved to another disk, a set of copies?** Nothing tells it from one, so we say yes: its lots go back to Received and need fresh sheets. To keep them, start a new journal by moving `.lots` aside, and each lot is judged again on its sheets.
 - **Are two lots with word-for-word the same passing sheets a copy?** We say yes, since a copy can be made without its hidden files. A sample code or a date on one sheet tells them apart.
 - **What if a lot took a shortcut while nobody was watching?** It gets the benefit of the doubt, if its sheets allow some route of legal moves. The same drag is refused when it's seen.
-- **Is another user's sheet finished, if the watch missed its save?** Linux won't say whether it's open, and after downtime or an overflow its close may never be reported. We wait until it has gone unwritten for `patience`, and then take it as finished. So rule 6 can be broken by a save that stalls for longer than that across a gap. It can't if the daemon runs as root, or as the sheets' owner.
+- **Is another user's sheet finished, if the watch missed its save?** Linux won't say whether it's open, and after downtime or an overflow its close may never be reported. We wait until it has gone unwritten for `patience`, and then take it as finished. So rule 6 can be broken by a save that stalls for longer than that across a gap. It can't if the daemon runs as root, or as the sheets' owner. Across a gap, another user's rules.txt is taken as finished at once.
 
 ## Rules that must always hold
 1. A lot stays in Approved only if its sheets satisfy the rules.

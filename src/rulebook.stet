@@ -13,16 +13,22 @@ pub BadRules is Shown {
   fn text(self) -> LogLine { "rules.txt: {system.unquoted_line(@problem)}" }
 }
 
-// Returns the file's text, and the rules in it.
-pub fn read(top: io.Folder) -> (Text, Rules) {
+// Returns the file's text, and the rules in it. The system can't say whether another user has it
+// open, so then we go by `is_unclosed`.
+pub fn read(top: io.Folder, is_unclosed: Bool = false) -> (Text, Rules) {
   // Half a file can make sense, and have a need missing.
   is_open = top.is_open_for_writing(rules_file) catch e { fail BadRules { problem: "{e.reason}" } }
-  if is_open == true { fail BadRules { problem: "it's still open for writing" } }
+  if is_open else is_unclosed { fail BadRules { problem: "it's still open for writing" } }
   text = top.read_text(rules_file) catch e { fail BadRules { problem: "{e.reason}" } }
   (text, rules_language.parse(text) catch e { fail BadRules { problem: "{e}" } })
 }
 
-pub data Rulebook { in_force: Rules, problem: BadRules? = none }
+pub data Rulebook {
+  in_force: Rules,
+  problem: BadRules? = none,
+  // The last that the watch reported of the file was a write.
+  is_unclosed: Bool = false,
+}
 
 pub fn Rulebook.open(top: io.Folder, edit log: Journal) -> Rulebook {
   last_good: Rules? = if log.rules_text is some(text) {
@@ -38,7 +44,7 @@ pub fn Rulebook.open(top: io.Folder, edit log: Journal) -> Rulebook {
 
 // Returns whether the rules have changed.
 pub fn Rulebook.reload(edit self, top: io.Folder, edit log: Journal) -> Bool {
-  (text, parsed) = read(top) catch e {
+  (text, parsed) = read(top, @is_unclosed) catch e {
     if @problem != e { Log.line("{e} (the last good rules stay in force)") }
     @problem = e
     return false

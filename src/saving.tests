@@ -1,11 +1,11 @@
-// Sheets that are half saved. The system says whether the daemon's own user has a file open, but
+// Files that are half saved. The system says whether the daemon's own user has a file open, but
 // not whether another does, so these tests try both.
 import file_details
 import io
 import server/scenarios { main_host, wait }
 import ./fake_births { FakeBirths }
 import ./folders { Births }
-import ./scene { add_lot, ask, drag, in_lab, layout, on_disk, put, settle, start_daemon, stop }
+import ./scene { add_lot, ask, drag, in_lab, layout, on_disk, settle, start_daemon, stop, text_of }
 
 with Births = FakeBirths {}
 
@@ -13,7 +13,7 @@ const daemon_user = 1000
 
 fn run_as(user: Int) { main_host().edit_disk(disk => disk.user = user) }
 
-// Opens a sheet and empties it, as a grader's editor does.
+// Opens a file and empties it, as a grader's editor does.
 fn begin_save(top: io.Folder, path: Str, is_another_user: Bool) -> io.File {
   file = top.open_to_write(path)
   run_as(0)  // Only root can give a file away, but root can also see who has it open.
@@ -119,5 +119,22 @@ test "another user's finished save is judged, and promptly unless it may be open
     if downtime > 0s { _ = start_daemon() }
     wait(delay)
     expect layout() == "Cupped/kenya" and ask("why", "kenya").contains("it has 14 in")
+  })
+}
+
+test "half of rules.txt is never in force, whoever is saving it" with scenarios {
+  in_lab(_ => {
+    add_lot("peru", second_score: "80")
+    rules_text = text_of("rules.txt")
+    on_disk(top => {
+      file = begin_save(top, "rules.txt", each(false, true))
+      file.add("move Cupped -> Approved automatically\napproval\nneed 1 roast sheet\n")
+      wait(6m)
+      expect layout() == "Cupped/peru" and ask("board").contains("still open for writing")
+      file.add(rules_text.replace("at most 1.5", "at most 4"))
+    })
+
+    settle()
+    expect layout() == "Approved/peru"
   })
 }

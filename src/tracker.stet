@@ -98,6 +98,7 @@ fn Tracker.observe(edit self, change: unix.Change) {
     if change.kind is :metadata_changed { @next_scan = now } else { @note_gap(:unreported) }
   } else if name == watcher.rules_file {
     @next_reload = now + @timing().settle
+    if change.kind is not :metadata_changed { @lab_rules.is_unclosed = change.kind is :written }
   } else {
     @waiting.observe(change, now)
   }
@@ -107,6 +108,7 @@ fn Tracker.note_gap(edit self, cause: Cause) {
   now = Clock.monotonic()
   for lot in @log.book.lots { @unverified[lot.id] = cause }
   @waiting.forget_reports(now)
+  @lab_rules.is_unclosed = false  // Its close may have been lost.
   (@latest_cause, @next_scan, @next_reload) = (cause, now, now + @timing().settle)
 }
 
