@@ -2,6 +2,7 @@
 
 ## Open questions about the spec
 - **May a copy earn an approval of its own?** We say yes, but only on fresh sheets. If the sheets it came with counted, it would advance to Approved by itself, which is inheriting by another name.
+- **Which sheets did a copy come with?** All that are new in the look that finds it to be a copy, since its original may have changed or gone by then. So if a lot is copied as a template and filled in while the daemon is down, those sheets don't count until a word on each is changed.
 - **Is a lab that was restored from a backup, or moved to another disk, a set of copies?** Nothing tells it from one, so we say yes: its lots go back to Received and need fresh sheets. To keep them, start a new journal by moving `.lots` aside, and each lot is judged again on its sheets.
 - **Are two lots with word-for-word the same passing sheets a copy?** We say yes, since a copy can be made without its hidden files. A sample code or a date on one sheet tells them apart.
 - **What if a lot took a shortcut while nobody was watching?** It gets the benefit of the doubt, if its sheets allow some route of legal moves. The same drag is refused when it's seen.

@@ -48,27 +48,36 @@ pub fn lookalike(book: Ledger, lab_rules: Rules, lot: Lot, fresh: [Text]) -> Lot
 }
 
 spec fn is_inherited(book: Ledger, lot: Lot, sheet: Sheet) -> Bool {
-  any id in lot.originals {
+  lot.discounted.has(sheet.digest) or any id in lot.originals {
     id <= book.lots.size and book.lots[id - 1].digests.has(sheet.digest)
   }
 }
 
-// Returns a lot's sheets as the rules see them. One that an original has ever had is flawed, and
-// not just left out, so that it can't sit in an approved lot with a bad score on it.
+// Returns a lot's sheets as the rules see them. One that it came with as a copy, or that an
+// original has ever had, is flawed, and not just left out, so that it can't sit in an approved lot
+// with a bad score on it.
 pub fn judged_sheets(book: Ledger, lot: Lot) -> List<Sheet> {
   claim every sheet in result { sheet.flaw is not none or not is_inherited(book, lot, sheet) }
 
   // No sheet is dropped, and a lot that isn't a copy is judged on its sheets as they are.
   claim result.size == lot.sheets.size
-  claim if lot.originals.is_empty() { result == lot.sheet_list() }
+  claim if lot.originals.is_empty() and lot.discounted.is_empty() { result == lot.sheet_list() }
 
   lot.sheet_list().map(sheet => {
-    is_copied = lot.originals.any(id => book.lot(id).digests.has(sheet.digest))
-    if is_copied and sheet.flaw is none { Sheet { ..sheet, flaw: :copied } } else { sheet }
+    if sheet.flaw is not none {
+      sheet
+    } else if lot.originals.any(id => book.lot(id).digests.has(sheet.digest)) {
+      Sheet { ..sheet, flaw: :copied }
+    } else if lot.discounted.has(sheet.digest) {
+      Sheet { ..sheet, flaw: :discounted }
+    } else {
+      sheet
+    }
   })
 }
 
-// A copy's approval rests on none of its originals' sheets, whatever the rules are.
+// A copy's approval rests on none of its originals' sheets, and none that it came with, whatever
+// the rules are.
 pub proof fn approval_is_never_inherited(book: Ledger, lab_rules: Rules, lot: Lot) {
   claim if lab_rules.approves(judged_sheets(book, lot)) {
     every need in lab_rules.approval {

@@ -91,3 +91,31 @@ test "two lots may happen to have the same moisture sheet" with scenarios {
     expect layout() == "Approved/kenya Approved/peru"
   })
 }
+
+test "a copy's sheets don't count, even if its original's were never on record" with scenarios {
+  in_lab(daemon => {
+    make("Received/kenya")
+    settle()
+    is_down = each(true, false)
+    if is_down { stop(daemon) }
+    put_sheets("Received/kenya", "kenya")
+    copy_lot("Received/kenya", "{each("Received", "Approved")}/copy")
+    if each(true, false) { delete("Received/kenya") } else { put_sheets("Received/kenya", "nyeri") }
+    if is_down { _ = start_daemon() }
+    settle()
+    expect layout().starts_with("Received/copy")
+    expect ask("why", "copy").contains("roast.sheet was already there when the lot was found to be")
+
+    // The journal remembers them.
+    if not is_down {
+      stop(daemon)
+      _ = start_daemon()
+      settle()
+      expect layout().starts_with("Received/copy")
+    }
+
+    put_sheets("Received/copy", "fresh")
+    settle()
+    expect layout().starts_with("Approved/copy")
+  })
+}

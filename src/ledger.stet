@@ -47,6 +47,7 @@ pub type Event =
   | carried_out(Plan, Place)
   | note_written
   | copied_from(LotId)
+  | discounted(digests: List<Text>)
 
 pub data Entry { at: Moment, lot: LotId, basis: Basis, event: Event }
 
@@ -69,6 +70,8 @@ pub data Lot {
   digests: Set<Text> = Set(),
   // The lots that it's a copy of.
   originals: List<LotId> = [],
+  // The digests of the sheets that it came with as a copy, which no original need have on record.
+  discounted: List<Text> = [],
   is_corrected: Bool = false,
   // A grader moved it back, so it doesn't advance by itself until one of its sheets changes.
   is_held: Bool = false,
@@ -139,6 +142,7 @@ pub fn Lot.apply(edit self, entry: Entry) {
     }
     :note_written => @owed_note = none
     :copied_from(original) => @originals.push(original)
+    :discounted(digests) => @discounted.extend(digests)
   }
 
   @history.push(entry)

@@ -150,6 +150,7 @@ fn Review.record_originals(
   tags: [Text],
   earlier_digests: Set<Text>,
 ) {
+  known_originals = @lot.originals.size
   for id in copies.tagged_lots(book, tags) {
     if copies.can_be_original(book, id, @lot) { @record(:copied_from(id), :tag) }
   }
@@ -159,6 +160,9 @@ fn Review.record_originals(
   while copies.lookalike(book, lab_rules, @lot, fresh) is some(id) {
     @record(:copied_from(id), :likeness)
   }
+
+  // The original may have changed or gone before its own sheets were on record.
+  if @lot.originals.size > known_originals { @record(:discounted(fresh)) }
 }
 
 // Records each move with its ruling. Returns why the lot has to be put back, if it does.

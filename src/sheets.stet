@@ -19,6 +19,7 @@ pub table Flaw | words: Str {
   not_a_file   | "isn't an ordinary file"
   denied       | "may not be read"
   copied       | "is a copy of another lot's sheet"
+  discounted   | "was already there when the lot was found to be a copy"
 }
 
 pub data Field { name: Text, value: Text }

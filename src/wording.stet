@@ -54,7 +54,7 @@ fn describe(before: Lot, entry: Entry) -> Text? {
     :carried_out(plan, place) =>
       "{if plan.is_return() { "returned" } else { "advanced automatically" }} to {place.in_lab()}"
     :copied_from(original) => "a copy of L{original}, whose sheets don't count for it"
-    :planned(_) | :abandoned | :note_written => none
+    :planned(_) | :abandoned | :note_written | :discounted(_) => none
   }
 }
 
