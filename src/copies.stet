@@ -28,8 +28,9 @@ pub fn can_be_original(book: Ledger, candidate: LotId, lot: Lot) -> Bool {
     and not book.lot(candidate).originals.has(lot.id)
 }
 
-// Catches a copy that was made without its tag. Returns a lot that has had one of the `fresh`
-// digests, and enough of the same sheets for this one to be approved on those alone.
+// Catches a copy that was made without its tag. Returns a lot that has had enough of the same
+// sheets for this one to be approved on those alone. It has to have had them all before this one
+// did, or else one of the `fresh` digests, or an original would be taken for a copy of its copy.
 pub fn lookalike(book: Ledger, lab_rules: Rules, lot: Lot, fresh: [Text]) -> LotId? {
   readable = judged_sheets(book, lot).filter(sheet => sheet.flaw is none)
 
@@ -38,13 +39,20 @@ pub fn lookalike(book: Ledger, lab_rules: Rules, lot: Lot, fresh: [Text]) -> Lot
   rarest = try by_kind.min_by(group => group.sum(sheet => book.lots_with(sheet.digest).size))
   for sheet in rarest {
     for id in book.lots_with(sheet.digest) {
+      if not can_be_original(book, id, lot) { continue }
       had = book.lot(id).digests
-      if not can_be_original(book, id, lot) or not fresh.any(digest => had.has(digest)) { continue }
-      if lab_rules.approves(readable.filter(each => had.has(each.digest))) { return id }
+      same = readable.filter(each => had.has(each.digest))
+      is_earlier = fresh.any(digest => had.has(digest))
+        or same.all(each => had_first(book, id, lot.id, each.digest))
+      if is_earlier and lab_rules.approves(same) { return id }
     }
   }
 
   none
+}
+
+fn had_first(book: Ledger, id: LotId, other: LotId, digest: Str) -> Bool {
+  book.lots_with(digest).first_where(holder => holder == id or holder == other) == id
 }
 
 spec fn is_inherited(book: Ledger, lot: Lot, sheet: Sheet) -> Bool {

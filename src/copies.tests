@@ -119,3 +119,44 @@ test "a copy's sheets don't count, even if its original's were never on record" 
     expect layout().starts_with("Approved/copy")
   })
 }
+
+test "an untagged copy is caught once a rename or a removal would let it pass" with scenarios {
+  in_lab(_ => {
+    add_lot("kenya")
+    put("Approved/kenya/cupping-cy.sheet", "grader: Cy\nscore: 70")
+    settle()
+    copy_lot("Cupped/kenya", "Received/copy", with_hidden_files: false)
+    is_renamed = each(true, false)
+    if is_renamed {
+      delete("Received/copy/cupping-cy.sheet")
+      drag("Received/copy/moisture.sheet", "Received/copy/Copy of moisture.sheet")
+    }
+
+    settle()
+    delete("Cupped/kenya/cupping-cy.sheet")
+    drag("Cupped/kenya", "Approved/kenya")
+    settle()
+    if is_renamed {
+      drag("Cupped/copy/Copy of moisture.sheet", "Cupped/copy/moisture.sheet")
+    } else {
+      delete("Cupped/copy/cupping-cy.sheet")
+    }
+
+    drag("Cupped/copy", "Approved/copy")
+    settle()
+    expect layout() == "Cupped/copy Approved/kenya"
+    expect ask("why", "copy").contains("It's a copy of L1")
+  })
+}
+
+test "an untagged copy is caught once new rules would let it pass" with scenarios {
+  in_lab(_ => {
+    make("Received/older")
+    add_lot("peru", second_score: "80")
+    copy_lot("Cupped/peru", "Received/older", with_hidden_files: false)
+    settle()
+    put("rules.txt", text_of("rules.txt").replace("at most 1.5", "at most 4"))
+    settle()
+    expect layout() == "Cupped/older Approved/peru"
+  })
+}

@@ -156,13 +156,18 @@ fn Review.record_originals(
   }
 
   fresh = @lot.digests.difference(earlier_digests).keys()
-  if fresh.is_empty() { return }
+
+  // With no new sheet, a rename, a removal or new rules may still have made its old ones pass.
+  if fresh.is_empty() and (@lot.stage == :approved or not lab_rules.approves(@lot.sheet_list())) {
+    return
+  }
+
   while copies.lookalike(book, lab_rules, @lot, fresh) is some(id) {
     @record(:copied_from(id), :likeness)
   }
 
   // The original may have changed or gone before its own sheets were on record.
-  if @lot.originals.size > known_originals { @record(:discounted(fresh)) }
+  if @lot.originals.size > known_originals and not fresh.is_empty() { @record(:discounted(fresh)) }
 }
 
 // Records each move with its ruling. Returns why the lot has to be put back, if it does.
