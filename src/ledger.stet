@@ -78,7 +78,6 @@ pub data Lot {
   plan: Plan? = none,
   planned_at: Moment = Moment.epoch(),
   owed_note: Note? = none,
-  history: List<Entry> = [],
 }
 
 pub fn Lot.title(self) -> Text { "L{@id} \"{@place.name()}\"" }
@@ -144,8 +143,6 @@ pub fn Lot.apply(edit self, entry: Entry) {
     :copied_from(original) => @originals.push(original)
     :discounted(digests) => @discounted.extend(digests)
   }
-
-  @history.push(entry)
 }
 
 fn Lot.save_sheet(edit self, sheet: Sheet) {
@@ -162,15 +159,22 @@ fn Lot.save_sheet(edit self, sheet: Sheet) {
 
 pub type Ledger {
   pub readonly lots: List<Lot> = [],
+  pub readonly histories: List<List<Entry>> = [],
   by_folder: Map<FolderId, LotId> = Map(),
   // Two lots share a place when one has replaced the other, until the other has been found.
   by_place: Map<Place, List<LotId>> = Map(),
   by_digest: Map<Text, List<LotId>> = Map(),
   pub readonly copies: Set<LotId> = Set(),
 }
+  claim @histories.size == @lots.size
+  claim every at, lot in @lots { lot.id == at + 1 }
+
+  // A folder only ever leads to its own lot.
+  claim every folder, id in @by_folder { id <= @lots.size and @lots[id - 1].folder == folder }
 
 pub fn Ledger.new() -> Ledger { Ledger {} }
 pub fn Ledger.lot(self, id: LotId) -> read Lot { @lots[id - 1] }
+pub fn Ledger.history(self, id: LotId) -> [Entry] { @histories[id - 1] }
 pub fn Ledger.next_id(self) -> LotId { @lots.size + 1 }
 pub fn Ledger.lot_with(self, folder: FolderId) -> LotId? { try @by_folder.get(folder) }
 pub fn Ledger.lots_at(self, place: Place) -> List<LotId> { copy (@by_place.get(place) else []) }
@@ -186,12 +190,32 @@ pub fn Ledger.accepts(self, entry: Entry) -> Bool {
 pub fn Ledger.apply(edit self, entry: Entry) {
   require @accepts(entry)
 
+  // An entry goes at the end of its own lot's history, and nothing is taken from any history.
+  claim @lots.size == max(old @lots.size, entry.lot)
+  claim @histories[entry.lot - 1] == ((old @histories).get(entry.lot - 1) else []) + [entry]
+  claim every at in 0..old @lots.size {
+    at == entry.lot - 1
+      or (identical(@lots[at], (old @lots)[at]) and @histories[at] == (old @histories)[at])
+  }
+
+  // Whatever a lot is renamed to, its folder still leads to it.
+  claim every other: FolderId {
+    @lot_with(other)
+      == if entry.event is :arrived(folder, _) and folder == other {
+        entry.lot
+      } else {
+        (old self).lot_with(other)
+      }
+  }
+
   id = entry.lot
   if entry.event is :arrived(folder, place) {
     @lots.push(Lot { id, folder, place })
+    @histories.push([])
     @by_folder[folder] = id
   }
 
+  @histories[id - 1].push(entry)
   edit lot = @lots[id - 1]
   if edit @by_place.get(lot.place) is some(ids) {
     ids.retain(other => other != id)

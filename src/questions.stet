@@ -1,6 +1,6 @@
 // Answers graders' questions.
 import ./copies
-import ./ledger { Ledger, Lot, LotId }
+import ./ledger { Entry, Ledger, Lot, LotId }
 import ./reports
 import ./review
 import ./rules { Rules }
@@ -15,7 +15,7 @@ data Unanswerable { reason: Text }
 pub fn answer(lab: Tracker, question: Str) -> Answer {
   book = lab.log.book
   text = match question.trim_suffix("\r").cut(' ') {
-    ("history", some(name)) => wording.history(book.lot(find(book, name)))
+    ("history", some(name)) => wording.history(book, find(book, name))
     ("why", some(name)) => why(lab, book.lot(find(book, name)))
     ("board", none) => reports.board(lab)
     ("report", none) => reports.report(book)
@@ -37,7 +37,10 @@ fn find(book: Ledger, wanted: Str) -> LotId {
     book,
     lot => not lot.has_left and (lot.place.in_lab() == name or lot.place.name() == name),
   )
-  if matches.is_empty() { matches = ids_where(book, lot => was_named(lot, name)) }
+  if matches.is_empty() {
+    matches = ids_where(book, lot => was_named(book.history(lot.id), name))
+  }
+
   if matches is [only] { return only }
   if matches.is_empty() {
     fail Unanswerable {
@@ -53,8 +56,8 @@ fn ids_where(book: Ledger, is_match: fn(Lot) -> Bool) -> List<LotId> {
   book.lots.filter_map(lot => if is_match(lot) { lot.id } else { none })
 }
 
-fn was_named(lot: Lot, name: Str) -> Bool {
-  lot.history.any(entry => match entry.event {
+fn was_named(history: [Entry], name: Str) -> Bool {
+  history.any(entry => match entry.event {
     :arrived(_, place) | :moved(place) | :carried_out(_, place) => place.name() == name
     else => false
   })

@@ -1,7 +1,7 @@
 // Reports on the whole lab.
 import unicode
 import ./copies
-import ./ledger { Ledger, Lot }
+import ./ledger { Entry, Ledger, Lot }
 import ./rules { Rules }
 import ./sheets { Sheet }
 import ./stages { Stage }
@@ -74,7 +74,7 @@ data Grader {
 pub fn report(book: Ledger) -> Text {
   var totals = Totals {}
   for lot in book.lots {
-    totals.add_history(lot)
+    totals.add_history(lot, book.history(lot.id))
     totals.add_scores(copies.judged_sheets(book, lot))
   }
 
@@ -104,9 +104,9 @@ pub fn report(book: Ledger) -> Text {
   "{text}\n{unicode.format_table(rows, [:left, :right, :right, :right, :right])}"
 }
 
-fn Totals.add_history(edit self, lot: Lot) {
+fn Totals.add_history(edit self, lot: Lot, history: [Entry]) {
   var replayed = lot.at_start(), decided_at: Moment? = none
-  for entry in lot.history {
+  for entry in history {
     if entry.basis != :seen { @inferences += 1 }
     if entry.event is :withdrawn(_) { @withdrawals += 1 }
     if entry.event is :carried_out(plan, _) and plan.is_return() { @returns += 1 }
@@ -119,7 +119,7 @@ fn Totals.add_history(edit self, lot: Lot) {
     decided_at = if replayed.stage.is_final() { decided_at else entry.at } else { none }
   }
 
-  if decided_at is some(time) { @times_to_decide.push(time - lot.history[0].at) }
+  if decided_at is some(time) { @times_to_decide.push(time - history[0].at) }
 }
 
 fn Totals.grader(edit self, name: Str) -> edit Grader {

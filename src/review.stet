@@ -75,18 +75,20 @@ fn trace(last: Place?, trail: Trail, cause: Cause) -> List<Hop> {
   hops
 }
 
-// A working copy of a lot, whose history has only the entries that this review adds.
-type Review { lot: Lot, now: Moment }
+// A working copy of a lot, and the entries that this review has applied to it.
+type Review { lot: Lot, now: Moment, entries: List<Entry> = [] }
 
 fn Review.record(edit self, event: Event, basis: Basis = :seen) {
-  @lot.apply(Entry { at: @now, lot: @lot.id, basis, event })
+  entry = Entry { at: @now, lot: @lot.id, basis, event }
+  @lot.apply(entry)
+  @entries.push(entry)
 }
 
 // Returns the entries to add to the ledger.
 pub fn review(book: Ledger, lab_rules: Rules, evidence: Evidence, now: Moment) -> List<Entry> {
   (folder, known) = (evidence.sighting.folder, book.lot_with(evidence.sighting.folder))
   lot = if known is some(id) {
-    Lot { ..book.lot(id), history: [] }
+    copy book.lot(id)
   } else {
     Lot { id: book.next_id(), folder, place: evidence.trail.places[0], has_left: true }
   }
@@ -105,7 +107,7 @@ pub fn review(book: Ledger, lab_rules: Rules, evidence: Evidence, now: Moment) -
   lot_sheets = copies.judged_sheets(book, current.lot)
   reasons = current.record_verdict(lab_rules, hops, lot_sheets, is_new: known is none)
   current.replan(lab_rules, lot_sheets, reasons)
-  current.lot.history
+  current.entries
 }
 
 // A lot that turns up where the daemon was about to move it was moved just before a failure.

@@ -1,7 +1,7 @@
 // What graders read about a lot.
 import printf
 import time
-import ./ledger { Entry, Lot, LotId, Note }
+import ./ledger { Entry, Ledger, Lot, LotId, Note }
 import ./sheets { Field, Sheet }
 import ./stages { Place }
 
@@ -90,10 +90,11 @@ fn list_fields(fields: [Field]) -> Text {
   fields.map(field => "{field.name} {field.value}").join(", ")
 }
 
-pub fn history(lot: Lot) -> Text {
+pub fn history(book: Ledger, id: LotId) -> Text {
+  lot = book.lot(id)
   var text = "{safe(lot.title())} (times are UTC, as of when each thing was recorded)\n"
   var replayed = lot.at_start()
-  for entry in lot.history {
+  for entry in book.history(id) {
     if entry_line(replayed, entry) is some(line) { text.add("{clock_time(entry.at)}  {line}\n") }
     replayed.apply(entry)
   }
