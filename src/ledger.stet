@@ -57,28 +57,31 @@ pub Entry is Json
 // that it reads the same after a crash, and isn't left twice.
 pub data Note { at: Moment, from: Place, to: Place, reasons: List<Text> }
 
-pub data Lot {
-  id: LotId,
-  folder: FolderId,
+pub type Lot {
+  pub readonly id: LotId,
+  pub readonly folder: FolderId,
   // Where its folder was last found, even if it has left the lab since.
-  place: Place,
-  has_left: Bool = false,
+  pub readonly place: Place,
+  pub readonly has_left: Bool = false,
   // The stage that it has legally reached. Its folder is elsewhere only until it's put back.
-  stage: Stage = :received,
-  sheets: Map<Text, Sheet> = Map(),
+  pub readonly stage: Stage = :received,
+  pub readonly sheets: Map<Text, Sheet> = Map(),
   // The digest of every sheet that it has ever had.
-  digests: Set<Text> = Set(),
+  pub readonly digests: Set<Text> = Set(),
   // The lots that it's a copy of.
-  originals: List<LotId> = [],
+  pub readonly originals: List<LotId> = [],
   // The digests of the sheets that it came with as a copy, which no original need have on record.
-  discounted: List<Text> = [],
-  is_corrected: Bool = false,
+  pub readonly discounted: List<Text> = [],
+  pub readonly is_corrected: Bool = false,
   // A grader moved it back, so it doesn't advance by itself until one of its sheets changes.
-  is_held: Bool = false,
-  plan: Plan? = none,
-  planned_at: Moment = Moment.epoch(),
-  owed_note: Note? = none,
+  pub readonly is_held: Bool = false,
+  pub readonly plan: Plan? = none,
+  pub readonly planned_at: Moment = Moment.epoch(),
+  pub readonly owed_note: Note? = none,
 }
+  claim every name, sheet in @sheets { sheet.name == name }
+
+pub fn Lot.new(id: LotId, folder: FolderId, place: Place) -> Lot { Lot { id, folder, place } }
 
 pub fn Lot.title(self) -> Text { "L{@id} \"{@place.name()}\"" }
 
@@ -112,6 +115,8 @@ pub fn Lot.corrected_sheet(self, event: Event) -> read Sheet? {
 pub fn Lot.at_start(self) -> Lot { Lot { id: @id, folder: @folder, place: @place } }
 
 pub fn Lot.apply(edit self, entry: Entry) {
+  claim (old self).after(entry) is some(next) and identical(next, self)
+
   if @corrected_sheet(entry.event) is not none { @is_corrected = true }
   match entry.event {
     :arrived(_, place) | :moved(place) => (@place, @has_left) = (place, false)
@@ -143,6 +148,20 @@ pub fn Lot.apply(edit self, entry: Entry) {
     :copied_from(original) => @originals.push(original)
     :discounted(digests) => @discounted.extend(digests)
   }
+}
+
+// This is optional only so that proofs needn't suppose that it returns.
+pub fn Lot.after(self, entry: Entry) -> Lot? {
+  var next = copy self
+  next.apply(entry)
+  next
+}
+
+// What a lot becomes when these entries are applied to it.
+pub spec fn replayed(lot: Lot, entries: [Entry]) -> Lot? {
+  last = entries.last() else return lot
+  before = replayed(lot, entries[..entries.size - 1]) else return none
+  before.after(last)
 }
 
 fn Lot.save_sheet(edit self, sheet: Sheet) {
@@ -187,6 +206,14 @@ pub fn Ledger.accepts(self, entry: Entry) -> Bool {
   if entry.event is :arrived(_, _) { entry.lot == @next_id() } else { entry.lot <= @lots.size }
 }
 
+spec fn subject_of(book: Ledger, entry: Entry) -> Lot {
+  if entry.event is :arrived(folder, place) {
+    Lot.new(entry.lot, folder, place)
+  } else {
+    book.lot(entry.lot)
+  }
+}
+
 pub fn Ledger.apply(edit self, entry: Entry) {
   require @accepts(entry)
 
@@ -197,6 +224,8 @@ pub fn Ledger.apply(edit self, entry: Entry) {
     at == entry.lot - 1
       or (identical(@lots[at], (old @lots)[at]) and @histories[at] == (old @histories)[at])
   }
+
+  claim subject_of(old self, entry).after(entry) is some(next) and identical(next, @lot(entry.lot))
 
   // Whatever a lot is renamed to, its folder still leads to it.
   claim every other: FolderId {

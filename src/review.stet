@@ -4,7 +4,7 @@ import ./activity { Trail }
 import ./copies
 import ./folders { Sighting }
 import ./judge { Stop }
-import ./ledger { Basis, Cause, Entry, Event, Ledger, Lot, Plan }
+import ./ledger { Basis, Cause, Entry, Event, Ledger, Lot, Plan, replayed }
 import ./needs
 import ./rules { Rules, is_permitted }
 import ./sheets { Sheet }
@@ -76,27 +76,43 @@ fn trace(last: Place?, trail: Trail, cause: Cause) -> List<Hop> {
 }
 
 // A working copy of a lot, and the entries that this review has applied to it.
-type Review { lot: Lot, now: Moment, entries: List<Entry> = [] }
+pub type Review {
+  pub readonly start: ProofOnly<Lot>,
+  pub readonly entries: List<Entry> = [],
+  pub readonly lot: Lot,
+  now: Moment,
+}
+  // The entries leave nothing out, so what's proved of the copy holds for whoever applies them.
+  claim replayed(@start, @entries) is some(lot) and identical(lot, @lot)
+  claim @lot.id == @start.id and @lot.folder == @start.folder
+  claim every entry in @entries {
+    entry.lot == @lot.id
+      and if entry.event is :arrived(folder, place) {
+        identical(@start, Lot.new(@lot.id, folder, place))
+      }
+  }
 
 fn Review.record(edit self, event: Event, basis: Basis = :seen) {
+  proved require if event is :arrived(folder, place) {
+    identical(@start, Lot.new(@lot.id, folder, place))
+  }
+
   entry = Entry { at: @now, lot: @lot.id, basis, event }
   @lot.apply(entry)
   @entries.push(entry)
 }
 
-// Returns the entries to add to the ledger.
-pub fn review(book: Ledger, lab_rules: Rules, evidence: Evidence, now: Moment) -> List<Entry> {
-  (folder, known) = (evidence.sighting.folder, book.lot_with(evidence.sighting.folder))
-  lot = if known is some(id) {
-    copy book.lot(id)
-  } else {
-    Lot { id: book.next_id(), folder, place: evidence.trail.places[0], has_left: true }
-  }
+// Returns the entries to add to the ledger, and the lot as they leave it.
+pub fn review(book: Ledger, lab_rules: Rules, evidence: Evidence, now: Moment) -> Review {
+  claim identical(result.start, lot_before(book, evidence))
 
-  var hops = trace(if lot.has_left { none } else { lot.place }, evidence.trail, evidence.cause)
-  var current = Review { lot, now }
-  if known is none {
-    current.record(:arrived(folder, hops[0].place), hops[0].basis)
+  is_new = book.lot_with(evidence.sighting.folder) is none
+  lot = lot_before(book, evidence)
+  last: Place? = if is_new or lot.has_left { none } else { lot.place }
+  var hops = trace(last, evidence.trail, evidence.cause)
+  var current = Review { start: proof_only(lot), lot, now }
+  if is_new {
+    current.record(:arrived(current.lot.folder, hops[0].place), hops[0].basis)
   }
 
   if hops.first() is some(hop) and current.finish_plan(hop) { _ = hops.remove(0) }
@@ -105,9 +121,16 @@ pub fn review(book: Ledger, lab_rules: Rules, evidence: Evidence, now: Moment) -
   current.record_sheets(evidence)
   current.record_originals(book, lab_rules, evidence.sighting.tags, earlier_digests)
   lot_sheets = copies.judged_sheets(book, current.lot)
-  reasons = current.record_verdict(lab_rules, hops, lot_sheets, is_new: known is none)
+  reasons = current.record_verdict(lab_rules, hops, lot_sheets, is_new)
   current.replan(lab_rules, lot_sheets, reasons)
-  current.entries
+  current
+}
+
+// Returns what the ledger has on the folder, or else a blank lot where its trail begins.
+pub fn lot_before(book: Ledger, evidence: Evidence) -> Lot {
+  folder = evidence.sighting.folder
+  id = book.lot_with(folder) else return Lot.new(book.next_id(), folder, evidence.trail.places[0])
+  book.lot(id)
 }
 
 // A lot that turns up where the daemon was about to move it was moved just before a failure.

@@ -19,7 +19,7 @@ fn Ledger.see(
 
   reported_sheets = Set.of(passing().map(sheet => sheet.name))
   evidence = Evidence { sighting, trail: Trail { places }, reported_sheets }
-  entries = review(self, lab_rules, evidence, Clock.now())
+  entries = review(self, lab_rules, evidence, Clock.now()).entries
   for entry in entries { @apply(entry) }
   entries
     .map(entry => "{entry.event}".cut('(').0 + if entry.basis == :seen { "" } else { "*" })

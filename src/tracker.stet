@@ -7,8 +7,8 @@ import ./activity { Activity, Pending }
 import ./copies
 import ./folders { Sighting }
 import ./journal { Journal }
-import ./ledger { Basis, Cause, Entry, Event, FolderId, Lot, LotId }
-import ./review { Evidence }
+import ./ledger { Basis, Cause, Entry, Event, FolderId, Lot, LotId, replayed }
+import ./review { Evidence, Review }
 import ./rulebook { Rulebook }
 import ./rules { Timing }
 import ./sheets { Sheet }
@@ -261,11 +261,9 @@ fn Tracker.review_lot(
     evidence.reported_sheets = Set.of(pending.sheet_changes.keys())
   }
 
-  for entry in review.review(@log.book, @lab_rules.in_force, evidence, Clock.now()) {
-    @record(entry)
-  }
-
-  id = @log.book.lot_with(folder) else panic("a review records a new lot's arrival")
+  reviewed = review.review(@log.book, @lab_rules.in_force, evidence, Clock.now())
+  @record_review(reviewed)
+  id = reviewed.lot.id
   _ = @missing.swap_remove(id)
 
   // Whatever goes wrong from here on, a lot with work left on it gets another look.
@@ -276,6 +274,29 @@ fn Tracker.review_lot(
   }
 
   id
+}
+
+fn Tracker.record_review(edit self, reviewed: Review) {
+  proved require @log.book.lots.get(reviewed.lot.id - 1) is none
+    or identical(@log.book.lots[reviewed.lot.id - 1], reviewed.start)
+
+  // The ledger ends up with exactly the lot that the review's claims are about.
+  claim identical(@log.book.lot(reviewed.lot.id), reviewed.lot)
+
+  id = reviewed.lot.id
+  for at, entry in reviewed.entries {
+    invariant if id <= @log.book.lots.size {
+      replayed(reviewed.start, reviewed.entries[..at]) is some(lot)
+        and identical(lot, @log.book.lots[id - 1])
+    } else {
+      at == 0
+    }
+
+    prove reviewed.entries[..at + 1][..at] == reviewed.entries[..at]
+    @record(entry)
+  }
+
+  if id > @log.book.lots.size { panic("a review records a new lot's arrival") }
 }
 
 // A lot that the ledger has on a trail is missing, unless it's the folder at the trail's end.
@@ -299,7 +320,7 @@ fn Tracker.note_trouble(edit self, place: Place, error: io.Error) {
 
 fn Tracker.record(edit self, entry: Entry) {
   line = if entry.event is :arrived(folder, place) {
-    wording.entry_line(Lot { id: entry.lot, folder, place }, entry)
+    wording.entry_line(Lot.new(entry.lot, folder, place), entry)
   } else {
     wording.entry_line(@log.book.lot(entry.lot), entry)
   }
