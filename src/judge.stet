@@ -16,6 +16,40 @@ pub data Verdict {
   home: Stage,
 }
 
+// The stage that these rulings take a lot to, as the ledger would apply them.
+pub spec fn stage_after(start: Stage, rulings: [Ruling]) -> Stage {
+  last = rulings.last() else return start
+  if last is :legal(route) and route.last() is some(end) { return end }
+  stage_after(start, rulings[..rulings.size - 1])
+}
+
+// The route has a step, and the rules permit every one.
+pub spec fn is_permitted_route(lab_rules: Rules, route: [Stage], lot_sheets: [Sheet]) -> Bool {
+  route.size >= 2
+    and every i in 1..route.size { is_permitted(lab_rules, route[i - 1], route[i], lot_sheets) }
+}
+
+// Whether this is a right ruling on a lot that had reached `from`.
+pub spec fn is_sound(
+  lab_rules: Rules,
+  from: Stage,
+  stop: Stop,
+  lot_sheets: [Sheet],
+  ruling: Ruling,
+) -> Bool {
+  match ruling {
+    :stays => from == stop.stage
+    :legal(route) => from != stop.stage
+      and is_permitted_route(lab_rules, route, lot_sheets)
+      and route[0] == from
+      and route[route.size - 1] == stop.stage
+      and (route.size == 2 or not stop.is_seen)
+    :illegal(origin) => origin == from
+      and from != stop.stage
+      and not is_permitted(lab_rules, from, stop.stage, lot_sheets)
+  }
+}
+
 pub fn judge(lab_rules: Rules, start: Stage, stops: [Stop], lot_sheets: [Sheet]) -> Verdict {
   // A lot stays in Approved only if its sheets satisfy the rules.
   claim if result.home == :approved {
@@ -39,10 +73,30 @@ pub fn judge(lab_rules: Rules, start: Stage, stops: [Stop], lot_sheets: [Sheet])
       }
   }
 
+  // The daemon acts on the rulings and on `is_withdrawn`, so those have to lead to `home`.
+  spec earned = stage_after(start, result.rulings)
+  claim result.is_withdrawn == (earned == :approved and not lab_rules.approves(lot_sheets))
+  claim result.home == if result.is_withdrawn { :cupped } else { earned }
+
+  // Each stop is ruled on from where the earlier ones left the lot.
   claim result.rulings.size == stops.size
+  claim every i in 0..stops.size {
+    is_sound(
+      lab_rules,
+      stage_after(start, result.rulings[..i]),
+      stops[i],
+      lot_sheets,
+      result.rulings[i],
+    )
+  }
 
   var rulings = List<Ruling>(), reached = start
   for at, stop in stops {
+    invariant rulings.size == at and reached == stage_after(start, rulings)
+    invariant every i in 0..at {
+      is_sound(lab_rules, stage_after(start, rulings[..i]), stops[i], lot_sheets, rulings[i])
+    }
+
     invariant if every i in 0..at { stops[i].stage == start } { reached == start }
     invariant if at == 1 and stops[0].is_seen {
       reached
@@ -76,6 +130,7 @@ fn rule_on(lab_rules: Rules, from: Stage, stop: Stop, lot_sheets: [Sheet]) -> Ru
   }
 
   claim (result is :stays) == (from == stop.stage)
+  claim is_sound(lab_rules, from, stop, lot_sheets, result)
 
   if from == stop.stage { return :stays }
   if lab_rules.allows(from, stop.stage, lot_sheets) { return :legal([from, stop.stage]) }

@@ -115,6 +115,8 @@ fn Bound.allows(self, total_units: Int, count: Size = 1) -> Bool {
 
 // Returns a sentence for each need that isn't met.
 pub fn shortfalls(needs: [Need], lot_sheets: [Sheet]) -> List<Text> {
+  claim result.is_empty() == every need in needs { need.is_met(lot_sheets) }
+
   needs
     .filter(need => not need.is_met(lot_sheets))
     .map(need => "needs {need.words}, but {need.test.finding(lot_sheets)}")

@@ -53,6 +53,11 @@ fn Rules.is_open(self, move: Move, lot_sheets: [Sheet]) -> Bool {
 
 // Says why a move isn't allowed. Of several rules for it, this picks the closest to being met.
 pub fn Rules.objections(self, from: Stage, to: Stage, lot_sheets: [Sheet]) -> List<Text> {
+  // A move that's refused always has a reason to give, and one that's allowed has none.
+  claim if @approval.size > 0 {
+    result.is_empty() == is_permitted(self, from, to, lot_sheets)
+  }
+
   options = @moves
     .filter(move => move.from == from and move.to == to)
     .map(move => shortfalls(move.needs, lot_sheets))

@@ -24,6 +24,8 @@ data BadLine { message: Text }
 type Section = nothing | last_move | approval
 
 pub fn parse(text: Str) -> Rules {
+  claim if succeeds { result.approval.size > 0 }
+
   var parsed = Rules { moves: [], approval: [] }, section: Section = :nothing
   for index, line in text.lines() {
     lower = unicode.lower(line.cut('#').0)
