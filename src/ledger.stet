@@ -88,6 +88,18 @@ pub fn Lot.title(self) -> Text { "L{@id} \"{@place.name()}\"" }
 pub fn Lot.is_in(self, stage: Stage) -> Bool { not @has_left and @place.stage == stage }
 pub fn Lot.is_home(self) -> Bool { @place.stage == @stage and not @place.is_nested() }
 
+// It counts as approved, or the daemon is about to move it to Approved.
+pub spec fn Lot.is_bound_for_approved(self) -> Bool {
+  @stage == :approved or @plan?.to == :approved
+}
+
+// Nothing that decides how its sheets are judged is different.
+pub spec fn Lot.has_same_sheets(self, other: Lot) -> Bool {
+  identical(@sheets, other.sheets)
+    and @originals == other.originals
+    and @discounted == other.discounted
+}
+
 // Whether the daemon still has to do something to its folder.
 pub fn Lot.has_work(self) -> Bool { @plan is not none or @owed_note is not none }
 

@@ -92,6 +92,14 @@ pub type Review {
       }
   }
 
+// Whether it's the same review, of a lot that hasn't been moved or ruled on since.
+spec fn Review.stands_as(self, earlier: Review) -> Bool {
+  identical(@start, earlier.start)
+    and @lot.place == earlier.lot.place
+    and @lot.has_left == earlier.lot.has_left
+    and @lot.stage == earlier.lot.stage
+}
+
 fn Review.record(edit self, event: Event, basis: Basis = :seen) {
   proved require if event is :arrived(folder, place) {
     identical(@start, Lot.new(@lot.id, folder, place))
@@ -102,9 +110,31 @@ fn Review.record(edit self, event: Event, basis: Basis = :seen) {
   @entries.push(entry)
 }
 
+// A note needs a reason, and there may be none under rules without an `approval`, which `parse`
+// refuses.
+pub spec fn is_being_returned(lab_rules: Rules, lot: Lot) -> Bool {
+  lot.plan is some(plan)
+    and plan.to == lot.stage
+    and (plan.is_return() or lab_rules.approval.is_empty())
+}
+
 // Returns the entries to add to the ledger, and the lot as they leave it.
 pub fn review(book: Ledger, lab_rules: Rules, evidence: Evidence, now: Moment) -> Review {
   claim identical(result.start, lot_before(book, evidence))
+
+  spec judged = copies.judged_sheets(book, result.lot)
+
+  // A lot is only approved, or sent to Approved, if the sheets that count for it satisfy the rules.
+  claim if result.lot.is_bound_for_approved() { lab_rules.approves(judged) }
+
+  // The ledger has it where it is. Unless that's where it belongs, it's to be put back with a note.
+  claim result.lot.place == evidence.trail.places.last() and not result.lot.has_left
+  claim result.lot.is_home() or is_being_returned(lab_rules, result.lot)
+
+  // A lot that's where it belongs is left alone, unless a rule moves it on automatically.
+  claim if result.lot.is_home() and result.lot.plan is some(plan) {
+    not plan.is_return() and is_permitted(lab_rules, result.lot.stage, plan.to, judged)
+  }
 
   is_new = book.lot_with(evidence.sighting.folder) is none
   lot = lot_before(book, evidence)
@@ -142,6 +172,8 @@ fn Review.finish_plan(edit self, hop: Hop) -> Bool {
 }
 
 fn Review.record_sheets(edit self, evidence: Evidence) {
+  claim @stands_as(old self)
+
   found = evidence.sighting.sheets
   names = Set.of(found.map(sheet => sheet.name))
   var missing = @lot.sheets.values().filter(had => not names.has(had.name))
@@ -175,6 +207,8 @@ fn Review.record_originals(
   tags: [Text],
   earlier_digests: Set<Text>,
 ) {
+  claim @stands_as(old self)
+
   known_originals = @lot.originals.size
   for id in copies.tagged_lots(book, tags) {
     if copies.can_be_original(book, id, @lot) { @record(:copied_from(id), :tag) }
@@ -203,6 +237,14 @@ fn Review.record_verdict(
   lot_sheets: [Sheet],
   is_new: Bool,
 ) -> List<Text> {
+  proved require if is_new { hops.first()?.place == @lot.place and not @lot.has_left }
+
+  claim identical(@start, old @start) and @lot.has_same_sheets(old @lot)
+  claim @lot.place == (hops.last()?.place else old @lot.place)
+  claim @lot.has_left == (old @lot.has_left and hops.is_empty())
+  claim if @lot.stage == :approved { lab_rules.approves(lot_sheets) }
+  claim @lot.is_home() or not result.is_empty() or lab_rules.approval.is_empty()
+
   // A lot that couldn't be put back yet is judged again where it is.
   tried = if hops.is_empty() { [Hop { place: @lot.place, basis: :seen }] } else { copy hops }
   stops = tried
@@ -212,11 +254,20 @@ fn Review.record_verdict(
 
   var reasons = List<Text>(), ruled = 0
   for at, hop in tried {
+    invariant identical(@start, old @start) and @lot.has_same_sheets(old @lot)
+    invariant ruled == tried[..at].count(each => not each.place.is_nested())
+    invariant @lot.stage == judge.stage_after(old @lot.stage, verdict.rulings[..ruled])
+    invariant @lot.place == if at == 0 { old @lot.place } else { tried[at - 1].place }
+    invariant @lot.has_left == (old @lot.has_left and (at == 0 or hops.is_empty()))
+    invariant at == 0 or @lot.is_home() or not reasons.is_empty() or lab_rules.approval.is_empty()
+
     if not hops.is_empty() and not (is_new and at == 0) { @record(:moved(hop.place), hop.basis) }
     reasons = []
     if hop.place.is_nested() {
       reasons = ["a lot can't be kept inside another folder"]
     } else {
+      proof index_among_stops(tried, at)
+      prove judge.is_sound(lab_rules, @lot.stage, stops[ruled], lot_sheets, verdict.rulings[ruled])
       match verdict.rulings[ruled] {
         :stays => {}
         :legal(route) => @record(:accepted(route), hop.basis)
@@ -239,7 +290,30 @@ fn Review.record_verdict(
   reasons
 }
 
+// Where a hop that isn't nested ends up, once the nested ones are left out.
+proof fn index_among_stops(hops: [Hop], at: Int) {
+  require 0 <= at < hops.size and not hops[at].place.is_nested()
+  claim hops
+      .filter(hop => not hop.place.is_nested())
+      .get(hops[..at].count(hop => not hop.place.is_nested()))
+    == hops[at]
+
+  prove hops == hops[..at] + ([hops[at]] + hops[at + 1..])
+
+  filter_join(hops[..at], [hops[at]] + hops[at + 1..], hop => not hop.place.is_nested())
+  filter_join([hops[at]], hops[at + 1..], hop => not hop.place.is_nested())
+}
+
 fn Review.replan(edit self, lab_rules: Rules, lot_sheets: [Sheet], reasons: [Text]) {
+  claim @stands_as(old self) and @lot.has_same_sheets(old @lot)
+  claim if @lot.is_home() {
+    if @lot.plan is some(plan) {
+      not plan.is_return() and is_permitted(lab_rules, @lot.stage, plan.to, lot_sheets)
+    }
+  } else {
+    @lot.plan is some(plan) and plan.to == @lot.stage and plan.reasons == reasons
+  }
+
   wanted: Plan? = if not @lot.is_home() {
     Plan { to: @lot.stage, reasons: copy reasons }
   } else {
