@@ -32,6 +32,9 @@ pub fn run(path: Path) {
   // Every move goes through the one function that saves the journal first.
   claim never uses io.Folder.rename_new except [Tracker.carry_out]
 
+  // Every entry comes from a review, or else decides nothing.
+  claim never uses Journal.record except [Tracker.record_review, Tracker.record_event]
+
   top = io.Folder.open_to_edit(path)
 
   // The system releases the lock however this process ends, so it's never left stale.

@@ -160,6 +160,8 @@ pub type MoveResult =
 
 // Moves a lot into a stage, under another name if its own is taken there.
 pub fn move(top: io.Folder, folder: FolderId, from: Place, stage: Stage) -> MoveResult {
+  claim if succeeds and result is :moved(to) { to.stage == stage }
+
   if folder_at(top, from) != folder { return :overtaken }
   to = rename_to_free_name(top, from, stage) else return :overtaken
   arrived = folder_at(top, to) else return :overtaken

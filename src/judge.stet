@@ -23,6 +23,11 @@ pub spec fn stage_after(start: Stage, rulings: [Ruling]) -> Stage {
   stage_after(start, rulings[..rulings.size - 1])
 }
 
+// Where a lot that doesn't move belongs.
+pub spec fn kept_stage(lab_rules: Rules, stage: Stage, lot_sheets: [Sheet]) -> Stage {
+  if stage == :approved and not lab_rules.approves(lot_sheets) { :cupped } else { stage }
+}
+
 // The route has a step, and the rules permit every one.
 pub spec fn is_permitted_route(lab_rules: Rules, route: [Stage], lot_sheets: [Sheet]) -> Bool {
   route.size >= 2
@@ -63,13 +68,17 @@ pub fn judge(lab_rules: Rules, start: Stage, stops: [Stop], lot_sheets: [Sheet])
     result.home == :approved
   }
 
-  // A drag from any other stage stands if the rules permit it, and is undone if they don't.
-  claim if stops.size == 1 and stops[0].is_seen and start != :approved {
+  claim if stops.all(stop => stop.stage == start) {
+    result.home == kept_stage(lab_rules, start, lot_sheets)
+  }
+
+  // A drag stands if the rules permit it, and is undone if they don't.
+  claim if stops.size == 1 and stops[0].is_seen {
     result.home
       == if is_permitted(lab_rules, start, stops[0].stage, lot_sheets) {
         stops[0].stage
       } else {
-        start
+        kept_stage(lab_rules, start, lot_sheets)
       }
   }
 

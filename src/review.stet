@@ -3,7 +3,7 @@
 import ./activity { Trail }
 import ./copies
 import ./folders { Sighting }
-import ./judge { Stop }
+import ./judge { Stop, kept_stage }
 import ./ledger { Basis, Cause, Entry, Event, Ledger, Lot, Plan, replayed }
 import ./needs
 import ./rules { Rules, is_permitted }
@@ -61,6 +61,11 @@ fn trace(last: Place?, trail: Trail, cause: Cause) -> List<Hop> {
         trail.places[step] == result[i].place
           and trail.places[step - 1] == if i == 0 { last } else { result[i - 1].place }
       }
+  }
+
+  claim every hop in result { trail.places.has(hop.place) }
+  claim if trail.places is [from, to] and last == from {
+    result == [Hop { place: to, basis: :seen }]
   }
 
   // No move is left out: they end where the folder is.
@@ -131,6 +136,32 @@ pub fn review(book: Ledger, lab_rules: Rules, evidence: Evidence, now: Moment) -
   claim result.lot.place == evidence.trail.places.last() and not result.lot.has_left
   claim result.lot.is_home() or is_being_returned(lab_rules, result.lot)
 
+  spec before = lot_before(book, evidence)
+  spec places = evidence.trail.places
+  spec is_at_rest = book.lot_with(evidence.sighting.folder) is not none
+    and before.is_home()
+    and not before.has_left
+    and before.plan is none
+
+  // One drag stands if the rules permit it, and otherwise the lot belongs where it was.
+  claim if is_at_rest
+      and places.size == 2
+      and places[0] == before.place
+      and places[1].stage != before.stage {
+    result.lot.stage
+      == if not places[1].is_nested()
+          and is_permitted(lab_rules, before.stage, places[1].stage, judged) {
+            places[1].stage
+          } else {
+            kept_stage(lab_rules, before.stage, judged)
+          }
+  }
+
+  // A lot that stays in its stage keeps it, unless it's an approved one that no longer passes.
+  claim if is_at_rest and places.all(place => place.stage == before.stage) {
+    result.lot.stage == kept_stage(lab_rules, before.stage, judged)
+  }
+
   // A lot that's where it belongs is left alone, unless a rule moves it on automatically.
   claim if result.lot.is_home() and result.lot.plan is some(plan) {
     not plan.is_return() and is_permitted(lab_rules, result.lot.stage, plan.to, judged)
@@ -153,6 +184,9 @@ pub fn review(book: Ledger, lab_rules: Rules, evidence: Evidence, now: Moment) -
   lot_sheets = copies.judged_sheets(book, current.lot)
   reasons = current.record_verdict(lab_rules, hops, lot_sheets, is_new)
   current.replan(lab_rules, lot_sheets, reasons)
+
+  // Neither of those touches what the sheets are judged by.
+  prove copies.judged_sheets(book, current.lot) == lot_sheets
   current
 }
 
@@ -243,6 +277,20 @@ fn Review.record_verdict(
   claim @lot.place == (hops.last()?.place else old @lot.place)
   claim @lot.has_left == (old @lot.has_left and hops.is_empty())
   claim if @lot.stage == :approved { lab_rules.approves(lot_sheets) }
+  claim if hops is [hop] and hop.basis == :seen and hop.place.stage != old @lot.stage {
+    @lot.stage
+      == if not hop.place.is_nested()
+          and is_permitted(lab_rules, old @lot.stage, hop.place.stage, lot_sheets) {
+            hop.place.stage
+          } else {
+            kept_stage(lab_rules, old @lot.stage, lot_sheets)
+          }
+  }
+
+  claim if old @lot.is_home() and hops.all(hop => hop.place.stage == old @lot.stage) {
+    @lot.stage == kept_stage(lab_rules, old @lot.stage, lot_sheets)
+  }
+
   claim @lot.is_home() or not result.is_empty() or lab_rules.approval.is_empty()
 
   // A lot that couldn't be put back yet is judged again where it is.

@@ -229,6 +229,17 @@ fn Tracker.review_lot(
   pending: Pending,
   now: MonotonicTime,
 ) -> LotId? {
+  // What's proved of a review holds for the ledger's own lot, under the rules in force.
+  claim if result is some(id) {
+    lot = @log.book.lot(id)
+    lot.folder == (old sighting).folder
+      and lot.place == pending.trail.places.last()
+      and (lot.is_home() or review.is_being_returned(@lab_rules.in_force, lot))
+      and if lot.is_bound_for_approved() {
+        @lab_rules.in_force.approves(copies.judged_sheets(old @log.book, lot))
+      }
+  }
+
   (place, folder) = (sighting.place, sighting.folder)
   known = @log.book.lot_with(folder)
   unfinished =
@@ -282,6 +293,7 @@ fn Tracker.record_review(edit self, reviewed: Review) {
 
   // The ledger ends up with exactly the lot that the review's claims are about.
   claim identical(@log.book.lot(reviewed.lot.id), reviewed.lot)
+  claim identical(@lab_rules, old @lab_rules)
 
   id = reviewed.lot.id
   for at, entry in reviewed.entries {
@@ -340,6 +352,14 @@ fn Tracker.record(edit self, entry: Entry) {
 }
 
 fn Tracker.record_event(edit self, lot: LotId, event: Event, basis: Basis = :seen) {
+  // Only a review decides anything. Otherwise a lot's stage changes just as its plan says.
+  proved require match event {
+    :left | :note_written => true
+    :carried_out(plan, place) =>
+      @log.book.lots.get(lot - 1)?.plan == plan and place.stage == plan.to
+    else => false
+  }
+
   @record(Entry { at: Clock.now(), lot, basis, event })
 }
 
@@ -378,6 +398,11 @@ fn Tracker.carry_out(edit self, reviewed: [LotId]) {
 }
 
 fn Tracker.tend(edit self, id: LotId) {
+  // A folder is only moved to the stage that its own lot's plan names.
+  claim before folders.move(_, moved, _, stage) {
+    (old @log.book).lots.get(id - 1) is some(lot) and lot.folder == moved and lot.plan?.to == stage
+  }
+
   (folder, from) = (@log.book.lot(id).folder, @log.book.lot(id).place)
   if @log.book.lot(id).plan is some(plan) {
     match folders.move(@top, folder, from, plan.to) {
