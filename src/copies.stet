@@ -3,7 +3,8 @@
 // The daemon leaves an empty, hidden tag in each lot's folder. A tag never identifies a lot, since
 // it's copied with everything else, but that's just why it gives a copy away.
 import ./ledger { Ledger, Lot, LotId }
-import ./rules { Rules }
+import ./needs
+import ./rules { Rules, all_met }
 import ./sheets { Sheet }
 
 const tag_prefix = ".lot-"
@@ -15,6 +16,8 @@ pub fn tag_of(lot: Lot) -> Text { "{tag_prefix}{lot.id}-{lot.folder.born_nanos}"
 
 // Returns the lots that these tags were made for.
 pub fn tagged_lots(book: Ledger, tags: [Text]) -> List<LotId> {
+  claim every id in result { id <= book.lots.size }
+
   tags.filter_map(tag => {
     id = try LotId.of(try tag.trim_prefix(tag_prefix).cut('-').0.to_int())
     if id <= book.lots.size and tag_of(book.lot(id)) == tag { id } else { none }
@@ -55,7 +58,7 @@ fn had_first(book: Ledger, id: LotId, other: LotId, digest: Str) -> Bool {
   book.lots_with(digest).first_where(holder => holder == id or holder == other) == id
 }
 
-spec fn is_inherited(book: Ledger, lot: Lot, sheet: Sheet) -> Bool {
+pub spec fn is_inherited(book: Ledger, lot: Lot, sheet: Sheet) -> Bool {
   lot.discounted.has(sheet.digest) or any id in lot.originals {
     id <= book.lots.size and book.lots[id - 1].digests.has(sheet.digest)
   }
@@ -69,6 +72,13 @@ pub fn judged_sheets(book: Ledger, lot: Lot) -> List<Sheet> {
 
   // No sheet is dropped, and a lot that isn't a copy is judged on its sheets as they are.
   claim result.size == lot.sheets.size
+  claim every i, sheet in lot.sheet_list() {
+    result[i] == sheet
+      or (result[i].kind == sheet.kind
+        and result[i].flaw is not none
+        and is_inherited(book, lot, sheet))
+  }
+
   claim if lot.originals.is_empty() and lot.discounted.is_empty() { result == lot.sheet_list() }
 
   lot.sheet_list().map(sheet => {
@@ -92,6 +102,45 @@ pub proof fn approval_is_never_inherited(book: Ledger, lab_rules: Rules, lot: Lo
       every sheet in judged_sheets(book, lot) {
         sheet.kind != need.test.kind() or not is_inherited(book, lot, sheet)
       }
+    }
+  }
+}
+
+pub spec fn is_wholly_discounted(lot: Lot) -> Bool {
+  every _, sheet in lot.sheets { sheet.flaw is not none or lot.discounted.has(sheet.digest) }
+}
+
+pub proof fn discounted_sheets_never_pass(book: Ledger, lab_rules: Rules, lot: Lot) {
+  claim if is_wholly_discounted(lot) { not lab_rules.approves(judged_sheets(book, lot)) }
+
+  prove if is_wholly_discounted(lot) {
+    every sheet in judged_sheets(book, lot) { sheet.flaw is not none }
+  }
+}
+
+// The rules are met by the lot's sheets as they stand, and none that they look at is inherited.
+pub spec fn has_earned_approval(book: Ledger, lab_rules: Rules, lot: Lot) -> Bool {
+  lab_rules.approval.size > 0
+    and all_met(lab_rules.approval, lot.sheet_list())
+    and every need in lab_rules.approval {
+      every _, sheet in lot.sheets {
+        sheet.kind != need.test.kind() or not is_inherited(book, lot, sheet)
+      }
+    }
+}
+
+// Marking sheets as copied can only stand in an approval's way.
+pub proof fn approval_is_earned(book: Ledger, lab_rules: Rules, lot: Lot) {
+  claim if lab_rules.approves(judged_sheets(book, lot)) {
+    has_earned_approval(book, lab_rules, lot)
+  }
+
+  if lab_rules.approves(judged_sheets(book, lot)) {
+    prove every need in lab_rules.approval {
+      need.is_met(lot.sheet_list()) returns _ and need.is_met(lot.sheet_list())
+    } by {
+      prove need.is_met(judged_sheets(book, lot)) returns _
+      needs.other_kinds_are_ignored(need, judged_sheets(book, lot), lot.sheet_list())
     }
   }
 }

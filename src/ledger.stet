@@ -80,6 +80,7 @@ pub type Lot {
   pub readonly owed_note: Note? = none,
 }
   claim every name, sheet in @sheets { sheet.name == name }
+  claim every _, sheet in @sheets { sheet.flaw is not none or @digests.has(sheet.digest) }
 
 pub fn Lot.new(id: LotId, folder: FolderId, place: Place) -> Lot { Lot { id, folder, place } }
 
@@ -128,6 +129,10 @@ pub fn Lot.at_start(self) -> Lot { Lot { id: @id, folder: @folder, place: @place
 
 pub fn Lot.apply(edit self, entry: Entry) {
   claim (old self).after(entry) is some(next) and identical(next, self)
+
+  // A copy never stops being one, and no sheet that it or its original has had is forgotten.
+  claim (old @originals).is_prefix_of(@originals) and (old @discounted).is_prefix_of(@discounted)
+  claim every digest in old @digests { @digests.has(digest) }
 
   if @corrected_sheet(entry.event) is not none { @is_corrected = true }
   match entry.event {
@@ -199,6 +204,7 @@ pub type Ledger {
 }
   claim @histories.size == @lots.size
   claim every at, lot in @lots { lot.id == at + 1 }
+  claim every lot in @lots { lot.originals.all(id => id <= @lots.size) }
 
   // A folder only ever leads to its own lot.
   claim every folder, id in @by_folder { id <= @lots.size and @lots[id - 1].folder == folder }

@@ -57,6 +57,31 @@ pub fn Need.is_met(self, lot_sheets: [Sheet]) -> Bool {
   }
 }
 
+// A need doesn't depend on the sheets of other kinds.
+pub proof fn other_kinds_are_ignored(need: Need, these: [Sheet], those: [Sheet]) {
+  require differ_only_outside(need.test.kind(), these, those)
+  claim if need.is_met(these) returns verdict {
+    need.is_met(those) returns _ and need.is_met(those) == verdict
+  }
+
+  same_of_kind(need.test.kind(), these, those)
+}
+
+pub spec fn differ_only_outside(kind: Str, these: [Sheet], those: [Sheet]) -> Bool {
+  these.size == those.size and every i in 0..these.size {
+    these[i] == those[i] or (these[i].kind != kind and those[i].kind != kind)
+  }
+}
+
+proof fn same_of_kind(kind: Str, these: [Sheet], those: [Sheet]) {
+  require differ_only_outside(kind, these, those)
+  claim these.filter(sheet => sheet.kind == kind) == those.filter(sheet => sheet.kind == kind)
+
+  if these.size > 0 {
+    same_of_kind(kind, these[..these.size - 1], those[..those.size - 1])
+  }
+}
+
 fn of_kind(lot_sheets: [Sheet], kind: Str) -> List<Sheet> {
   lot_sheets.filter(sheet => sheet.kind == kind)
 }

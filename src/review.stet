@@ -123,6 +123,10 @@ pub spec fn is_being_returned(lab_rules: Rules, lot: Lot) -> Bool {
     and (plan.is_return() or lab_rules.approval.is_empty())
 }
 
+pub spec fn is_tagged_copy(book: Ledger, sighting: Sighting) -> Bool {
+  book.lot_with(sighting.folder) is none and copies.tagged_lots(book, sighting.tags).size > 0
+}
+
 // Returns the entries to add to the ledger, and the lot as they leave it.
 pub fn review(book: Ledger, lab_rules: Rules, evidence: Evidence, now: Moment) -> Review {
   claim identical(result.start, lot_before(book, evidence))
@@ -131,6 +135,9 @@ pub fn review(book: Ledger, lab_rules: Rules, evidence: Evidence, now: Moment) -
 
   // A lot is only approved, or sent to Approved, if the sheets that count for it satisfy the rules.
   claim if result.lot.is_bound_for_approved() { lab_rules.approves(judged) }
+
+  // No sheet counts that's in a new folder with another lot's tag.
+  claim if is_tagged_copy(book, evidence.sighting) { copies.is_wholly_discounted(result.lot) }
 
   // The ledger has it where it is. Unless that's where it belongs, it's to be put back with a note.
   claim result.lot.place == evidence.trail.places.last() and not result.lot.has_left
@@ -178,9 +185,13 @@ pub fn review(book: Ledger, lab_rules: Rules, evidence: Evidence, now: Moment) -
 
   if hops.first() is some(hop) and current.finish_plan(hop) { _ = hops.remove(0) }
 
-  earlier_digests = copy current.lot.digests
-  current.record_sheets(evidence)
-  current.record_originals(book, lab_rules, evidence.sighting.tags, earlier_digests)
+  prove if is_new {
+    current.lot.digests.is_empty()
+      and current.lot.originals.is_empty()
+      and current.lot.id > book.lots.size
+  }
+
+  current.record_contents(book, lab_rules, evidence)
   lot_sheets = copies.judged_sheets(book, current.lot)
   reasons = current.record_verdict(lab_rules, hops, lot_sheets, is_new)
   current.replan(lab_rules, lot_sheets, reasons)
@@ -188,6 +199,23 @@ pub fn review(book: Ledger, lab_rules: Rules, evidence: Evidence, now: Moment) -
   // Neither of those touches what the sheets are judged by.
   prove copies.judged_sheets(book, current.lot) == lot_sheets
   current
+}
+
+// A copy that's made with its tag never arrives approved, whatever its sheets or its trail.
+pub proof fn a_tagged_copy_is_not_approved(
+  book: Ledger,
+  lab_rules: Rules,
+  evidence: Evidence,
+  now: Moment,
+) {
+  claim if is_tagged_copy(book, evidence.sighting)
+      and review(book, lab_rules, evidence, now) returns reviewed {
+    not reviewed.lot.is_bound_for_approved()
+  }
+
+  if review(book, lab_rules, evidence, now) returns reviewed {
+    copies.discounted_sheets_never_pass(book, lab_rules, reviewed.lot)
+  }
 }
 
 // Returns what the ledger has on the folder, or else a blank lot where its trail begins.
@@ -205,13 +233,31 @@ fn Review.finish_plan(edit self, hop: Hop) -> Bool {
   true
 }
 
-fn Review.record_sheets(edit self, evidence: Evidence) {
+fn Review.record_contents(edit self, book: Ledger, lab_rules: Rules, evidence: Evidence) {
   claim @stands_as(old self)
+  claim if @lot.id > book.lots.size
+      and (old @lot).digests.is_empty()
+      and (old @lot).originals.is_empty()
+      and is_tagged_copy(book, evidence.sighting) {
+    copies.is_wholly_discounted(@lot)
+  } by {
+    prove @lot.originals.has(copies.tagged_lots(book, evidence.sighting.tags)[0])
+  }
+
+  earlier_digests = copy @lot.digests
+  @record_sheets(evidence)
+  @record_originals(book, lab_rules, evidence.sighting.tags, earlier_digests)
+}
+
+fn Review.record_sheets(edit self, evidence: Evidence) {
+  claim @stands_as(old self) and @lot.originals == old @lot.originals
 
   found = evidence.sighting.sheets
   names = Set.of(found.map(sheet => sheet.name))
   var missing = @lot.sheets.values().filter(had => not names.has(had.name))
   for sheet in found {
+    invariant @stands_as(old self) and @lot.originals == old @lot.originals
+
     if @lot.has_sheet(sheet) { continue }
     basis = evidence.basis_for(sheet.name)
     is_new_name = not @lot.sheets.has(sheet.name)
@@ -224,6 +270,8 @@ fn Review.record_sheets(edit self, evidence: Evidence) {
   }
 
   for had in missing {
+    invariant @stands_as(old self) and @lot.originals == old @lot.originals
+
     @record(:sheet_removed(had.name), evidence.basis_for(had.name))
   }
 }
@@ -241,7 +289,15 @@ fn Review.record_originals(
   tags: [Text],
   earlier_digests: Set<Text>,
 ) {
-  claim @stands_as(old self)
+  claim @stands_as(old self) and identical(@lot.sheets, old @lot.sheets)
+  claim every id in copies.tagged_lots(book, tags) {
+    @lot.originals.has(id) or not copies.can_be_original(book, id, old @lot)
+  }
+
+  // However a copy is recognized, every sheet that's new to it is discounted.
+  claim if @lot.originals != old @lot.originals {
+    every digest in @lot.digests { earlier_digests.has(digest) or @lot.discounted.has(digest) }
+  }
 
   known_originals = @lot.originals.size
   for id in copies.tagged_lots(book, tags) {

@@ -236,7 +236,7 @@ fn Tracker.review_lot(
       and lot.place == pending.trail.places.last()
       and (lot.is_home() or review.is_being_returned(@lab_rules.in_force, lot))
       and if lot.is_bound_for_approved() {
-        @lab_rules.in_force.approves(copies.judged_sheets(old @log.book, lot))
+        copies.has_earned_approval(old @log.book, @lab_rules.in_force, lot)
       }
   }
 
@@ -273,6 +273,7 @@ fn Tracker.review_lot(
   }
 
   reviewed = review.review(@log.book, @lab_rules.in_force, evidence, Clock.now())
+  proof copies.approval_is_earned(@log.book, @lab_rules.in_force, reviewed.lot)
   @record_review(reviewed)
   id = reviewed.lot.id
   _ = @missing.swap_remove(id)
