@@ -13,6 +13,10 @@ pub data Trail {
   is_from_outside: Bool = false,
 } where places.size > 0
 
+pub spec fn Trail.saw_move_to(self, place: Place) -> Bool {
+  any at in 0..@places.size { @places[at] == place and (at > 0 or @is_from_outside) }
+}
+
 // A place that's waiting for a look.
 pub data Pending {
   trail: Trail,
@@ -89,8 +93,19 @@ pub fn Activity.disown_round_trip(edit self, place: Place, by_way_of: Place) {
   @disowned.extend([(place, by_way_of), (by_way_of, place)])
 }
 
+pub spec fn Activity.has_no_reports(self) -> Bool {
+  every place, waiting in @pending {
+    waiting.trail.places == [place]
+      and not waiting.trail.is_from_outside
+      and waiting.sheet_changes.is_empty()
+      and not waiting.is_reported
+  }
+}
+
 // Reports were lost, so no trail is known to be whole.
 pub fn Activity.forget_reports(edit self, now: MonotonicTime) {
+  claim @has_no_reports()
+
   for place in @pending.keys() {
     @pending[place] = Pending { ..Pending.new(place, now), last_move: now }
   }

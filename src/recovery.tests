@@ -174,3 +174,61 @@ test "a drag at any point of a return loses nothing, and moves no other lot" wit
     expect not on_disk(top => top.exists("Approved/peru/RETURNED.txt"))
   })
 }
+
+// What graders can do to a lot in Cupped, and the words that its history then has for it.
+table Deed       | words: Str {
+  add_sheet      | "water.sheet added"
+  correct_sheet  | "cupping-bo.sheet changed"
+  rename_sheet   | "roast.sheet renamed to roast-1.sheet"
+  remove_sheet   | "moisture.sheet removed"
+  rename_lot     | "renamed from peru to cusco"
+  drag_legally   | "accepted"
+  drag_illegally | "moved from Cupped/peru to Approved/peru"
+  take_away      | "left the lab"
+}
+
+fn Deed.perform(self) {
+  match self {
+    :add_sheet => put("Cupped/peru/water.sheet", "activity: 0.5")
+    :correct_sheet => put("Cupped/peru/cupping-bo.sheet", "grader: Bo\nscore: 79")
+    :rename_sheet => drag("Cupped/peru/roast.sheet", "Cupped/peru/roast-1.sheet")
+    :remove_sheet => delete("Cupped/peru/moisture.sheet")
+    :rename_lot => drag("Cupped/peru", "Cupped/cusco")
+    :drag_legally => drag("Cupped/peru", "Rejected/peru")
+    :drag_illegally => drag("Cupped/peru", "Approved/peru")
+    :take_away => drag("Cupped/peru", "peru")
+  }
+}
+
+test "each kind of change is marked as inferred exactly when the daemon was down for it"
+    with scenarios {
+  in_lab(daemon => {
+    add_lot("peru", second_score: "80")
+    earlier = ask("history", "L1").lines().size
+    (deed, is_down) = (each(Deed.all), each(false, true))
+    if is_down { stop(daemon) }
+    deed.perform()
+    if is_down { _ = start_daemon() }
+    settle()
+
+    history = ask("history", "L1")
+    [line] =
+      history.lines()[earlier..].filter(each => each.contains(deed.words)) else panic("{history}")
+    expect line.contains("[inferred after downtime]") == is_down
+    expect history.contains("[inferred") == is_down
+  })
+}
+
+test "a report that comes after downtime doesn't vouch for what happened during it" with scenarios {
+  in_lab(daemon => {
+    add_lot("peru", second_score: "80")
+    stop(daemon)
+    Deed.correct_sheet.perform()
+    _ = scenarios.start_command("watch lab")
+    wait(1s)
+    put("Cupped/peru/cupping-bo.sheet", text_of("Cupped/peru/cupping-bo.sheet"))
+    settle()
+    expect moves_of("peru").last() is some(line)
+      and line.starts_with("[inferred after downtime] correction:")
+  })
+}

@@ -64,6 +64,13 @@ fn trace(last: Place?, trail: Trail, cause: Cause) -> List<Hop> {
   }
 
   claim every hop in result { trail.places.has(hop.place) }
+  claim every hop in result { hop.basis != :seen or trail.saw_move_to(hop.place) }
+  claim if last is none {
+    result.size > 0
+      and result[0].place == trail.places[0]
+      and (result[0].basis == :seen) == trail.is_from_outside
+  }
+
   claim if trail.places is [from, to] and last == from {
     result == [Hop { place: to, basis: :seen }]
   }
@@ -80,13 +87,34 @@ fn trace(last: Place?, trail: Trail, cause: Cause) -> List<Hop> {
   hops
 }
 
+// Whether the evidence shows this event for a fact, so that it needn't be marked as inferred.
+pub spec fn Evidence.shows(self, event: Event) -> Bool {
+  match event {
+    :arrived(_, place) => @trail.is_from_outside and place == @trail.places[0]
+    :moved(place) => @trail.saw_move_to(place)
+    // A route by way of other stages is always a guess.
+    :accepted(route) => route.size == 2
+    :sheet_saved(sheet) => @reported_sheets.has(sheet.name)
+    :sheet_removed(name) => @reported_sheets.has(name)
+    :sheet_renamed(from, to) => @reported_sheets.has(from) and @reported_sheets.has(to)
+    // These are the review's own decisions.
+    :refused(_) | :withdrawn(_) | :planned(_) | :abandoned | :discounted(_) => true
+    // A review can only learn of these by inference.
+    :left | :carried_out(_, _) | :note_written | :copied_from(_) => false
+  }
+}
+
 // A working copy of a lot, and the entries that this review has applied to it.
 pub type Review {
+  pub readonly evidence: ProofOnly<Evidence>,
   pub readonly start: ProofOnly<Lot>,
   pub readonly entries: List<Entry> = [],
   pub readonly lot: Lot,
   now: Moment,
 }
+  // Whatever the evidence doesn't show is marked as inferred.
+  claim every entry in @entries { entry.basis != :seen or @evidence.shows(entry.event) }
+
   // The entries leave nothing out, so what's proved of the copy holds for whoever applies them.
   claim replayed(@start, @entries) is some(lot) and identical(lot, @lot)
   claim @lot.id == @start.id and @lot.folder == @start.folder
@@ -100,12 +128,14 @@ pub type Review {
 // Whether it's the same review, of a lot that hasn't been moved or ruled on since.
 spec fn Review.stands_as(self, earlier: Review) -> Bool {
   identical(@start, earlier.start)
+    and identical(@evidence, earlier.evidence)
     and @lot.place == earlier.lot.place
     and @lot.has_left == earlier.lot.has_left
     and @lot.stage == earlier.lot.stage
 }
 
 fn Review.record(edit self, event: Event, basis: Basis = :seen) {
+  proved require basis != :seen or @evidence.shows(event)
   proved require if event is :arrived(folder, place) {
     identical(@start, Lot.new(@lot.id, folder, place))
   }
@@ -129,7 +159,7 @@ pub spec fn is_tagged_copy(book: Ledger, sighting: Sighting) -> Bool {
 
 // Returns the entries to add to the ledger, and the lot as they leave it.
 pub fn review(book: Ledger, lab_rules: Rules, evidence: Evidence, now: Moment) -> Review {
-  claim identical(result.start, lot_before(book, evidence))
+  claim identical(result.evidence, evidence) and identical(result.start, lot_before(book, evidence))
 
   spec judged = copies.judged_sheets(book, result.lot)
 
@@ -178,7 +208,7 @@ pub fn review(book: Ledger, lab_rules: Rules, evidence: Evidence, now: Moment) -
   lot = lot_before(book, evidence)
   last: Place? = if is_new or lot.has_left { none } else { lot.place }
   var hops = trace(last, evidence.trail, evidence.cause)
-  var current = Review { start: proof_only(lot), lot, now }
+  var current = Review { evidence: proof_only(evidence), start: proof_only(lot), lot, now }
   if is_new {
     current.record(:arrived(current.lot.folder, hops[0].place), hops[0].basis)
   }
@@ -196,7 +226,8 @@ pub fn review(book: Ledger, lab_rules: Rules, evidence: Evidence, now: Moment) -
   reasons = current.record_verdict(lab_rules, hops, lot_sheets, is_new)
   current.replan(lab_rules, lot_sheets, reasons)
 
-  // Neither of those touches what the sheets are judged by.
+  // The verdict was on `lot_sheets`, and nothing since has changed how the sheets are judged.
+  prove if current.lot.is_bound_for_approved() { lab_rules.approves(lot_sheets) }
   prove copies.judged_sheets(book, current.lot) == lot_sheets
   current
 }
@@ -234,6 +265,7 @@ fn Review.finish_plan(edit self, hop: Hop) -> Bool {
 }
 
 fn Review.record_contents(edit self, book: Ledger, lab_rules: Rules, evidence: Evidence) {
+  proved require identical(@evidence, evidence)
   claim @stands_as(old self)
   claim if @lot.id > book.lots.size
       and (old @lot).digests.is_empty()
@@ -250,6 +282,7 @@ fn Review.record_contents(edit self, book: Ledger, lab_rules: Rules, evidence: E
 }
 
 fn Review.record_sheets(edit self, evidence: Evidence) {
+  proved require identical(@evidence, evidence)
   claim @stands_as(old self) and @lot.originals == old @lot.originals
 
   found = evidence.sighting.sheets
@@ -263,7 +296,11 @@ fn Review.record_sheets(edit self, evidence: Evidence) {
     is_new_name = not @lot.sheets.has(sheet.name)
     if is_new_name
         and missing.find_where(had => Sheet { ..had, name: sheet.name } == sheet) is some(at) {
-      @record(:sheet_renamed(missing.remove(at).name, sheet.name), basis)
+      from = missing.remove(at).name
+      @record(
+        :sheet_renamed(from, sheet.name),
+        if basis == :seen { evidence.basis_for(from) } else { basis },
+      )
     } else {
       @record(:sheet_saved(sheet), basis)
     }
@@ -327,9 +364,12 @@ fn Review.record_verdict(
   lot_sheets: [Sheet],
   is_new: Bool,
 ) -> List<Text> {
+  proved require every hop in hops { hop.basis != :seen or @evidence.trail.saw_move_to(hop.place) }
   proved require if is_new { hops.first()?.place == @lot.place and not @lot.has_left }
 
-  claim identical(@start, old @start) and @lot.has_same_sheets(old @lot)
+  claim identical(@start, old @start)
+    and identical(@evidence, old @evidence)
+    and @lot.has_same_sheets(old @lot)
   claim @lot.place == (hops.last()?.place else old @lot.place)
   claim @lot.has_left == (old @lot.has_left and hops.is_empty())
   claim if @lot.stage == :approved { lab_rules.approves(lot_sheets) }
@@ -358,7 +398,9 @@ fn Review.record_verdict(
 
   var reasons = List<Text>(), ruled = 0
   for at, hop in tried {
-    invariant identical(@start, old @start) and @lot.has_same_sheets(old @lot)
+    invariant identical(@start, old @start)
+      and identical(@evidence, old @evidence)
+      and @lot.has_same_sheets(old @lot)
     invariant ruled == tried[..at].count(each => not each.place.is_nested())
     invariant @lot.stage == judge.stage_after(old @lot.stage, verdict.rulings[..ruled])
     invariant @lot.place == if at == 0 { old @lot.place } else { tried[at - 1].place }

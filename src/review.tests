@@ -70,6 +70,13 @@ test "a spoiled sheet withdraws an approval, and a renamed one doesn't" {
   expect book.lot(1).plan?.to == :cupped
 }
 
+test "a sheet's rename is seen only if both of its names were reported" {
+  var renamed = passing()
+  renamed[3].name = "cupping 2.sheet"
+  var book = with_lot_in(:approved, renamed)
+  expect book.see([:approved], passing()) == "sheet_renamed*"
+}
+
 test "a lot that qualifies for two automatic moves makes neither" {
   lab_rules = rules_of(
     "approval\nneed 1 roast sheet\nmove Received -> Approved automatically\nmove Received -> Rejected automatically"

@@ -105,6 +105,9 @@ fn Tracker.observe(edit self, change: unix.Change) {
 }
 
 fn Tracker.note_gap(edit self, cause: Cause) {
+  claim every lot in @log.book.lots { @unverified.get(lot.id) == cause }
+  claim @waiting.has_no_reports()
+
   now = Clock.monotonic()
   for lot in @log.book.lots { @unverified[lot.id] = cause }
   @waiting.forget_reports(now)
@@ -260,23 +263,13 @@ fn Tracker.review_lot(
   sighting.sheets.retain(sheet => not unfinished.has(sheet.name))
   for name in unfinished { sighting.sheets.push(Sheet.flawed(name, :being_saved)) }
 
-  var evidence = Evidence { sighting, trail: pending.trail, cause: @latest_cause }
-  var was_watched = pending.trail.is_from_outside
-  if known is some(id) {
-    gap = @unverified.swap_remove(id)
-    evidence.cause = gap else :unreported
-    was_watched = gap is none and not pending.trail.is_from_outside
-  }
-
-  if was_watched {
-    evidence.reported_sheets = Set.of(pending.sheet_changes.keys())
-  }
-
+  evidence = @evidence_for(sighting, pending)
   reviewed = review.review(@log.book, @lab_rules.in_force, evidence, Clock.now())
   proof copies.approval_is_earned(@log.book, @lab_rules.in_force, reviewed.lot)
   @record_review(reviewed)
   id = reviewed.lot.id
   _ = @missing.swap_remove(id)
+  _ = @unverified.swap_remove(id)
 
   // Whatever goes wrong from here on, a lot with work left on it gets another look.
   if @log.book.lot(id).has_work() or not unfinished.is_empty() {
@@ -286,6 +279,33 @@ fn Tracker.review_lot(
   }
 
   id
+}
+
+fn Tracker.evidence_for(self, take sighting: Sighting, pending: Pending) -> Evidence {
+  claim result.trail == pending.trail and identical(result.sighting, old sighting)
+
+  // A sheet's change counts as seen only if it was reported, with no gap since the lot's last look.
+  claim every name in result.reported_sheets { pending.sheet_changes.has(name) }
+  claim match @log.book.lot_with((old sighting).folder) {
+    some(id) => if @unverified.get(id) is some(gap) {
+      result.reported_sheets.is_empty() and result.cause == gap
+    }
+    none => result.reported_sheets.is_empty() or pending.trail.is_from_outside
+  }
+
+  known = @log.book.lot_with(sighting.folder)
+  var evidence = Evidence { sighting, trail: pending.trail, cause: @latest_cause }
+  var was_watched = pending.trail.is_from_outside
+  if known is some(id) {
+    evidence.cause = @unverified.get(id) else :unreported
+    was_watched = not @unverified.has(id) and not pending.trail.is_from_outside
+  }
+
+  if was_watched {
+    evidence.reported_sheets = Set.of(pending.sheet_changes.keys())
+  }
+
+  evidence
 }
 
 fn Tracker.record_review(edit self, reviewed: Review) {
