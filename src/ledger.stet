@@ -112,6 +112,12 @@ pub fn Lot.has_sheet(self, sheet: Sheet) -> Bool {
   if sheet.flaw is none { had == sheet } else { had.flaw == sheet.flaw }
 }
 
+// Whether these sheets are on record, and no others.
+pub spec fn Lot.has_just(self, found: [Sheet]) -> Bool {
+  every sheet in found { @has_sheet(sheet) }
+    and every name, _ in @sheets { found.any(sheet => sheet.name == name) }
+}
+
 // If the event changes or takes away a number that's on record, returns the sheet that had it.
 pub fn Lot.corrected_sheet(self, event: Event) -> read Sheet? {
   newer = match event {

@@ -7,7 +7,7 @@ import ./judge { Stop, kept_stage }
 import ./ledger { Basis, Cause, Entry, Event, Ledger, Lot, Plan, replayed }
 import ./needs
 import ./rules { Rules, is_permitted }
-import ./sheets { Sheet }
+import ./sheets { Sheet, have_different_names }
 import ./stages { Place, Stage }
 
 pub data Evidence {
@@ -166,6 +166,11 @@ pub fn review(book: Ledger, lab_rules: Rules, evidence: Evidence, now: Moment) -
   // A lot is only approved, or sent to Approved, if the sheets that count for it satisfy the rules.
   claim if result.lot.is_bound_for_approved() { lab_rules.approves(judged) }
 
+  // The sheets on record are the ones that were found, so none is overlooked or out of date.
+  claim if have_different_names(evidence.sighting.sheets) {
+    result.lot.has_just(evidence.sighting.sheets)
+  }
+
   // No sheet counts that's in a new folder with another lot's tag.
   claim if is_tagged_copy(book, evidence.sighting) { copies.is_wholly_discounted(result.lot) }
 
@@ -267,6 +272,10 @@ fn Review.finish_plan(edit self, hop: Hop) -> Bool {
 fn Review.record_contents(edit self, book: Ledger, lab_rules: Rules, evidence: Evidence) {
   proved require identical(@evidence, evidence)
   claim @stands_as(old self)
+  claim if have_different_names(evidence.sighting.sheets) {
+    @lot.has_just(evidence.sighting.sheets)
+  }
+
   claim if @lot.id > book.lots.size
       and (old @lot).digests.is_empty()
       and (old @lot).originals.is_empty()
@@ -284,33 +293,83 @@ fn Review.record_contents(edit self, book: Ledger, lab_rules: Rules, evidence: E
 fn Review.record_sheets(edit self, evidence: Evidence) {
   proved require identical(@evidence, evidence)
   claim @stands_as(old self) and @lot.originals == old @lot.originals
+  claim if have_different_names(evidence.sighting.sheets) {
+    @lot.has_just(evidence.sighting.sheets)
+  }
 
   found = evidence.sighting.sheets
   names = Set.of(found.map(sheet => sheet.name))
   var missing = @lot.sheets.values().filter(had => not names.has(had.name))
-  for sheet in found {
+  for done, sheet in found {
     invariant @stands_as(old self) and @lot.originals == old @lot.originals
+    invariant every had in missing { not names.has(had.name) and @lot.sheets.get(had.name) == had }
+    invariant have_different_names(missing)
+    invariant every name: Text {
+      not @lot.sheets.has(name) or names.has(name) or missing.any(had => had.name == name)
+    }
+
+    invariant if have_different_names(found) {
+      every i in 0..done { @lot.has_sheet(found[i]) }
+    }
 
     if @lot.has_sheet(sheet) { continue }
-    basis = evidence.basis_for(sheet.name)
     is_new_name = not @lot.sheets.has(sheet.name)
     if is_new_name
         and missing.find_where(had => Sheet { ..had, name: sheet.name } == sheet) is some(at) {
-      from = missing.remove(at).name
-      @record(
-        :sheet_renamed(from, sheet.name),
-        if basis == :seen { evidence.basis_for(from) } else { basis },
-      )
+      @record_rename(missing.remove(at), sheet, evidence)
     } else {
-      @record(:sheet_saved(sheet), basis)
+      @record_save(sheet, evidence)
     }
   }
 
-  for had in missing {
+  for done, had in missing {
     invariant @stands_as(old self) and @lot.originals == old @lot.originals
+    invariant every name: Text {
+      not @lot.sheets.has(name) or names.has(name) or missing[done..].any(each => each.name == name)
+    }
 
-    @record(:sheet_removed(had.name), evidence.basis_for(had.name))
+    invariant if have_different_names(found) {
+      every sheet in found { @lot.has_sheet(sheet) }
+    }
+
+    @record_removal(had.name, evidence)
   }
+}
+
+// Whether all that has changed is the sheets that have these names.
+spec fn Review.changed_only(self, earlier: Review, first: Str, second: Str) -> Bool {
+  @stands_as(earlier) and @lot.originals == earlier.lot.originals and every name: Text {
+    name == first or name == second or @lot.sheets.get(name) == earlier.lot.sheets.get(name)
+  }
+}
+
+fn Review.record_save(edit self, sheet: Sheet, evidence: Evidence) {
+  proved require identical(@evidence, evidence)
+  claim @changed_only(old self, sheet.name, sheet.name) and @lot.has_sheet(sheet)
+
+  @record(:sheet_saved(sheet), evidence.basis_for(sheet.name))
+}
+
+fn Review.record_rename(edit self, had: Sheet, sheet: Sheet, evidence: Evidence) {
+  proved require identical(@evidence, evidence)
+  proved require @lot.sheets.get(had.name) == had
+    and had.name != sheet.name
+    and Sheet { ..had, name: sheet.name } == sheet
+  claim @changed_only(old self, had.name, sheet.name)
+  claim @lot.has_sheet(sheet) and not @lot.sheets.has(had.name)
+
+  basis = evidence.basis_for(sheet.name)
+  @record(
+    :sheet_renamed(had.name, sheet.name),
+    if basis == :seen { evidence.basis_for(had.name) } else { basis },
+  )
+}
+
+fn Review.record_removal(edit self, name: Str, evidence: Evidence) {
+  proved require identical(@evidence, evidence)
+  claim @changed_only(old self, name, name) and not @lot.sheets.has(name)
+
+  @record(:sheet_removed(name), evidence.basis_for(name))
 }
 
 fn Evidence.basis_for(self, sheet_name: Str) -> Basis {

@@ -35,6 +35,12 @@ pub data Sheet {
 
 pub Sheet is Json
 
+pub spec fn have_different_names(found: [Sheet]) -> Bool {
+  every j in 0..found.size {
+    every i in 0..j { found[i].name != found[j].name }
+  }
+}
+
 // Editors give hidden names to their lock files and their unfinished saves.
 pub fn is_sheet_name(name: Str) -> Bool {
   name.lower_ascii().ends_with(".sheet") and not name.starts_with(".")
