@@ -44,8 +44,14 @@ pub fn Pending.due_at(self, timing: Timing) -> MonotonicTime {
   max(min(@last_change + timing.settle, @since + timing.patience), @not_before)
 }
 
+pub spec fn Pending.is_unsettled(self, name: Str, now: MonotonicTime, timing: Timing) -> Bool {
+  @sheet_changes.get(name) is some(changed) and now < changed + timing.settle
+}
+
 // Returns the sheets that have changed too recently to be taken as finished.
 pub fn Pending.unsettled_sheets(self, now: MonotonicTime, timing: Timing) -> List<Text> {
+  claim every name: Text { result.has(name) == @is_unsettled(name, now, timing) }
+
   @sheet_changes.keys().filter(name => @sheet_changes[name] + timing.settle > now)
 }
 

@@ -92,6 +92,17 @@ pub data Sighting {
 // Returns none if there's no folder there. The system can't say whether another user's file is
 // open, so for those we go by `unclosed`.
 pub fn look(top: io.Folder, place: Place, unclosed: Set<Text>) -> Sighting? {
+  // A sheet is only taken as closed on the system's word, or if the watch saw no write left open.
+  claim if succeeds and result is some(found) {
+    every sheet in found.sheets {
+      sheet.flaw is not none
+        or found.open_sheets.has(sheet.name)
+        or any io.Folder.is_open_for_writing(_, name) returned is_open {
+          name == sheet.name and (is_open == false or (is_open is none and not unclosed.has(name)))
+        }
+    }
+  }
+
   folder = try open(top, place)
   var sighting = Sighting { place, folder: identify(folder) }
   for name in folder.list_names() {
@@ -115,6 +126,8 @@ pub fn look(top: io.Folder, place: Place, unclosed: Set<Text>) -> Sighting? {
 
 // A failing disk says nothing about a sheet, so it isn't a flaw, and can't cost a lot its approval.
 fn read_sheet(folder: io.Folder, name: Str) -> Sheet? {
+  claim if succeeds and result is some(sheet) { sheet.name == name }
+
   contents = folder.read(name, sheets.max_bytes) catch e {
     return match e.reason {
       :missing => none

@@ -11,7 +11,7 @@ import ./ledger { Basis, Cause, Entry, Event, FolderId, Lot, LotId, replayed }
 import ./review { Evidence, Review }
 import ./rulebook { Rulebook }
 import ./rules { Timing }
-import ./sheets { Sheet }
+import ./sheets { have_different_names }
 import ./stages { Place, Stage }
 import ./watcher { Watcher }
 import ./wording
@@ -232,15 +232,33 @@ fn Tracker.review_lot(
   pending: Pending,
   now: MonotonicTime,
 ) -> LotId? {
+  spec found = old sighting
+
   // What's proved of a review holds for the ledger's own lot, under the rules in force.
   claim if result is some(id) {
     lot = @log.book.lot(id)
-    lot.folder == (old sighting).folder
+    lot.folder == found.folder
       and lot.place == pending.trail.places.last()
       and (lot.is_home() or review.is_being_returned(@lab_rules.in_force, lot))
       and if lot.is_bound_for_approved() {
         copies.has_earned_approval(old @log.book, @lab_rules.in_force, lot)
       }
+  }
+
+  // Every sheet that was found is on record, and one that's readable there was found so, and
+  // finished.
+  claim if result is some(id) and have_different_names(found.sheets) {
+    recorded = @log.book.lot(id).sheets
+    every sheet in found.sheets { recorded.has(sheet.name) } and every _, sheet in recorded {
+      sheet.flaw is not none
+        or (found.sheets.has(sheet)
+          and review.is_finished(
+            old @log.book,
+            found,
+            pending.is_unsettled(sheet.name, now, @timing()),
+            sheet,
+          ))
+    }
   }
 
   (place, folder) = (sighting.place, sighting.folder)
@@ -260,9 +278,7 @@ fn Tracker.review_lot(
     return none
   }
 
-  sighting.sheets.retain(sheet => not unfinished.has(sheet.name))
-  for name in unfinished { sighting.sheets.push(Sheet.flawed(name, :being_saved)) }
-
+  review.hold_back(edit sighting.sheets, unfinished)
   evidence = @evidence_for(sighting, pending)
   reviewed = review.review(@log.book, @lab_rules.in_force, evidence, Clock.now())
   proof copies.approval_is_earned(@log.book, @lab_rules.in_force, reviewed.lot)
