@@ -63,6 +63,32 @@ test "a sheet is unclosed from a write until its close, wherever its folder goes
   expect activity.pending[at("Cupped/a")].unclosed.is_empty()
 }
 
+test "a listing only reports the sheets of a folder that has come from outside" {
+  var activity = Activity.new()
+  is_from_outside = each(false, true)
+  if is_from_outside {
+    activity.hear(:moved_here, "Cupped/a")
+  } else {
+    activity.drag("Roasted/a", "Cupped/a")
+  }
+
+  activity.observe(
+    unix.Change { id: 1, kind: :created, name: "Cupped/a/x.sheet".bytes, was_listed: true },
+    Clock.monotonic(),
+  )
+  waiting = activity.pending[at("Cupped/a")]
+  expect waiting.sheet_changes.has("x.sheet") == is_from_outside
+  expect waiting.closed.has("x.sheet") == is_from_outside
+}
+
+test "a sheet that's renamed into place is closed, until it's written to" {
+  var activity = Activity.new()
+  activity.drag("Cupped/a/.x.sheet~", "Cupped/a/x.sheet")
+  expect activity.pending[at("Cupped/a")].closed.has("x.sheet")
+  activity.hear(:written, "Cupped/a/x.sheet")
+  expect activity.pending[at("Cupped/a")].closed.is_empty()
+}
+
 test "what's outside the stages is ignored" {
   var activity = Activity.new()
   activity.hear(:created, each("rules.txt", "Archive/a", "Received", ""))

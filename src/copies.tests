@@ -160,3 +160,27 @@ test "an untagged copy is caught once new rules would let it pass" with scenario
     expect layout() == "Cupped/older Approved/peru"
   })
 }
+
+test "of two new folders with the same sheets, the younger is the copy" with scenarios {
+  in_lab(daemon => {
+    stop(daemon)
+    (original, duplicate) = each(("a", "b"), ("b", "a"))
+    make("Approved/{original}")
+    put_sheets("Approved/{original}", "kenya")
+    copy_lot("Approved/{original}", "Approved/{duplicate}")
+    _ = start_daemon()
+    settle()
+    expect layout() == "Received/{duplicate} Approved/{original}"
+  })
+}
+
+test "another lab's tag doesn't make a lot a copy" with scenarios {
+  in_lab(_ => {
+    add_lot("kenya")
+    make("Received/peru")
+    put("Received/peru/.lot-1-987654321", "")
+    put_sheets("Received/peru", "peru")
+    settle()
+    expect layout() == "Approved/kenya Approved/peru"
+  })
+}

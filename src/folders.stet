@@ -128,6 +128,9 @@ pub fn look(top: io.Folder, place: Place, unclosed: Set<Text>) -> Sighting? {
 fn read_sheet(folder: io.Folder, name: Str) -> Sheet? {
   claim if succeeds and result is some(sheet) { sheet.name == name }
 
+  // A sheet that's there is never overlooked, since it could be the one with the bad score.
+  claim if succeeds and result is none { io.Folder.read failed io.Error { reason: :missing, .. } }
+
   contents = folder.read(name, sheets.max_bytes) catch e {
     return match e.reason {
       :missing => none

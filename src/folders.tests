@@ -24,6 +24,12 @@ test "a look reads the sheets, and says which it can't" {
     == ["fine", "not_a_file", "not_a_file", "too_large"]
 }
 
+test "a sheet that may not be read isn't overlooked" {
+  top = lab_with(["Approved/kenya/a.sheet"])
+  file_details.set_metadata(top, "Approved/kenya/a.sheet", mode: 0)
+  expect look(top, kenya, Set())?.sheets == [Sheet.flawed("a.sheet", :denied)]
+}
+
 test "a file or a link isn't a lot" {
   top = lab_with(["Approved/file", "Approved/kenya/x"])
   file_details.make_symlink_below(top, "Approved/link", "kenya")

@@ -75,6 +75,20 @@ test "the audit finds a sheet whose change was never reported" with scenarios {
   })
 }
 
+test "the audit infers that a lot has left, if that was never reported" with scenarios {
+  in_lab(_ => {
+    add_lot("kenya")
+    main_host().edit_disk(disk => {
+      disk.files.retain((path, _) => not path.contains("Approved/kenya"))
+      disk.folders.retain((path, _) => not path.contains("Approved/kenya"))
+    })
+
+    wait(6m)
+    expect moves_of("kenya").last()
+      == "[inferred from the folders] left the lab from Approved/kenya"
+  })
+}
+
 test "a stage's folder may be renamed away and brought back" with scenarios {
   in_lab(_ => {
     add_lot("kenya")
@@ -230,5 +244,32 @@ test "a report that comes after downtime doesn't vouch for what happened during 
     settle()
     expect moves_of("peru").last() is some(line)
       and line.starts_with("[inferred after downtime] correction:")
+  })
+}
+
+test "once a lot has been checked after downtime, what happens to it is seen again" with scenarios {
+  in_lab(daemon => {
+    add_lot("peru", second_score: "80")
+    stop(daemon)
+    _ = start_daemon()
+    settle()
+    each(Deed.all).perform()
+    settle()
+    expect not ask("history", "L1").contains("[inferred")
+  })
+}
+
+test "a sheet that changed while its lot was out of the lab is inferred" with scenarios {
+  in_lab(_ => {
+    add_lot("kenya")
+    drag("Approved/kenya", "kenya")
+    settle()
+    put("kenya/moisture.sheet", "sample: kenya\npercent: 14")
+    drag("kenya", "Approved/kenya")
+    settle()
+    expect layout() == "Cupped/kenya"
+    expect moves_of("kenya").has(
+      "[inferred from the folders] correction: moisture.sheet changed: percent 11 -> percent 14"
+    )
   })
 }

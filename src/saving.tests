@@ -2,10 +2,13 @@
 // not whether another does, so these tests try both.
 import file_details
 import io
+import sim
 import server/scenarios { main_host, wait }
 import ./fake_births { FakeBirths }
 import ./folders { Births }
-import ./scene { add_lot, ask, drag, in_lab, layout, on_disk, settle, start_daemon, stop, text_of }
+import ./scene {
+  add_lot, ask, drag, in_lab, layout, on_disk, put, settle, start_daemon, stop, text_of,
+}
 
 with Births = FakeBirths {}
 
@@ -136,5 +139,31 @@ test "half of rules.txt is never in force, whoever is saving it" with scenarios 
 
     settle()
     expect layout() == "Approved/peru"
+  })
+}
+
+test "a save that begins at any point of a look isn't judged half done" with scenarios {
+  set_time_limit(120s)
+  in_lab(_ => {
+    add_lot("kenya")
+    put("Approved/kenya/notes.txt", "This makes the daemon look.")
+    (operation, is_another_user) = (each(1..=80), each(false, true))
+    (_, begun) = sim.pause_at_file_operation(
+      operation,
+      1m,
+      () => wait(3s),
+      _ => on_disk(top => {
+        file = begin_save(top, "Approved/kenya/moisture.sheet", is_another_user)
+        file.add("percent: 1")
+        file
+      }),
+    )
+
+    if operation == 80 { expect begun is none }  // So no operation was left out.
+    file = take begun else return
+    wait(30s)
+    on_disk(_ => { file.add("1\n") })
+
+    expect layout() == "Approved/kenya" and not ask("history", "kenya").contains("withdrawn")
   })
 }

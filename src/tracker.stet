@@ -116,6 +116,8 @@ fn Tracker.note_gap(edit self, cause: Cause) {
 }
 
 fn Tracker.catch_up(edit self) {
+  claim if fails { Tracker.note_gap called }
+
   var changes = List<unix.Change>()
   @watch.catch_up(@top, change => changes.push(change)) catch e {
     // A later call could take this one's fence for its own, so nothing reported so far is trusted.
@@ -181,6 +183,13 @@ fn Tracker.scan(edit self, now: MonotonicTime) {
 
 // Returns the lots that were reviewed.
 fn Tracker.review_places(edit self, places: [Place], started: MonotonicTime) -> List<LotId> {
+  // A look is only used once the watch has caught up, and says that its folder didn't move
+  // meanwhile.
+  claim before Tracker.review_lot(_, _, pending, _) {
+    Watcher.catch_up returned _
+      and (pending.last_move is none or (pending.last_move is some(time) and time < started))
+  }
+
   var looks = List<(Place, Sighting?)>()
   for place in places {
     sighting = folders.look(@top, place, @waiting.pending[place].unclosed) catch e {
