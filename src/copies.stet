@@ -139,7 +139,6 @@ pub proof fn approval_is_earned(book: Ledger, lab_rules: Rules, lot: Lot) {
     prove every need in lab_rules.approval {
       need.is_met(lot.sheet_list()) returns _ and need.is_met(lot.sheet_list())
     } by {
-      prove need.is_met(judged_sheets(book, lot)) returns _
       needs.other_kinds_are_ignored(need, judged_sheets(book, lot), lot.sheet_list())
     }
   }

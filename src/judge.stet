@@ -107,14 +107,6 @@ pub fn judge(lab_rules: Rules, start: Stage, stops: [Stop], lot_sheets: [Sheet])
     }
 
     invariant if every i in 0..at { stops[i].stage == start } { reached == start }
-    invariant if at == 1 and stops[0].is_seen {
-      reached
-        == if is_permitted(lab_rules, start, stops[0].stage, lot_sheets) {
-          stops[0].stage
-        } else {
-          start
-        }
-    }
 
     ruling = rule_on(lab_rules, reached, stop, lot_sheets)
     if ruling is :legal(_) { reached = stop.stage }

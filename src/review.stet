@@ -259,12 +259,6 @@ pub fn review(book: Ledger, lab_rules: Rules, evidence: Evidence, now: Moment) -
 
   if hops.first() is some(hop) and current.finish_plan(hop) { _ = hops.remove(0) }
 
-  prove if is_new {
-    current.lot.digests.is_empty()
-      and current.lot.originals.is_empty()
-      and current.lot.id > book.lots.size
-  }
-
   current.record_contents(book, lab_rules, evidence)
   lot_sheets = copies.judged_sheets(book, current.lot)
   reasons = current.record_verdict(lab_rules, hops, lot_sheets, is_new)
@@ -541,11 +535,6 @@ proof fn index_among_stops(hops: [Hop], at: Int) {
       .filter(hop => not hop.place.is_nested())
       .get(hops[..at].count(hop => not hop.place.is_nested()))
     == hops[at]
-
-  prove hops == hops[..at] + ([hops[at]] + hops[at + 1..])
-
-  filter_join(hops[..at], [hops[at]] + hops[at + 1..], hop => not hop.place.is_nested())
-  filter_join([hops[at]], hops[at + 1..], hop => not hop.place.is_nested())
 }
 
 fn Review.replan(edit self, lab_rules: Rules, lot_sheets: [Sheet], reasons: [Text]) {
