@@ -15,6 +15,7 @@ import ./sheets { have_different_names }
 import ./stages { Place, Stage }
 import ./watcher { Watcher }
 import ./wording
+import ./saving
 
 // Graders' questions are answered between rounds, so a round has to be short.
 const round_size = 64
@@ -261,7 +262,7 @@ fn Tracker.review_lot(
     every sheet in found.sheets { recorded.has(sheet.name) } and every _, sheet in recorded {
       sheet.flaw is not none
         or (found.sheets.has(sheet)
-          and review.is_finished(
+          and saving.is_finished(
             old @log.book,
             found,
             pending.is_unsettled(sheet.name, now, @timing()),
@@ -273,9 +274,9 @@ fn Tracker.review_lot(
   (place, folder) = (sighting.place, sighting.folder)
   known = @log.book.lot_with(folder)
   unfinished =
-    review.unfinished_sheets(@log.book, sighting, pending.unsettled_sheets(now, @timing()))
+    saving.unfinished_sheets(@log.book, sighting, pending.unsettled_sheets(now, @timing()))
   is_early = not unfinished.is_empty()
-    or review.has_doubtful_save(
+    or saving.has_doubtful_save(
       @log.book,
       sighting,
       pending.closed,
@@ -287,7 +288,7 @@ fn Tracker.review_lot(
     return none
   }
 
-  review.hold_back(edit sighting.sheets, unfinished)
+  saving.hold_back(edit sighting.sheets, unfinished)
   evidence = @evidence_for(sighting, pending)
   reviewed = review.review(@log.book, @lab_rules.in_force, evidence, Clock.now())
   proof copies.approval_is_earned(@log.book, @lab_rules.in_force, reviewed.lot)
