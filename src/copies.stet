@@ -110,6 +110,14 @@ pub spec fn is_wholly_discounted(lot: Lot) -> Bool {
   every _, sheet in lot.sheets { sheet.flaw is not none or lot.discounted.has(sheet.digest) }
 }
 
+// If the lot has been found to be a copy since `earlier`, each sheet that it has gained is
+// discounted.
+pub spec fn discounts_gains(lot: Lot, earlier: Lot) -> Bool {
+  lot.originals == earlier.originals or every _, sheet in lot.sheets {
+    sheet.flaw is not none or earlier.digests.has(sheet.digest) or lot.discounted.has(sheet.digest)
+  }
+}
+
 pub proof fn discounted_sheets_never_pass(book: Ledger, lab_rules: Rules, lot: Lot) {
   claim if is_wholly_discounted(lot) { not lab_rules.approves(judged_sheets(book, lot)) }
 

@@ -31,6 +31,7 @@ pub fn run(path: Path) {
 
   // Every move goes through the one function that saves the journal first.
   claim never uses io.Folder.rename_new except [Tracker.carry_out]
+  claim never uses folders.move except [Tracker.tend]
 
   // Every entry comes from a review, or else decides nothing.
   claim never uses Journal.record except [Tracker.record_review, Tracker.record_event]

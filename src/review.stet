@@ -143,6 +143,7 @@ pub fn review(book: Ledger, lab_rules: Rules, evidence: Evidence, now: Moment) -
 
   // No sheet counts that's in a new folder with another lot's tag.
   claim if is_tagged_copy(book, evidence.sighting) { copies.is_wholly_discounted(result.lot) }
+  claim copies.discounts_gains(result.lot, lot_before(book, evidence))
 
   // The ledger has it where it is. Unless that's where it belongs, it's to be put back with a note.
   claim result.lot.place == evidence.trail.places.last() and not result.lot.has_left
@@ -235,7 +236,7 @@ fn Review.finish_plan(edit self, hop: Hop) -> Bool {
 
 fn Review.record_contents(edit self, book: Ledger, lab_rules: Rules, evidence: Evidence) {
   proved require identical(@evidence, evidence)
-  claim @stands_as(old self)
+  claim @stands_as(old self) and copies.discounts_gains(@lot, old @lot)
   claim if have_different_names(evidence.sighting.sheets) {
     @lot.has_just(evidence.sighting.sheets)
   }

@@ -242,6 +242,8 @@ fn Tracker.review_lot(
   pending: Pending,
   now: MonotonicTime,
 ) -> LotId? {
+  claim before review.review(_, _, evidence, _) { (old self).is_fair(evidence, pending) }
+
   spec found = old sighting
 
   // What's proved of a review holds for the ledger's own lot, under the rules in force.
@@ -307,17 +309,22 @@ fn Tracker.review_lot(
   id
 }
 
-fn Tracker.evidence_for(self, take sighting: Sighting, pending: Pending) -> Evidence {
-  claim result.trail == pending.trail and identical(result.sighting, old sighting)
-
-  // A sheet's change counts as seen only if it was reported, with no gap since the lot's last look.
-  claim every name in result.reported_sheets { pending.sheet_changes.has(name) }
-  claim match @log.book.lot_with((old sighting).folder) {
-    some(id) => if @unverified.get(id) is some(gap) {
-      result.reported_sheets.is_empty() and result.cause == gap
+// The trail is the watch's own. A sheet's change counts as seen only if it was reported, with no
+// gap since the lot's last review.
+spec fn Tracker.is_fair(self, evidence: Evidence, pending: Pending) -> Bool {
+  evidence.trail == pending.trail
+    and every name in evidence.reported_sheets { pending.sheet_changes.has(name) }
+    and match @log.book.lot_with(evidence.sighting.folder) {
+      some(id) => if @unverified.get(id) is some(gap) {
+        evidence.reported_sheets.is_empty() and evidence.cause == gap
+      }
+      none => evidence.reported_sheets.is_empty() or pending.trail.is_from_outside
     }
-    none => result.reported_sheets.is_empty() or pending.trail.is_from_outside
-  }
+}
+
+fn Tracker.evidence_for(self, take sighting: Sighting, pending: Pending) -> Evidence {
+  claim identical(result.sighting, old sighting)
+  claim @is_fair(result, pending)
 
   known = @log.book.lot_with(sighting.folder)
   var evidence = Evidence { sighting, trail: pending.trail, cause: @latest_cause }
