@@ -1,4 +1,4 @@
-import server/scenarios
+import server/scenarios { wait }
 import ./fake_births { FakeBirths }
 import ./folders { Births }
 import ./scene {
@@ -171,6 +171,31 @@ test "of two new folders with the same sheets, the younger is the copy" with sce
     _ = start_daemon()
     settle()
     expect layout() == "Received/{duplicate} Approved/{original}"
+  })
+}
+
+test "a copy isn't taken for the original because the original is busy" with scenarios {
+  in_lab(_ => {
+    make("Received/kenya")
+    put_sheets("Received/kenya", "kenya")
+    copy_lot("Received/kenya", "Received/copy")
+    wait(1s)
+    put("Received/kenya/notes.txt", "blackcurrant")
+    settle()
+    expect layout() == "Received/copy Approved/kenya"
+  })
+}
+
+test "a copy isn't taken for the original because many lots are waiting" with scenarios {
+  in_lab(daemon => {
+    stop(daemon)
+    make("Approved/kenya")
+    put_sheets("Approved/kenya", "kenya")
+    for number in 0..70 { make("Received/{number}") }
+    copy_lot("Approved/kenya", "Received/-copy")
+    _ = start_daemon()
+    settle()
+    expect layout().ends_with("Received/9 Approved/kenya")
   })
 }
 
