@@ -1,4 +1,4 @@
-import server/scenarios { wait }
+import server/scenarios { start_command, wait }
 import ./fake_births { FakeBirths }
 import ./folders { Births }
 import ./scene {
@@ -207,5 +207,64 @@ test "another lab's tag doesn't make a lot a copy" with scenarios {
     put_sheets("Received/peru", "peru")
     settle()
     expect layout() == "Approved/kenya Approved/peru"
+  })
+}
+
+// What may happen between the making of a copy and the daemon's verdict on it.
+type Upset = note_in_original | rename_original | rename_copy | second | upload | crowd | restart
+type Upsets = List<Upset> where it.size <= 5
+
+// Returns where a lot is, whatever it has been renamed to.
+fn path_of(name: Str) -> Text {
+  layout().words().first_where(path => path.contains(name)) else panic("{name} is lost")
+}
+
+// More folders than the daemon looks at in one round.
+fn add_crowd() {
+  scene.on_disk(top => {
+    for number in 0..70 { top.make_folders("Received/f{number}", durable: false) }
+  })
+}
+
+test "whatever order the daemon comes to them in, the original is approved and its copy isn't" (
+  is_on_record: Bool,
+  is_down: Bool,
+  has_hidden_files: Bool,
+  is_pasted_later: Bool,
+  upsets: Upsets,
+) with scenarios {
+  set_time_limit(120s)
+  in_lab(first_daemon => {
+    var daemon = first_daemon
+    make("Received/kenya")
+    if is_on_record { settle() }
+    if is_pasted_later { make("Received/copy") }
+    if is_pasted_later and is_on_record { settle() }
+    if is_down { stop(daemon) }
+    put_sheets("Received/kenya", "kenya")
+    copy_lot("Received/kenya", "Received/copy", has_hidden_files)
+    if is_down { daemon = start_command("watch lab") }
+
+    for upset in upsets {
+      match upset {
+        :note_in_original => put("{path_of("kenya")}/notes.txt", "blackcurrant")
+        :rename_original => drag(path_of("kenya"), "{path_of("kenya")}+")
+        :rename_copy => drag(path_of("copy"), "{path_of("copy")}+")
+        :second => wait(1s)
+        :upload => for _ in 0..70 {
+          put("{path_of("kenya")}/video.mp4", "frames")
+          wait(1s)
+        }
+        :crowd => add_crowd()
+        :restart => {
+          wait(100ms)
+          stop(daemon)
+          daemon = start_command("watch lab")
+        }
+      }
+    }
+
+    settle()
+    expect path_of("kenya").starts_with("Approved/") and path_of("copy").starts_with("Received/")
   })
 }
