@@ -26,6 +26,9 @@ pub data Pending {
   last_move: MonotonicTime? = none,
   not_before: MonotonicTime,
   is_reported: Bool = false,
+  may_have_new_sheets: Bool = false,
+  // When its folder was made. That's only looked up if it may have new sheets.
+  born_nanos: Int? = none,
   first_sheet_change: MonotonicTime? = none,
   sheet_changes: Map<Text, MonotonicTime> = Map(),
   // The sheets that have been written to, and not closed since.
@@ -42,6 +45,10 @@ fn Pending.new(place: Place, now: MonotonicTime) -> Pending {
 
 pub fn Pending.due_at(self, timing: Timing) -> MonotonicTime {
   max(min(@last_change + timing.settle, @since + timing.patience), @not_before)
+}
+
+pub fn Pending.has_moved_since(self, since: MonotonicTime) -> Bool {
+  @last_move is some(time) and time >= since
 }
 
 pub spec fn Pending.is_unsettled(self, name: Str, now: MonotonicTime, timing: Timing) -> Bool {
@@ -79,6 +86,39 @@ pub fn Activity.mark(edit self, place: Place, now: MonotonicTime) {
 
 pub fn Activity.postpone(edit self, place: Place, until: MonotonicTime) {
   if edit @pending.get(place) is some(waiting) { waiting.not_before = until }
+}
+
+// The watch may have missed changes to the sheets at this place.
+pub fn Activity.doubt_sheets(edit self, place: Place) { @pending[place].may_have_new_sheets = true }
+
+// Returns the places whose folders need a date, and have none yet.
+pub fn Activity.undated(self) -> List<Place> {
+  @pending.filter_map((place, waiting) => {
+    if waiting.may_have_new_sheets and waiting.born_nanos is none { place } else { none }
+  })
+}
+
+pub fn Activity.date(edit self, place: Place, born_nanos: Int) {
+  @pending[place].born_nanos = born_nanos
+}
+
+// Returns the places whose folders are known to have been made before this time.
+pub fn Activity.older_than(self, born_nanos: Int) -> List<Place> {
+  @pending.filter_map(
+    (place, waiting) => if waiting.born_nanos is some(born) and born < born_nanos {
+      place
+    } else {
+      none
+    }
+  )
+}
+
+// Whether a folder that may have new sheets was dragged at this time or later.
+pub fn Activity.has_new_sheets_in_transit(self, since: MonotonicTime) -> Bool {
+  @pending.any((_, waiting) => {
+    was_dragged = waiting.trail.places.size > 1 and waiting.has_moved_since(since)
+    was_dragged and waiting.may_have_new_sheets
+  })
 }
 
 pub fn Activity.finish(edit self, place: Place) {
@@ -144,6 +184,7 @@ fn Pending.observe_sheet(edit self, name: Str, change: unix.Change, now: Monoton
   if change.was_listed and not @trail.is_from_outside { return }
   @first_sheet_change = @first_sheet_change else now
   @sheet_changes[name] = now
+  @may_have_new_sheets = true
   if change.kind is :metadata_changed { return }
   if change.was_listed { return @closed.add(name) }
 
@@ -165,7 +206,13 @@ fn Activity.report(edit self, place: Place, now: MonotonicTime) -> edit Pending 
 }
 
 fn Activity.follow(edit self, change: unix.Change, place: Place, now: MonotonicTime) {
-  if change.kind is :moved_away { @departures[change.move_id] = place }
+  if change.kind is :moved_away {
+    @departures[change.move_id] = place
+
+    // It may be a new folder that a scan has just missed.
+    if not @pending.has(place) { @report(place, now).may_have_new_sheets = true }
+  }
+
   if change.kind is :moved_away | :removed { return }
 
   var arriving = Pending {
@@ -175,6 +222,7 @@ fn Activity.follow(edit self, change: unix.Change, place: Place, now: MonotonicT
 
   if change.kind is :moved_here and @departures.swap_remove(change.move_id) is some(from) {
     arriving = @pending.swap_remove(from) else Pending.new(from, now)
+    arriving.born_nanos = none  // It may have been looked up just after the folder had gone.
     if @disowned.swap_remove((from, place)) {
       arriving.trail.places[arriving.trail.places.size - 1] = place
     } else {
@@ -190,14 +238,16 @@ fn Activity.follow(edit self, change: unix.Change, place: Place, now: MonotonicT
   @pending[place] = arriving
 }
 
+// The oldest folders go first, so that an original comes before its copy. Undated ones go last.
 pub fn Activity.due(self, now: MonotonicTime, timing: Timing, max_count: Size) -> List<Place> {
-  var places = List<Place>()
-  for place, waiting in @pending {
-    if places.size == max_count { break }
-    if waiting.due_at(timing) <= now { places.push(place) }
+  var found = List<(Int, Int)>()
+  for at in 0..@pending.size {
+    waiting = @pending.value_at(at)
+    if waiting.due_at(timing) <= now { found.push((waiting.born_nanos else Int.max_value(), at)) }
   }
 
-  places
+  found.sort_by_int(((born, _)) => born)
+  found.first_items(max_count).map(((_, at)) => @pending.key_at(at))
 }
 
 pub fn Activity.next_due(self, timing: Timing) -> MonotonicTime? {

@@ -2,6 +2,7 @@
 //
 // The daemon leaves an empty, hidden tag in each lot's folder. A tag never identifies a lot, since
 // it's copied with everything else, but that's just why it gives a copy away.
+import ./folders { Sighting }
 import ./ledger { Ledger, Lot, LotId }
 import ./needs
 import ./rules { Rules, all_met }
@@ -29,6 +30,15 @@ pub fn can_be_original(book: Ledger, candidate: LotId, lot: Lot) -> Bool {
   candidate != lot.id
     and not lot.originals.has(candidate)
     and not book.lot(candidate).originals.has(lot.id)
+}
+
+// Returns the digests of the sheets that a look found, and that their lot has never had on record.
+pub fn new_digests(book: Ledger, sighting: Sighting) -> Set<Text> {
+  known = book.lot_with(sighting.folder)
+  Set.of(sighting.sheets.filter_map(sheet => {
+    is_recorded = known is some(id) and book.lot(id).digests.has(sheet.digest)
+    if sheet.flaw is none and not is_recorded { sheet.digest } else { none }
+  }))
 }
 
 // Catches a copy that was made without its tag. Returns a lot that has had enough of the same

@@ -1,3 +1,5 @@
+import io
+import sim
 import server/scenarios { start_command, wait }
 import ./fake_births { FakeBirths }
 import ./folders { Births }
@@ -199,6 +201,26 @@ test "a copy isn't taken for the original because many lots are waiting" with sc
   })
 }
 
+test "a copy isn't taken for the original because that's renamed during the look" with scenarios {
+  set_time_limit(120s)
+  in_lab(_ => {
+    make("Received/kenya")
+    put_sheets("Received/kenya", "kenya")
+    copy_lot("Received/kenya", "Received/copy")
+    wait(1s)
+    put("Received/kenya/notes.txt", "So the copy is due first.")
+    _ = sim.pause_at_file_operation(
+      each(1..=50),
+      1m,
+      () => wait(3s),
+      _ => drag("Received/kenya", "Received/nyeri"),
+    )
+
+    settle()
+    expect layout() == "Received/copy Approved/nyeri"
+  })
+}
+
 test "another lab's tag doesn't make a lot a copy" with scenarios {
   in_lab(_ => {
     add_lot("kenya")
@@ -217,6 +239,19 @@ type Upsets = List<Upset> where it.size <= 5
 // Returns where a lot is, whatever it has been renamed to.
 fn path_of(name: Str) -> Text {
   layout().words().first_where(path => path.contains(name)) else panic("{name} is lost")
+}
+
+// If the daemon moves the lot first, the grader finds it again.
+fn handle(name: Str, act: fn(io.Folder, Str) fails io.Error) {
+  loop {
+    path = path_of(name)
+    was_there = scene.on_disk(top => {
+      act(top, path) catch io.Error { reason: :missing, .. } { return false }
+      true
+    })
+
+    if was_there { return }
+  }
 }
 
 // More folders than the daemon looks at in one round.
@@ -247,12 +282,12 @@ test "whatever order the daemon comes to them in, the original is approved and i
 
     for upset in upsets {
       match upset {
-        :note_in_original => put("{path_of("kenya")}/notes.txt", "blackcurrant")
-        :rename_original => drag(path_of("kenya"), "{path_of("kenya")}+")
-        :rename_copy => drag(path_of("copy"), "{path_of("copy")}+")
+        :note_in_original => handle("kenya", (top, path) => top.save("{path}/notes.txt", "plum"))
+        :rename_original => handle("kenya", (top, path) => top.rename_new(path, "{path}+"))
+        :rename_copy => handle("copy", (top, path) => top.rename_new(path, "{path}+"))
         :second => wait(1s)
         :upload => for _ in 0..70 {
-          put("{path_of("kenya")}/video.mp4", "frames")
+          handle("kenya", (top, path) => top.save("{path}/video.mp4", "frames"))
           wait(1s)
         }
         :crowd => add_crowd()

@@ -72,7 +72,7 @@ fn identify(folder: io.Folder) -> FolderId {
   FolderId { inode: stat.inode, born_nanos: Births.nanos(folder) }
 }
 
-fn folder_at(top: io.Folder, place: Place) -> FolderId? { identify(try open(top, place)) }
+pub fn folder_at(top: io.Folder, place: Place) -> FolderId? { identify(try open(top, place)) }
 
 pub fn has_stray(top: io.Folder, place: Place) -> Bool {
   not place.is_nested() and top.stat(place.in_lab()) is some(stat) and stat.kind != :folder

@@ -152,6 +152,7 @@ fn Tracker.do_round(edit self) {
 
   if @next_scan <= now { @scan(now) }
 
+  for place in @waiting.undated() { @date(place) }
   due = @waiting.due(now, @timing(), round_size)
   if not due.is_empty() {
     @carry_out(@review_places(due, now))
@@ -169,61 +170,103 @@ fn Tracker.do_round(edit self) {
 fn Tracker.scan(edit self, now: MonotonicTime) {
   folders.make_stages(@top)
   for place in folders.list_places(@top) {
-    // Folders that may be new go last, so that a copy is compared with up-to-date originals.
-    is_known = not @log.book.lots_at(place).is_empty()
-    @waiting.mark(place, if is_known { now } else { now + @timing().settle })
+    @waiting.mark(place, now)
+    if @log.book.lots_at(place).is_empty() { @waiting.doubt_sheets(place) }
   }
 
   for lot in @log.book.lots {
-    if not lot.has_left { @waiting.mark(lot.place, now) }
+    if lot.has_left { continue }
+    @waiting.mark(lot.place, now)
+    if @unverified.has(lot.id) { @waiting.doubt_sheets(lot.place) }
   }
 
   @next_scan = now + @timing().audit
   @next_reload = @next_reload else now + @timing().settle
 }
 
-// Returns the lots that were reviewed.
-fn Tracker.review_places(edit self, places: [Place], started: MonotonicTime) -> List<LotId> {
-  // A look is only used once the watch has caught up, and says that its folder didn't move
-  // meanwhile.
-  claim before Tracker.review_lot(_, _, pending, _) {
-    Watcher.catch_up returned _
-      and (pending.last_move is none or (pending.last_move is some(time) and time < started))
-  }
+// A place with no folder that can be opened goes first, and its look says what's wrong with it.
+fn Tracker.date(edit self, place: Place) {
+  folder = folders.folder_at(@top, place) catch _ { none }
+  @waiting.date(place, folder?.born_nanos else 0)
+}
 
-  var looks = List<(Place, Sighting?)>()
-  for place in places {
+// Looks at the places that are due. If any has new sheets, it also looks at the older folders that
+// are still waiting, since those sheets may have been copied from one. Returns the oldest first.
+fn Tracker.look_at(edit self, due: [Place]) -> List<(Place, Sighting?)> {
+  var looks = List<(Place, Sighting?)>(), youngest = 0
+  for place in due {
     sighting = folders.look(@top, place, @waiting.pending[place].unclosed) catch e {
       @note_trouble(place, e)
       continue
     }
 
+    if sighting is some(found) and not copies.new_digests(@log.book, found).is_empty() {
+      youngest = max(youngest, found.folder.born_nanos)
+    }
+
     looks.push((place, sighting))
   }
 
+  for place in @waiting.older_than(youngest) {
+    if due.has(place) { continue }
+
+    // One that can't be read mustn't hold up the rest. Its own turn reports the failure.
+    sighting = folders.look(@top, place, @waiting.pending[place].unclosed) catch _ { continue }
+    looks.push((place, sighting))
+  }
+
+  looks.sort_by(((_, sighting)) => sighting?.folder.born_nanos else 0)
+  looks
+}
+
+// Returns the lots that were reviewed.
+fn Tracker.review_places(edit self, due: [Place], started: MonotonicTime) -> List<LotId> {
+  // A look is only used once the watch has caught up, and says that its folder didn't move
+  // meanwhile.
+  claim before Tracker.review_lot(_, _, pending, _, _) {
+    Watcher.catch_up returned _
+      and (pending.last_move is none or (pending.last_move is some(time) and time < started))
+  }
+
+  looks = @look_at(due)
   @catch_up()
 
-  // Of two new folders with the same sheets, the younger is the copy.
-  looks.sort_by(((_, sighting)) => sighting?.folder.born_nanos else 0)
-  var reviewed = List<LotId>()
+  // Of two folders with the same new sheets, the younger is the copy. So it waits until the older
+  // one has put them on record. A folder that was dragged meanwhile could have any sheets.
+  is_any_unseen = @waiting.has_new_sheets_in_transit(started)
+  var reviewed = List<LotId>(), unrecorded = Set<Text>()
   for (place, sighting) in looks {
-    pending = copy (@waiting.pending.get(place) else continue)
-    has_moved = pending.last_move is some(time) and time >= started
-    if has_moved or pending.due_at(@timing()) > started { continue }
-    @note_missing(pending, found: sighting?.folder)
-    if sighting is some(found) {
-      reviewed.push(@review_lot(found, pending, started) else continue)
-    } else {
-      // A link in Approved looks like an approved lot, so the board points it out.
-      if not place.path.starts_with(".") and folders.has_stray(@top, place) {
-        @troubles[place] = "{place.in_lab()} isn't a folder, so it isn't a lot"
-      }
-
-      @waiting.finish(place)
+    digests = sighting.map(found => copies.new_digests(@log.book, found)) else Set()
+    has_rival = unrecorded.has_any(digests) or (is_any_unseen and not digests.is_empty())
+    match @review_place(place, sighting, has_rival, started) {
+      some(id) => reviewed.push(id)
+      none => unrecorded.add_all(digests)
     }
   }
 
   reviewed
+}
+
+// Returns none if there's no lot there, or it's too soon to judge it.
+fn Tracker.review_place(
+  edit self,
+  place: Place,
+  sighting: Sighting?,
+  has_rival: Bool,
+  started: MonotonicTime,
+) -> LotId? {
+  pending = copy (try @waiting.pending.get(place))
+  if pending.has_moved_since(started) or pending.due_at(@timing()) > started { return none }
+  @note_missing(pending, found: sighting?.folder)
+  if sighting is some(found) { return @review_lot(found, pending, has_rival, started) }
+
+  // A link in Approved looks like an approved lot, so the board points it out.
+  if not place.path.starts_with(".") and folders.has_stray(@top, place) {
+    @troubles[place] = "{place.in_lab()} isn't a folder, so it isn't a lot"
+  }
+
+  @waiting.finish(place)
+  none
 }
 
 // Whether this is a copy of a lot whose own latest sheets may not be on record yet.
@@ -235,11 +278,13 @@ fn Tracker.is_ahead_of_original(self, sighting: Sighting) -> Bool {
   })
 }
 
-// Returns none if it's too soon to judge the lot.
+// Returns none if it's too soon to judge the lot. A rival is an older folder that has one of its
+// new sheets, and is still to be reviewed.
 fn Tracker.review_lot(
   edit self,
   take sighting: Sighting,
   pending: Pending,
+  has_rival: Bool,
   now: MonotonicTime,
 ) -> LotId? {
   claim before review.review(_, _, evidence, _) { (old self).is_fair(evidence, pending) }
@@ -284,6 +329,7 @@ fn Tracker.review_lot(
       pending.closed,
       Clock.now() - @timing().patience,
     )
+    or has_rival
     or (known is none and @is_ahead_of_original(sighting))
   if is_early and pending.waits_for_sheets(now, @timing()) {
     @waiting.postpone(place, now + @timing().settle)
