@@ -125,13 +125,16 @@ test "another user's finished save is judged, and promptly unless it may be open
   })
 }
 
+// The start of a rules.txt, which makes sense by itself and would approve any lot.
+const half_of_rules = "move Cupped -> Approved automatically\napproval\nneed 1 roast sheet\n"
+
 test "half of rules.txt is never in force, whoever is saving it" with scenarios {
   in_lab(_ => {
     add_lot("peru", second_score: "80")
     rules_text = text_of("rules.txt")
     on_disk(top => {
       file = begin_save(top, "rules.txt", each(false, true))
-      file.add("move Cupped -> Approved automatically\napproval\nneed 1 roast sheet\n")
+      file.add(half_of_rules)
       wait(6m)
       expect layout() == "Cupped/peru" and ask("board").contains("still open for writing")
       file.add(rules_text.replace("at most 1.5", "at most 4"))
@@ -139,6 +142,26 @@ test "half of rules.txt is never in force, whoever is saving it" with scenarios 
 
     settle()
     expect layout() == "Approved/peru"
+  })
+}
+
+test "rules.txt isn't taken half done if a save begins just as it's read" with scenarios {
+  in_lab(_ => {
+    add_lot("peru", second_score: "80")
+    put("rules.txt", text_of("rules.txt"))
+    (_, begun) = sim.pause_at_file_operation(
+      1,
+      1m,
+      () => wait(3s),
+      _ => on_disk(top => {
+        file = begin_save(top, "rules.txt", is_another_user: true)
+        file.add(half_of_rules)
+        file
+      }),
+    )
+
+    wait(30s)
+    expect begun is not none and layout() == "Cupped/peru"
   })
 }
 
