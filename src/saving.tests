@@ -165,6 +165,42 @@ test "rules.txt isn't taken half done if a save begins just as it's read" with s
   })
 }
 
+test "whenever a save of rules.txt begins, the last good rules stay until it ends" with scenarios {
+  set_time_limit(120s)
+  in_lab(daemon => {
+    add_lot("peru", second_score: "80")
+    rules_text = text_of("rules.txt")
+
+    // Nothing shows that another user has it open, if that began before the watch did.
+    (is_restart, is_another_user) = each((false, false), (false, true), (true, false))
+    if is_restart { stop(daemon) } else { put("rules.txt", rules_text) }
+    operation = each(1..=100)
+    (_, begun) = sim.pause_at_file_operation(
+      operation,
+      1m,
+      () => if is_restart { _ = start_daemon() } else { wait(3s) },
+      _ => on_disk(top => {
+        file = begin_save(top, "rules.txt", is_another_user)
+        file.add(half_of_rules)
+        file
+      }),
+    )
+
+    if operation == 100 { expect begun is none }  // So no operation was left out.
+    var saving = take begun
+    if saving is none { return }
+    wait(30s)
+    expect layout() == "Cupped/peru" and not ask("history", "peru").contains("Approved")
+    on_disk(_ => {
+      file = saving.take() else panic("the save has begun")
+      file.add(rules_text.replace("at most 1.5", "at most 4"))
+    })
+
+    settle()
+    expect layout() == "Approved/peru"
+  })
+}
+
 test "a save that begins at any point of a look isn't judged half done" with scenarios {
   set_time_limit(120s)
   in_lab(_ => {
