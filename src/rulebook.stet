@@ -16,12 +16,19 @@ pub BadRules is Shown {
 // Returns the file's text, and the rules in it. The system can't say whether another user has it
 // open, so then we go by `is_unclosed`.
 pub fn read(top: io.Folder, is_unclosed: Bool = false) -> (Text, Rules) {
-  // Half a file can make sense, and have a need missing.
-  is_open = top.is_open_for_writing(rules_file) catch e { fail BadRules { problem: "{e.reason}" } }
-  if is_open else is_unclosed { fail BadRules { problem: "it's still open for writing" } }
+  // Half a file can make sense, and have a need missing. A save may end or begin during the read.
+  check_closed(top, is_unclosed)
   text = top.read_text(rules_file) catch e { fail BadRules { problem: "{e.reason}" } }
+  check_closed(top, is_unclosed)
   (text, rules_language.parse(text) catch e { fail BadRules { problem: "{e}" } })
 }
+
+fn check_closed(top: io.Folder, is_unclosed: Bool) {
+  is_open = top.is_open_for_writing(rules_file) catch e { fail BadRules { problem: "{e.reason}" } }
+  if is_open else is_unclosed { fail BadRules { problem: "it's still open for writing" } }
+}
+
+pub type Reading = good(Text, Rules) | bad(BadRules)
 
 pub data Rulebook {
   in_force: Rules,
@@ -38,21 +45,29 @@ pub fn Rulebook.open(top: io.Folder, edit log: Journal) -> Rulebook {
   }
 
   var book = Rulebook { in_force: last_good else read(top).1 }
-  _ = book.reload(top, edit log)
+  _ = book.adopt(book.reread(top), edit log)
   book
 }
 
-// Returns whether the rules have changed.
-pub fn Rulebook.reload(edit self, top: io.Folder, edit log: Journal) -> Bool {
-  (text, parsed) = read(top, @is_unclosed) catch e {
-    if @problem != e { Log.line("{e} (the last good rules stay in force)") }
-    @problem = e
-    return false
-  }
+pub fn Rulebook.reread(self, top: io.Folder) -> Reading {
+  (text, parsed) = read(top, @is_unclosed) catch e { return :bad(e) }
+  :good(text, parsed)
+}
 
-  (@in_force, @problem) = (parsed, none)
-  if log.rules_text == text { return false }
-  log.record_rules(text)
-  Log.line("new rules are in force")
-  true
+// Returns whether the rules have changed.
+pub fn Rulebook.adopt(edit self, reading: Reading, edit log: Journal) -> Bool {
+  match reading {
+    :bad(problem) => {
+      if @problem != problem { Log.line("{problem} (the last good rules stay in force)") }
+      @problem = problem
+      false
+    }
+    :good(text, parsed) => {
+      (@in_force, @problem) = (parsed, none)
+      if log.rules_text == text { return false }
+      log.record_rules(text)
+      Log.line("new rules are in force")
+      true
+    }
+  }
 }

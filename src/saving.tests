@@ -174,7 +174,7 @@ test "whenever a save of rules.txt begins, the last good rules stay until it end
     // Nothing shows that another user has it open, if that began before the watch did.
     (is_restart, is_another_user) = each((false, false), (false, true), (true, false))
     if is_restart { stop(daemon) } else { put("rules.txt", rules_text) }
-    operation = each(1..=100)
+    operation = each(1..=160)
     (_, begun) = sim.pause_at_file_operation(
       operation,
       1m,
@@ -186,7 +186,7 @@ test "whenever a save of rules.txt begins, the last good rules stay until it end
       }),
     )
 
-    if operation == 100 { expect begun is none }  // So no operation was left out.
+    if operation == 160 { expect begun is none }  // So no operation was left out.
     var saving = take begun
     if saving is none { return }
     wait(30s)

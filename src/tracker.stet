@@ -145,11 +145,7 @@ fn Tracker.pause_after(edit self, error: io.Error) {
 fn Tracker.do_round(edit self) {
   @log.save(@top)
   now = Clock.monotonic()
-  if @next_reload is some(time) and time <= now {
-    @next_reload = none
-    if @lab_rules.reload(@top, edit @log) { @next_scan = now }
-  }
-
+  if @next_reload is some(time) and time <= now { @reload_rules(now) }
   if @next_scan <= now { @scan(now) }
 
   for place in @waiting.undated() { @date(place) }
@@ -164,6 +160,14 @@ fn Tracker.do_round(edit self) {
   if @waiting.pending.is_empty() and @next_scan > Clock.monotonic() { @latest_cause = :unreported }
 
   @log.save(@top)
+}
+
+// What's read is only used once the watch has caught up, and says that no save began meanwhile.
+fn Tracker.reload_rules(edit self, now: MonotonicTime) {
+  @next_reload = none
+  reading = @lab_rules.reread(@top)
+  @catch_up()
+  if @next_reload is none and @lab_rules.adopt(reading, edit @log) { @next_scan = now }
 }
 
 // Asks for a look at every place that has a lot, on the disk or in the ledger.
