@@ -56,6 +56,12 @@ test "damage before the end is refused, and left as it is" {
   expect Fs.files[file] == damaged.bytes
 }
 
+test "a journal whose line endings were changed is refused, and not started over" {
+  _ = with_lots(3)
+  Fs.files[file] = Fs.files[file].replace("\n", each("\r\n", "\r"))
+  expect lot_count() fails Damage.bad_line(1)
+}
+
 test "a failed save loses nothing, and repeats nothing" {
   var journal = with_lots(1)
   if each(true, false) { Fs.free_bytes = 10 } else { Fs.failing_syncs = 1 }
