@@ -62,6 +62,34 @@ test "a journal whose line endings were changed is refused, and not started over
   expect lot_count() fails Damage.bad_line(1)
 }
 
+type Harm = typo | wrong_checksum | carriage_return | lost_ending | lost_half
+
+fn harmed(line: Str, harm: Harm?) -> Text {
+  match harm else return "{line}\n" {
+    :typo => "{line.replace("84", "94")}\n"
+    :wrong_checksum => "x{line[1..]}\n"
+    :carriage_return => "{line}\r\n"
+    :lost_ending => line
+    :lost_half => "{line[..line.size / 2]}\n"
+  }
+}
+
+test "however its lines are damaged, the journal is refused or loses only the last" (
+  harms: [Harm?; 4],
+) {
+  _ = with_lots(4)
+  lines = Fs.files[file].utf8_lossy().lines()
+  damaged = List.filled_by(4, at => harmed(lines[at], harms[at])).join("")
+  Fs.files[file] = damaged.bytes
+  good_count = harms.find_where(harm => harm is not none) else 4
+  if good_count >= 3 {
+    expect lot_count() == good_count
+  } else {
+    expect lot_count() fails Damage.bad_line(good_count + 1)
+    expect Fs.files[file] == damaged.bytes
+  }
+}
+
 test "a failed save loses nothing, and repeats nothing" {
   var journal = with_lots(1)
   if each(true, false) { Fs.free_bytes = 10 } else { Fs.failing_syncs = 1 }
