@@ -50,17 +50,19 @@ pub fn Journal.open(top: io.Folder) -> Journal {
   journal
 }
 
-// A crash can only spoil the last batch, so a good line after a bad one means other damage.
+// A crash can only spoil the last batch, so any sign of a batch after a bad one means other
+// damage.
 fn Journal.replay(edit self, file: io.File) {
   var lines = streams.LineReader.new(system.no_limit), is_torn = false
   while file.next_line(edit lines) {
     line = lines.line_with_ending()
+    damage = Damage.bad_line(@unsaved.number)
     body = checked_body(line) else {
+      if has_batch_after(line, @unsaved.number) { fail damage }
       is_torn = true
       continue
     }
 
-    damage = Damage.bad_line(@unsaved.number)
     batch = json.decode_saved<Batch>(body) catch _ { fail damage }
     if is_torn or batch.number != @unsaved.number { fail damage }
     for entry in batch.entries {
@@ -71,6 +73,12 @@ fn Journal.replay(edit self, file: io.File) {
     if batch.rules_text is not none { @rules_text = batch.rules_text }
     @mark_saved(line.size)
   }
+}
+
+// No text in a batch can look like the start of another, since its quotes are escaped.
+fn has_batch_after(line: [u8], number: Int) -> Bool {
+  text = line.utf8_lossy()
+  text.split_text(`{"number":`).any(rest => rest.cut(',').0.to_int() is some(n) and n > number)
 }
 
 fn checksum(body: [u8]) -> Text { Int(crc.crc32c(0, body)).hex(8) }
