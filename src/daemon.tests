@@ -54,6 +54,18 @@ test "a lot that's dropped into another is taken out again" with scenarios {
   })
 }
 
+test "a lot that comes back to the lab inside another is taken out again" with scenarios {
+  in_lab(_ => {
+    add_lot("kenya")
+    add_lot("peru", second_score: "80")
+    drag("Cupped/peru", "peru")
+    settle()
+    drag("peru", "Approved/kenya/peru")
+    settle()
+    expect layout() == "Cupped/peru Approved/kenya"
+  })
+}
+
 test "an approval goes when a sheet does, and then it takes a person" with scenarios {
   in_lab(_ => {
     add_lot("kenya")
