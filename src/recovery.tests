@@ -273,3 +273,48 @@ test "a sheet that changed while its lot was out of the lab is inferred" with sc
     )
   })
 }
+
+// Where a grader may put a lot. A box is a plain folder that was packed outside the stages.
+type Spot = outside | in_approved | in_kenya | deep_in_kenya | boxed_in_kenya
+
+data Trip { to: Spot, is_down: Bool, is_hurried: Bool }
+type Trips = List<Trip> where 1 <= it.size <= 4
+
+// Returns the path of the one folder that's called peru.
+fn find_peru() -> Text {
+  [path] = on_disk(top => top.walk(_ => true).map(entry => entry.name))
+      .filter(name => "/{name}".ends_with("/peru"))
+    else panic("it's lost")
+  path
+}
+
+test "wherever a lot is carried, it ends up where it belongs or outside the stages" (trips: Trips)
+    with scenarios {
+  set_time_limit(120s)
+  in_lab(first_daemon => {
+    var daemon = first_daemon
+    add_lot("kenya")
+    add_lot("peru", second_score: "80")
+    for at, trip in trips {
+      if trip.is_down { stop(daemon) }
+      folder: Text = match trip.to {
+        :outside => "shelf-{at}"
+        :boxed_in_kenya => "box-{at}"
+        :in_approved => "Approved"
+        :in_kenya => "Approved/kenya"
+        :deep_in_kenya => "Approved/kenya/photos-{at}/old"
+      }
+
+      make(folder)
+      if find_peru() != "{folder}/peru" { drag(find_peru(), "{folder}/peru") }
+      if trip.to is :boxed_in_kenya { drag(folder, "Approved/kenya/{folder}") }
+      if trip.is_down { daemon = scenarios.start_command("watch lab") }
+      if trip.is_hurried { wait(200ms) } else { settle() }
+    }
+
+    settle()
+    is_outside = trips.last()?.to == :outside
+    expect layout() == if is_outside { "Approved/kenya" } else { "Cupped/peru Approved/kenya" }
+    expect ask("why", "L2").contains("no longer in the lab") == is_outside
+  })
+}
