@@ -75,6 +75,8 @@ pub type Activity {
   disowned: Set<(Place, Place)> = Set(),
   // How many times a folder has come or gone, at any depth.
   pub readonly folder_changes: Int = 0,
+  // A folder may have come into another since the last search, so it could be a lot that had left.
+  pub has_new_subfolders: Bool = false,
 }
 
 pub fn Activity.new() -> Activity { Activity {} }
@@ -177,6 +179,10 @@ pub fn Activity.observe(edit self, change: unix.Change, now: MonotonicTime) {
   if inner is some(file) and sheets.is_sheet_name(file) and not file.contains("/") {
     waiting.observe_sheet(file, change, now)
   }
+
+  // A drag within the stages lists a folder's subfolders again, though they aren't new.
+  is_new = change.kind is :created | :moved_here and (is_move or waiting.trail.is_from_outside)
+  if is_new and change.is_folder and inner is not none { @has_new_subfolders = true }
 }
 
 fn Pending.observe_sheet(edit self, name: Str, change: unix.Change, now: MonotonicTime) {

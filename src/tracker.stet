@@ -78,7 +78,7 @@ pub fn Tracker.unchecked_count(self) -> Int { @waiting.pending.size + @missing.s
 pub fn Tracker.wait(edit self) {
   var until = min(@next_scan, @next_reload else @next_scan)
   if @waiting.next_due(@timing()) is some(due) { until = min(until, due) }
-  if not @missing.is_empty() { until = min(until, @next_search) }
+  if @needs_search() { until = min(until, @next_search) }
 
   // Even with work to do it waits for a moment, in which a question can arrive.
   timeout = max(max(until, @resume_at) - Clock.monotonic(), 1ms)
@@ -152,8 +152,8 @@ fn Tracker.do_round(edit self) {
   due = @waiting.due(now, @timing(), round_size)
   if not due.is_empty() {
     @carry_out(@review_places(due, now))
-  } else if not @missing.is_empty() and @next_search <= now {
-    @search_for_missing(now)
+  } else if @needs_search() and @next_search <= now {
+    @search(now)
   }
 
   // The gap has been dealt with, so it can't explain a folder that turns up later.
@@ -184,6 +184,7 @@ fn Tracker.scan(edit self, now: MonotonicTime) {
     if @unverified.has(lot.id) { @waiting.doubt_sheets(lot.place) }
   }
 
+  @waiting.has_new_subfolders = true
   @next_scan = now + @timing().audit
   @next_reload = @next_reload else now + @timing().settle
 }
@@ -467,13 +468,25 @@ fn Tracker.record_event(edit self, lot: LotId, event: Event, basis: Basis = :see
   @record(Entry { at: Clock.now(), lot, basis, event })
 }
 
-// A lot has left only if a search of the whole lab misses it while no folder is moving.
-fn Tracker.search_for_missing(edit self, now: MonotonicTime) {
+fn Tracker.needs_search(self) -> Bool {
+  not @missing.is_empty()
+    or (@waiting.has_new_subfolders and @log.book.lots.any(lot => lot.has_left))
+}
+
+// A lot has left only if a search of the whole lab misses it while no folder is moving. One that
+// had left is searched for too, since it may have come back inside another folder.
+fn Tracker.search(edit self, now: MonotonicTime) {
   @next_search = now + @timing().patience  // A search that keeps failing mustn't hold up the rest.
   changes_before = @waiting.folder_changes
-  found = folders.search(@top, @missing.keys().map(id => @log.book.lot(id).folder))
+  departed = @log.book.lots.filter_map(lot => if lot.has_left { lot.folder } else { none })
+  found = folders.search(@top, @missing.keys().map(id => @log.book.lot(id).folder) + departed)
   @catch_up()
   @next_search = Clock.monotonic() + @timing().settle
+
+  returned = departed.filter_map(folder => copy (try found.get(folder)))
+  for place in returned { @waiting.mark(place, now) }
+  @waiting.has_new_subfolders = not returned.is_empty() or @waiting.folder_changes != changes_before
+
   for id in @missing.keys() {
     if found.get(@log.book.lot(id).folder) is some(place) {
       @waiting.mark(place, now)
