@@ -42,6 +42,25 @@ test "a save that stalls is waited for, whoever is saving" with scenarios {
   })
 }
 
+test "a save isn't given up on because another one began before it" with scenarios {
+  in_lab(_ => {
+    add_lot("kenya")
+    on_disk(top => {
+      first = begin_save(top, "Approved/kenya/moisture.sheet", is_another_user: false)
+      wait(45s)
+      second = begin_save(top, "Approved/kenya/cupping-bo.sheet", is_another_user: false)
+      wait(5s)
+      first.add("percent: 11\n")
+      first.close()
+      wait(25s)
+      second.add("grader: Bo\nscore: 85\n")
+    })
+
+    settle()
+    expect layout() == "Approved/kenya" and not ask("history", "kenya").contains("withdrawn")
+  })
+}
+
 test "a sheet that outlasts the daemon's patience doesn't count until it's closed" with scenarios {
   in_lab(_ => {
     add_lot("kenya")
