@@ -61,6 +61,45 @@ test "a save isn't given up on because another one began before it" with scenari
   })
 }
 
+// A time in steps of 5 s, which is within the daemon's patience.
+type Steps = Int where 0 <= it <= 11
+type SheetIndex = Int where 0 <= it < 3
+
+// A sheet is saved again as it was, some time after the save before it began.
+data Save { sheet: SheetIndex, after: Steps, takes: Steps, is_another_user: Bool }
+
+test "saves that each end in time never cost an approval, however they overlap" (saves: [Save; 4])
+    with scenarios {
+  set_time_limit(120s)
+  in_lab(_ => {
+    add_lot("kenya")
+    paths = ["moisture", "cupping-ann", "cupping-bo"].map(name => "Approved/kenya/{name}.sheet")
+    texts = paths.map(path => text_of(path))
+    on_disk(top => {
+      var open = List<(Save, Int, io.File)>(), next = 0, last_start = 0
+      for step in 0..60 {
+        // A sheet has one editor at a time, and a rest between two saves.
+        while saves.get(next) is some(save)
+            and step >= last_start + save.after
+            and not open.any(((other, _, _)) => other.sheet == save.sheet) {
+          file = begin_save(top, paths[save.sheet], save.is_another_user)
+          open.push((copy save, step + save.takes, file))
+          (next, last_start) = (next + 1, step)
+        }
+
+        while open.find_where(((_, end, _)) => end <= step) is some(at) {
+          (save, _, file) = open.remove(at)
+          file.add(texts[save.sheet])
+        }
+
+        wait(5s)
+      }
+    })
+
+    expect layout() == "Approved/kenya" and not ask("history", "kenya").contains("withdrawn")
+  })
+}
+
 test "a sheet that outlasts the daemon's patience doesn't count until it's closed" with scenarios {
   in_lab(_ => {
     add_lot("kenya")
