@@ -28,7 +28,7 @@
 - A lot that qualifies for two automatic moves makes neither.
 - A need isn't met while any sheet of its kind is unreadable or copied, lacks the field, or gives it twice.
 - A sheet is UTF-8, of up to 1 MiB. A number has a decimal point, up to 3 places and perhaps a %, and is within a billion of zero.
-- A changed sheet that's still open `patience` after it was first written to counts as unreadable, until it's closed.
+- A changed sheet that's still open `patience` after it was first written to counts as unreadable, until it's closed. Each save gets that long, but overlapping saves put off a lot's verdict for no more than five times `patience` in all.
 - An untagged copy may only be recognized once its sheets would pass, as after a rename or under new rules. The lot that had them on record first is the original. If neither has yet, it's the older folder, and the younger waits for it, for up to `patience`.
 - A correction is forever: `unless corrected` doesn't apply the move again to that lot. Filling in a blank or renaming a sheet isn't one.
 - New rules apply to lots that are already approved. A rules.txt that's broken, missing or open for writing leaves the last good rules in force.

@@ -31,6 +31,8 @@ pub data Pending {
   born_nanos: Int? = none,
   first_sheet_change: MonotonicTime? = none,
   sheet_changes: Map<Text, MonotonicTime> = Map(),
+  // When the latest save of each sheet began.
+  save_starts: Map<Text, MonotonicTime> = Map(),
   // The sheets that have been written to, and not closed since.
   unclosed: Set<Text> = Set(),
   // The sheets that were last reported as closed, or as arriving whole.
@@ -62,9 +64,19 @@ pub fn Pending.unsettled_sheets(self, now: MonotonicTime, timing: Timing) -> Lis
   @sheet_changes.keys().filter(name => @sheet_changes[name] + timing.settle > now)
 }
 
-// A sheet that's kept open can't put off the verdict forever.
-pub fn Pending.waits_for_sheets(self, now: MonotonicTime, timing: Timing) -> Bool {
-  now < (@first_sheet_change else @since) + timing.patience
+// How many times `patience` a run of overlapping saves can put off a verdict.
+const max_patiences = 5
+
+// Each unfinished sheet gets the whole of `patience`, but nothing can put off the verdict forever.
+pub fn Pending.waits_for_sheets(
+  self,
+  unfinished: Set<Text>,
+  now: MonotonicTime,
+  timing: Timing,
+) -> Bool {
+  first = @first_sheet_change else @since
+  latest = unfinished.keys().map(name => @save_starts.get(name) else first).max() else first
+  now < min(latest + timing.patience, first + timing.patience * max_patiences)
 }
 
 pub type Activity {
@@ -164,7 +176,7 @@ pub fn Activity.forget_reports(edit self, now: MonotonicTime) {
 }
 
 // Takes in a change at or below a name in a stage's folder, and ignores any other.
-pub fn Activity.observe(edit self, change: unix.Change, now: MonotonicTime) {
+pub fn Activity.observe(edit self, change: unix.Change, now: MonotonicTime, timing: Timing) {
   path = system.decode_file_name(change.name)
   (folder, some(below_stage)) = path.cut('/') else return
   (name, inner) = below_stage.cut('/')
@@ -177,7 +189,7 @@ pub fn Activity.observe(edit self, change: unix.Change, now: MonotonicTime) {
   edit waiting = @report(place, now)
   if is_move and inner is none { waiting.last_move = now }
   if inner is some(file) and sheets.is_sheet_name(file) and not file.contains("/") {
-    waiting.observe_sheet(file, change, now)
+    waiting.observe_sheet(file, change, now, timing)
   }
 
   // A drag within the stages lists a folder's subfolders again, though they aren't new.
@@ -185,10 +197,18 @@ pub fn Activity.observe(edit self, change: unix.Change, now: MonotonicTime) {
   if is_new and change.is_folder and inner is not none { @has_new_subfolders = true }
 }
 
-fn Pending.observe_sheet(edit self, name: Str, change: unix.Change, now: MonotonicTime) {
+fn Pending.observe_sheet(
+  edit self,
+  name: Str,
+  change: unix.Change,
+  now: MonotonicTime,
+  timing: Timing,
+) {
   // The watch lists a folder's files again after each drag, though nobody has touched them.
   if change.was_listed and not @trail.is_from_outside { return }
   @first_sheet_change = @first_sheet_change else now
+  is_recent = @sheet_changes.get(name) is some(changed) and now - changed < timing.settle
+  if not is_recent and not @unclosed.has(name) { @save_starts[name] = now }
   @sheet_changes[name] = now
   @may_have_new_sheets = true
   if change.kind is :metadata_changed { return }

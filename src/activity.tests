@@ -6,7 +6,7 @@ fn at(path: Str) -> Place {
 }
 
 fn Activity.hear(edit self, kind: unix.ChangeKind, path: Str, move_id: Int = 0) {
-  @observe(unix.Change { id: 1, kind, name: path.bytes, move_id }, Clock.monotonic())
+  @observe(unix.Change { id: 1, kind, name: path.bytes, move_id }, Clock.monotonic(), timing)
 }
 
 fn Activity.drag(edit self, from: Str, to: Str) {
@@ -45,7 +45,11 @@ test "a folder is due once it's quiet, or when patience runs out" {
   expect activity.due(start + 1999ms, timing, 9).is_empty()
   expect activity.due(start + 2s, timing, 9) == [at("Cupped/a")]
 
-  activity.observe(unix.Change { id: 1, kind: :written, name: "Cupped/a/x".bytes }, start + 9s)
+  activity.observe(
+    unix.Change { id: 1, kind: :written, name: "Cupped/a/x".bytes },
+    start + 9s,
+    timing,
+  )
   expect activity.next_due(timing) == start + 10s
 }
 
@@ -57,6 +61,7 @@ test "a sheet is unclosed from a write until its close, wherever its folder goes
   activity.observe(
     unix.Change { id: 1, kind: :closed_after_write, name: listed.bytes, was_listed: true },
     Clock.monotonic(),
+    timing,
   )
   expect activity.pending[at("Cupped/a")].unclosed.has("cupping.sheet")
   activity.hear(:closed_after_write, listed)
@@ -75,6 +80,7 @@ test "a listing only reports the sheets of a folder that has come from outside" 
   activity.observe(
     unix.Change { id: 1, kind: :created, name: "Cupped/a/x.sheet".bytes, was_listed: true },
     Clock.monotonic(),
+    timing,
   )
   waiting = activity.pending[at("Cupped/a")]
   expect waiting.sheet_changes.has("x.sheet") == is_from_outside

@@ -100,6 +100,23 @@ test "saves that each end in time never cost an approval, however they overlap" 
   })
 }
 
+test "saves that never stop can't keep a failing lot in Approved" with scenarios {
+  in_lab(_ => {
+    add_lot("peru", second_score: "80")
+    drag("Cupped/peru", "Approved/peru")
+    (is_new_each_time, seconds) = each((false, 70), (true, 310))
+    on_disk(top => {
+      lot = top.subfolder("Approved/peru")
+      for count in 0..seconds {
+        lot.save("log-{if is_new_each_time { count } else { 0 }}.sheet", "count: {count}")
+        wait(1s)
+      }
+    })
+
+    expect layout() == "Cupped/peru"
+  })
+}
+
 test "a sheet that outlasts the daemon's patience doesn't count until it's closed" with scenarios {
   in_lab(_ => {
     add_lot("kenya")

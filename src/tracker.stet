@@ -101,7 +101,7 @@ fn Tracker.observe(edit self, change: unix.Change) {
     @next_reload = now + @timing().settle
     if change.kind is not :metadata_changed { @lab_rules.is_unclosed = change.kind is :written }
   } else {
-    @waiting.observe(change, now)
+    @waiting.observe(change, now, @timing())
   }
 }
 
@@ -336,7 +336,7 @@ fn Tracker.review_lot(
     )
     or has_rival
     or (known is none and @is_ahead_of_original(sighting))
-  if is_early and pending.waits_for_sheets(now, @timing()) {
+  if is_early and pending.waits_for_sheets(unfinished, now, @timing()) {
     @waiting.postpone(place, now + @timing().settle)
     return none
   }
