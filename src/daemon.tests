@@ -81,6 +81,18 @@ test "an approval goes when a sheet does, and then it takes a person" with scena
   })
 }
 
+test "mending a sheet's misspelled name isn't a correction" with scenarios {
+  in_lab(_ => {
+    make("Received/kenya")
+    scene.put_sheets("Received/kenya", "kenya")
+    drag("Received/kenya/moisture.sheet", "Received/kenya/moisure.sheet")
+    settle()
+    drag("Cupped/kenya/moisure.sheet", "Cupped/kenya/moisture.sheet")
+    settle()
+    expect layout() == "Approved/kenya"
+  })
+}
+
 test "a lot that's sent back isn't pushed forward again until a sheet changes" with scenarios {
   in_lab(_ => {
     add_lot("kenya")
