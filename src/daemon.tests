@@ -93,6 +93,39 @@ test "mending a sheet's misspelled name isn't a correction" with scenarios {
   })
 }
 
+test "a rename is a correction only if it hides a number from a need that counted it"
+    with scenarios {
+  // Each name, and what the sample rules take it for.
+  names = [
+    ("cupping-cy", "cupping"),
+    ("Cupping 3", "cupping"),
+    ("moisture-2", "moisture"),
+    ("roast-2", "roast"),
+    ("cuping-cy", ""),
+    ("draft", ""),
+  ]
+
+  in_lab(daemon => {
+    ((from, counted_as), (to, counts_as)) = (names[each(0..6)], names[each(0..6)])
+    if from == to { return }
+    make("Received/kenya")
+    put("Received/kenya/{from}.sheet", "grader: Cy\nscore: 70")
+    settle()
+
+    (lot, is_down) = (layout(), each(false, true))
+    if is_down { stop(daemon) }
+    drag("{lot}/{from}.sheet", "{lot}/{to}.sheet")
+    if is_down { _ = start_daemon() }
+    settle()
+
+    history = scene.ask("history", "kenya")
+    is_hidden = counted_as != "" and counts_as != counted_as
+    expect history.contains("correction") == is_hidden
+    expect history.contains("{from}.sheet renamed to {to}.sheet") != is_hidden
+    if counts_as == "roast" { expect layout() == "Roasted/kenya" }
+  })
+}
+
 test "a lot that's sent back isn't pushed forward again until a sheet changes" with scenarios {
   in_lab(_ => {
     add_lot("kenya")
