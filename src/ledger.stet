@@ -152,7 +152,8 @@ pub fn Lot.apply(edit self, entry: Entry) {
     :withdrawn(_) => @stage = :cupped
     :sheet_saved(sheet) => @save_sheet(sheet)
     :sheet_renamed(from, to) => if @sheets.swap_remove(from) is some(had) {
-      @sheets[to] = Sheet { ..had, name: to }
+      @sheets[to] = had.renamed(to)
+      if @sheets[to].kind != had.kind { @is_held = false }
     }
     :sheet_removed(name) => {
       _ = @sheets.swap_remove(name)

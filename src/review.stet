@@ -251,11 +251,16 @@ fn Review.record_contents(edit self, book: Ledger, lab_rules: Rules, evidence: E
   }
 
   earlier_digests = copy @lot.digests
-  @record_sheets(evidence)
+  @record_sheets(lab_rules, evidence)
   @record_originals(book, lab_rules, evidence.sighting.tags, earlier_digests)
 }
 
-fn Review.record_sheets(edit self, evidence: Evidence) {
+// A new name that takes a sheet out of a need's sight could hide a bad score, so it's a removal.
+fn is_rename(lab_rules: Rules, had: Sheet, sheet: Sheet) -> Bool {
+  had.renamed(sheet.name) == sheet and (had.kind == sheet.kind or not lab_rules.reads(had.kind))
+}
+
+fn Review.record_sheets(edit self, lab_rules: Rules, evidence: Evidence) {
   proved require identical(@evidence, evidence)
   claim @stands_as(old self) and @lot.originals == old @lot.originals
   claim if have_different_names(evidence.sighting.sheets) {
@@ -279,8 +284,7 @@ fn Review.record_sheets(edit self, evidence: Evidence) {
 
     if @lot.has_sheet(sheet) { continue }
     is_new_name = not @lot.sheets.has(sheet.name)
-    if is_new_name
-        and missing.find_where(had => Sheet { ..had, name: sheet.name } == sheet) is some(at) {
+    if is_new_name and missing.find_where(had => is_rename(lab_rules, had, sheet)) is some(at) {
       @record_rename(missing.remove(at), sheet, evidence)
     } else {
       @record_save(sheet, evidence)
@@ -319,7 +323,7 @@ fn Review.record_rename(edit self, had: Sheet, sheet: Sheet, evidence: Evidence)
   proved require identical(@evidence, evidence)
   proved require @lot.sheets.get(had.name) == had
     and had.name != sheet.name
-    and Sheet { ..had, name: sheet.name } == sheet
+    and had.renamed(sheet.name) == sheet
   claim @changed_only(old self, had.name, sheet.name)
   claim @lot.has_sheet(sheet) and not @lot.sheets.has(had.name)
 

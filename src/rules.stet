@@ -75,6 +75,12 @@ fn Rules.no_such_move(self, from: Stage, to: Stage) -> Text {
   "a lot can't go from {from.folder} to {to.folder}, only to {exits.join(" or ")}"
 }
 
+// Whether any need looks at sheets of this kind.
+pub fn Rules.reads(self, kind: Str) -> Bool {
+  @approval.any(need => need.test.kind() == kind)
+    or @moves.any(move => move.needs.any(need => need.test.kind() == kind))
+}
+
 pub fn Rules.exits(self, from: Stage) -> List<Stage> {
   Stage.all.filter(to => @moves.any(move => move.from == from and move.to == to))
 }

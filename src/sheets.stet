@@ -55,6 +55,8 @@ pub fn kind_of(name: Str) -> Text {
 
 pub fn Sheet.flawed(name: Str, flaw: Flaw) -> Sheet { Sheet { name, kind: kind_of(name), flaw } }
 
+pub fn Sheet.renamed(self, name: Str) -> Sheet { Sheet { ..self, name, kind: kind_of(name) } }
+
 pub fn Sheet.parse(name: Str, contents: [u8]) -> Sheet {
   text = contents.utf8() else return Sheet.flawed(name, :not_text)
   var fields = List<Field>(), hash = sha256.Sha256.new()
