@@ -1,6 +1,8 @@
 import server/scenarios
 import ./fake_births { FakeBirths }
 import ./folders { Births }
+import ./ledger { Event, FolderId }
+import ./stages { Place }
 import ./scene { add_lot, ask, copy_lot, delete, drag, in_lab, make, put, settle }
 
 with Births = FakeBirths {}
@@ -63,4 +65,31 @@ test "the report sums up the histories, and compares the graders" with scenarios
 
       """
   })
+}
+
+// Returns the report's "Against others" for each grader, in a lab that has one lot with these
+// scores.
+fn against_others(scores: [(Text, Int)]) -> Map<Text, Text> {
+  var events: List<Event> = [
+    :arrived(FolderId { inode: 1, born_nanos: 1 }, Place { stage: :received, path: "kenya" }),
+  ]
+
+  for at, (grader, score) in scores {
+    events.push(:sheet_saved(Sheet.parse("cupping-{at}.sheet", "grader: {grader}\nscore: {score}")))
+  }
+
+  var book = Ledger.new()
+  for event in events {
+    book.apply(Entry { at: Moment.epoch(), lot: 1, basis: :seen, event })
+  }
+
+  rows = report(book).cut_text("Against others").1 else return Map()
+  Map.of(rows.lines()[1..], row => {
+    [name, _, _, difference, _] = row.words().list() else panic("{row}")
+    (name.lower_ascii(), Text(difference))
+  })
+}
+
+test "a grader's second sheet isn't taken for another grader's" {
+  expect against_others([("Ann", 84), ("Ann", 84), ("Bo", 90)])["ann"] == "-6.00"
 }
