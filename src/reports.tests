@@ -93,3 +93,23 @@ fn against_others(scores: [(Text, Int)]) -> Map<Text, Text> {
 test "a grader's second sheet isn't taken for another grader's" {
   expect against_others([("Ann", 84), ("Ann", 84), ("Bo", 90)])["ann"] == "-6.00"
 }
+
+type Score = Int where 0 <= it <= 100
+type Count = Int where 0 <= it <= 3
+
+test "two graders are as far from each other as their scores, however many sheets each has" (
+  ann: Score,
+  bo: Score,
+  more_of_ann: Count,
+  count_of_bo: Count,
+) {
+  scores: List<(Text, Int)> = List.filled(more_of_ann, (Text("ANN"), Int(ann)))
+    + List.filled(count_of_bo, (Text("Bo"), Int(bo)))
+    + [("Ann", ann)]
+  found = against_others(scores)
+  if count_of_bo == 0 {
+    expect found["ann"] == "-"
+  } else {
+    expect found["ann"] == "{ann - bo}.00" and found["bo"] == "{bo - ann}.00"
+  }
+}
