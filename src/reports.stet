@@ -131,11 +131,15 @@ fn Totals.add_scores(edit self, lot_sheets: [Sheet]) {
     sheet => (Text(try sheet.value("grader")), F64((try sheet.number("score")).units) / 1000.0)
   )
   total = scores.sum(((_, score)) => score)
-  for (name, score) in scores {
-    edit grader = @grader(name)
-    grader.scores.push(score)
-    if scores.size > 1 {
-      grader.differences.push(score - (total - score) / F64(scores.size - 1))
+  for _, own in scores.group_by(((name, _)) => unicode.name_key(name)) {
+    others_total = total - own.sum(((_, score)) => score)
+    others_count = scores.size - own.size
+    for (name, score) in own {
+      edit grader = @grader(name)
+      grader.scores.push(score)
+      if others_count > 0 {
+        grader.differences.push(score - others_total / F64(others_count))
+      }
     }
   }
 }
