@@ -318,3 +318,26 @@ test "wherever a lot is carried, it ends up where it belongs or outside the stag
     expect ask("why", "L2").contains("no longer in the lab") == is_outside
   })
 }
+
+test "a lot isn't said to have left because it was carried past a search" with scenarios {
+  set_time_limit(120s)
+  in_lab(_ => {
+    add_lot("kenya", second_score: "80")
+    add_lot("peru", second_score: "80")
+    make("Received/java")
+    settle()
+    drag("Cupped/peru", "Cupped/kenya/peru")
+    operation = each(1..=120)
+    (_, dragged) = sim.pause_at_file_operation(
+      operation,
+      1m,
+      () => wait(3s),
+      // Received is searched first.
+      _ => drag(find_peru(), "Received/java/peru"),
+    )
+
+    settle()
+    if dragged is not none { expect layout() == "Received/java Cupped/kenya Cupped/peru" }
+    expect not ask("history", "L2").contains("left the lab")
+  })
+}
