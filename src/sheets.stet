@@ -27,7 +27,7 @@ pub data Field { name: Text, value: Text }
 pub data Sheet {
   name: Text,
   kind: Text,
-  // A hash of the words, so that a copy is recognized even if an editor has changed its spacing.
+  // A hash of the words, so that a copy is recognized whatever blanks are between them.
   digest: Text = "",
   fields: List<Field> = [],
   flaw: Flaw? = none,
