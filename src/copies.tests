@@ -83,6 +83,44 @@ test "a copy can earn its own approval, which a copy of it doesn't inherit" with
   })
 }
 
+const sheet_names = ["roast.sheet", "moisture.sheet", "cupping-ann.sheet", "cupping-bo.sheet"]
+
+// Leaves a in Approved, and its copy b in Received.
+fn add_copy_of_a() {
+  add_lot("a", second_score: "84.5")
+  copy_lot("Approved/a", "Received/b")
+  settle()
+}
+
+fn add_line(path: Str, line: Str) { put(path, "{text_of(path)}\n{line}") }
+
+fn replace_in(path: Str, from: Str, to: Str) {
+  expect text_of(path).contains(from)
+  put(path, text_of(path).replace(from, to))
+}
+
+test "a copy whose sheets are touched up stops short of Approved" with scenarios {
+  in_lab(_ => {
+    if each(false, true) {
+      replace_in("rules.txt", "Approved automatically unless corrected", "Approved automatically")
+    }
+
+    add_copy_of_a()
+    is_recoded = each(true, false)
+    for name in sheet_names {
+      path = "Received/b/{name}"
+      if is_recoded {
+        replace_in(path, "sample: a", "sample: b")
+      } else {
+        add_line(path, "checked")
+      }
+    }
+
+    settle()
+    expect layout() == "Cupped/b Approved/a"
+  })
+}
+
 test "two lots may happen to have the same moisture sheet" with scenarios {
   in_lab(_ => {
     add_lot("kenya")
