@@ -88,10 +88,16 @@ pub fn Lot.title(self) -> Text { "L{@id} \"{@place.name()}\"" }
 
 pub fn Lot.is_in(self, stage: Stage) -> Bool { not @has_left and @place.stage == stage }
 pub fn Lot.is_home(self) -> Bool { @place.stage == @stage and not @place.is_nested() }
+pub fn Lot.is_copy(self) -> Bool { not @originals.is_empty() }
 
 // It counts as approved, or the daemon is about to move it to Approved.
 pub spec fn Lot.is_bound_for_approved(self) -> Bool {
   @stage == :approved or @plan?.to == :approved
+}
+
+// The daemon is about to move it to a stage that it hasn't reached, so this is no return.
+pub spec fn Lot.is_advancing_to(self, stage: Stage) -> Bool {
+  @plan?.to == stage and @stage != stage
 }
 
 // Nothing that decides how its sheets are judged is different.

@@ -145,6 +145,9 @@ pub fn review(book: Ledger, lab_rules: Rules, evidence: Evidence, now: Moment) -
   claim if is_tagged_copy(book, evidence.sighting) { copies.is_wholly_discounted(result.lot) }
   claim copies.discounts_gains(result.lot, lot_before(book, evidence))
 
+  // A copy never advances into Approved by itself, whatever the rules and its sheets say.
+  claim not (result.lot.is_copy() and result.lot.is_advancing_to(:approved))
+
   // The ledger has it where it is. Unless that's where it belongs, it's to be put back with a note.
   claim result.lot.place == evidence.trail.places.last() and not result.lot.has_left
   claim result.lot.is_home() or is_being_returned(lab_rules, result.lot)
@@ -475,6 +478,7 @@ proof fn index_among_stops(hops: [Hop], at: Int) {
 
 fn Review.replan(edit self, lab_rules: Rules, lot_sheets: [Sheet], reasons: [Text]) {
   claim @stands_as(old self) and @lot.has_same_sheets(old @lot)
+  claim not (@lot.is_copy() and @lot.is_advancing_to(:approved))
   claim if @lot.is_home() {
     if @lot.plan is some(plan) {
       not plan.is_return() and is_permitted(lab_rules, @lot.stage, plan.to, lot_sheets)

@@ -307,6 +307,10 @@ fn Tracker.review_lot(
       }
   }
 
+  claim if result is some(id) and @log.book.lot(id).is_copy() {
+    not @log.book.lot(id).is_advancing_to(:approved)
+  }
+
   // Every sheet that was found is on record, and one that's readable there was found so, and
   // finished.
   claim if result is some(id) and have_different_names(found.sheets) {
