@@ -1,7 +1,6 @@
 # Notes
 
 ## Open questions about the spec
-- **May a copy earn an approval of its own?** We say yes, but only on fresh sheets. If the sheets it came with counted, it would advance to Approved by itself, which is inheriting by another name. But a sheet is fresh as soon as one word of it differs, even `score:84` for `score: 84`. So a copy whose sheets have all been touched up is approved on its original's numbers. Should a copy always be left to a person?
 - **Which sheets did a copy come with?** All that are new in the look that finds it to be a copy, since its original may have changed or gone by then. So if a lot is copied as a template and filled in while the daemon is down, those sheets don't count until a word on each is changed.
 - **Is a lab that was restored from a backup, or moved to another disk, a set of copies?** Nothing tells it from one, so we say yes: its lots go back to Received and need fresh sheets. To keep them, start a new journal by moving `.lots` aside, and each lot is judged again on its sheets. That also forgets corrections, and a copy whose original has gone is then approved.
 - **Are two lots with word-for-word the same passing sheets a copy?** We say yes, since a copy can be made without its hidden files. A sample code or a date on one sheet tells them apart. So a copy without its tag, and with only its moisture sheet changed, is approved on the other lot's cuppings. Should one shared sheet be enough to make a copy?
@@ -16,6 +15,7 @@
 5. An illegal move is undone, with a note that says why, and a legal one is left alone.
 6. A lot is never judged on a half-saved sheet.
 7. A lot keeps its history through renames, restarts and crashes.
+8. A known copy never advances into Approved by itself.
 
 ## Other rules that a user would notice
 - Every folder directly in a stage is a lot. A file or a link there isn't, and is left alone and shown on the board.
@@ -25,7 +25,7 @@
 - Quick drags are judged one by one, on the sheets as they are once the folder has settled.
 - If a lot's name is taken where the daemon moves it, it becomes `name (2)`. Later notes are numbered in the same way.
 - A lot that a grader sends back doesn't advance by itself until one of its sheets changes. A change that's found in the same look as the drag doesn't count.
-- A lot that qualifies for two automatic moves makes neither.
+- A lot that qualifies for two automatic moves makes neither, even if it's a copy and one of them is to Approved.
 - A need isn't met while any sheet of its kind is unreadable or copied, lacks the field, or gives it twice.
 - A sheet is UTF-8, of up to 1 MiB. A number has a decimal point, up to 3 places and perhaps a %, and is within a billion of zero.
 - A changed sheet that's still open `patience` after it was first written to counts as unreadable, until it's closed. Each save gets that long, but overlapping saves put off a lot's verdict for no more than five times `patience` in all.

@@ -72,6 +72,8 @@ test "a copy can earn its own approval, which a copy of it doesn't inherit" with
     expect ask("why", "second").contains("roast.sheet is a copy of another lot's sheet")
     put_sheets("Received/second", "second")
     settle()
+    drag("Cupped/second", "Approved/second")
+    settle()
     copy_lot("Approved/second", "Approved/third")
     settle()
     expect layout() == "Received/third Approved/kenya Approved/second"
@@ -121,6 +123,73 @@ test "a copy whose sheets are touched up stops short of Approved" with scenarios
   })
 }
 
+test "a copy is left to a grader for good, and then stays in Approved like any lot" with scenarios {
+  in_lab(daemon => {
+    add_copy_of_a()
+    put_sheets("Received/b", "b", second_score: "84.5")
+    settle()
+    delete("Approved/a")
+    drag("Cupped/b", "Cupped/c")
+    stop(daemon)
+    _ = start_daemon()
+    settle()
+    expect layout() == "Cupped/c"
+
+    drag("Cupped/c", "Approved/c")
+    settle()
+    expect layout() == "Approved/c"
+
+    drag("Approved/c", "Received/c")
+    settle()
+    expect layout() == "Approved/c"
+    expect text_of("Approved/c/RETURNED.txt").contains("can't go from Approved to Received")
+  })
+}
+
+test "a copy still makes its other automatic moves" with scenarios {
+  in_lab(_ => {
+    replace_in("rules.txt", "Rejected automatically unless corrected", "Rejected automatically")
+    add_copy_of_a()
+    for kind in ["roast", "moisture"] { add_line("Received/b/{kind}.sheet", "checked") }
+    settle()
+    expect layout() == "Roasted/b Approved/a"
+
+    put("Roasted/b/cupping-cy.sheet", "grader: Cy\nscore: 70")
+    put("Roasted/b/cupping-di.sheet", "grader: Di\nscore: 71")
+    for grader in ["ann", "bo"] { delete("Roasted/b/cupping-{grader}.sheet") }
+    settle()
+    expect layout() == "Approved/a Rejected/b"
+  })
+}
+
+test "a copy that qualifies for Approved and for another move makes neither" with scenarios {
+  in_lab(_ => {
+    add_copy_of_a()
+    add_line("rules.txt", "move Cupped -> Rejected automatically")
+    put_sheets("Received/b", "b", second_score: "84.5")
+    settle()
+    expect layout() == "Cupped/b Approved/a"
+  })
+}
+
+test "a lot that's filled in from blanks kept outside the stages isn't a copy" with scenarios {
+  in_lab(_ => {
+    add_lot("a", second_score: "84.5")
+    make("blanks")
+    put("blanks/roast.sheet", "sample:")
+    put("blanks/moisture.sheet", "sample:\npercent:")
+    for grader in ["ann", "bo"] {
+      put("blanks/cupping-{grader}.sheet", "sample:\ngrader:\nscore:")
+    }
+
+    copy_lot("blanks", "Received/d")
+    if each(false, true) { settle() }
+    put_sheets(path_of("/d"), "d", second_score: "84.5")
+    settle()
+    expect layout() == "Approved/a Approved/d" and not ask("why", "d").contains("copy")
+  })
+}
+
 test "two lots may happen to have the same moisture sheet" with scenarios {
   in_lab(_ => {
     add_lot("kenya")
@@ -155,6 +224,8 @@ test "a copy's sheets don't count, even if its original's were never on record" 
     }
 
     put_sheets("Received/copy", "fresh")
+    settle()
+    drag("Cupped/copy", "Approved/copy")
     settle()
     expect layout().starts_with("Approved/copy")
   })

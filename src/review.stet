@@ -479,6 +479,7 @@ proof fn index_among_stops(hops: [Hop], at: Int) {
 fn Review.replan(edit self, lab_rules: Rules, lot_sheets: [Sheet], reasons: [Text]) {
   claim @stands_as(old self) and @lot.has_same_sheets(old @lot)
   claim not (@lot.is_copy() and @lot.is_advancing_to(:approved))
+  claim if @lot.is_advancing_to(:approved) { lab_rules.approves(lot_sheets) }
   claim if @lot.is_home() {
     if @lot.plan is some(plan) {
       not plan.is_return() and is_permitted(lab_rules, @lot.stage, plan.to, lot_sheets)
@@ -500,8 +501,9 @@ fn Review.replan(edit self, lab_rules: Rules, lot_sheets: [Sheet], reasons: [Tex
 // If a lot qualifies for two automatic moves, the rules disagree, and a person has to choose.
 pub fn next_advance(lab_rules: Rules, lot: Lot, lot_sheets: [Sheet]) -> Stage? {
   claim if result is some(to) { is_permitted(lab_rules, lot.stage, to, lot_sheets) }
+  claim if lot.is_copy() { result != :approved }
 
   if lot.is_held { return none }
   [only] = lab_rules.automatic_exits(lot.stage, lot_sheets, lot.is_corrected) else return none
-  only
+  if lot.needs_a_grader_for(only) { none } else { only }
 }

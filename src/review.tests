@@ -101,3 +101,12 @@ test "wherever a lot goes, it's at home or has a reason to go there" (
     expect count == 4 or (lot.stage != :approved and lot.plan?.to != :approved)
   }
 }
+
+test "an advance into Approved is called off once the lot is found to be a copy" {
+  var book = with_lot_in(:cupped, passing())
+  expect book.lot(1).plan == Plan { to: :approved }
+  arrival: Event = :arrived(FolderId { inode: 2, born_nanos: 2 }, in_stage(:received))
+  book.apply(Entry { at: Clock.now(), lot: 2, basis: :seen, event: arrival })
+  book.apply(Entry { at: Clock.now(), lot: 1, basis: :tag, event: :copied_from(2) })
+  expect book.see([:cupped], passing()) == "abandoned"
+}
