@@ -26,6 +26,8 @@
 - If a lot's name is taken where the daemon moves it, it becomes `name (2)`. Later notes are numbered in the same way.
 - A lot that a grader sends back doesn't advance by itself until one of its sheets changes. A change that's found in the same look as the drag doesn't count.
 - A lot that qualifies for two automatic moves makes neither, even if it's a copy and one of them is to Approved.
+- If a rule would advance a copy into Approved, `why` and the board say that a grader has to drag it because it's a copy, even if it was also corrected or sent back. One that qualifies for two automatic moves is still told that a grader has to choose.
+- `why` says that a copy needs sheets of its own only while it has one that doesn't count for being copied.
 - A need isn't met while any sheet of its kind is unreadable or copied, lacks the field, or gives it twice.
 - A sheet is UTF-8, of up to 1 MiB. A number has a decimal point, up to 3 places and perhaps a %, and is within a billion of zero.
 - A changed sheet that's still open `patience` after it was first written to counts as unreadable, until it's closed. Each save gets that long, but overlapping saves put off a lot's verdict for no more than five times `patience` in all.

@@ -120,6 +120,72 @@ test "a copy whose sheets are touched up stops short of Approved" with scenarios
 
     settle()
     expect layout() == "Cupped/b Approved/a"
+    expect ask("why", "b") == """
+      L2 "b" is in Cupped.
+      It's a copy of L1 "a".
+      To Approved: a grader has to drag it there, because it's a copy.
+      To Rejected: a grader may drag it there.
+
+      """
+
+    expect ask("board").lines().last()
+      == "Cupped  L2  b  to Approved: a grader has to drag it there, because it's a copy"
+  })
+}
+
+// What else may keep a copy with passing sheets out of Approved, and whether it's still told that
+// the reason is that it's a copy.
+table Hitch   | is_copy_reason: Bool | words: Str {
+  correction  | true                 | "because it's a copy"
+  sent_back   | true                 | "because it's a copy"
+  shortcut    | true                 | "because it's a copy"
+  manual_rule | false                | "To Approved: a grader may drag it there."
+  two_moves   | false                | "To Approved: a grader has to choose"
+  low_score   | false                | "needs spread cupping.score at most 1.5"
+}
+
+test "being a copy is given as the reason just where a rule would advance the lot" with scenarios {
+  in_lab(_ => {
+    add_copy_of_a()
+    put_sheets("Received/b", "b", second_score: "84.5")
+    settle()
+    hitch = each(Hitch.all)
+    match hitch {
+      :correction => replace_in("Cupped/b/cupping-bo.sheet", "84.5", "85")
+      :sent_back => {
+        drag("Cupped/b", "Approved/b")
+        drag("Approved/b", "Cupped/b")
+      }
+      :shortcut => {
+        replace_in("rules.txt", "2 cupping sheets", "3 cupping sheets")
+        replace_in("rules.txt", "Cupped -> Approved", "Roasted -> Approved")
+        drag("Cupped/b", "Roasted/b")
+      }
+      :manual_rule => replace_in("rules.txt", "Approved automatically unless corrected", "Approved")
+      :two_moves => add_line("rules.txt", "move Cupped -> Rejected automatically")
+      :low_score => put("Cupped/b/cupping-cy.sheet", "grader: Cy\nscore: 80")
+    }
+
+    settle()
+    expect ask("why", "b").contains(hitch.words)
+    for answer in [ask("why", "b"), ask("board")] {
+      expect answer.contains("because it's a copy") == hitch.is_copy_reason
+    }
+  })
+}
+
+test "a copy is told to get sheets of its own only while it has a copied one" with scenarios {
+  in_lab(_ => {
+    add_copy_of_a()
+    is_removed = each(false, true)
+    for name in sheet_names {
+      expect ask("why", "b").contains("It's a copy of L1 \"a\", so it needs sheets of its own.")
+      path = "{path_of("/b")}/{name}"
+      if is_removed { delete(path) } else { add_line(path, "checked") }
+      settle()
+    }
+
+    expect ask("why", "b").contains("It's a copy of L1 \"a\".\n")
   })
 }
 
@@ -214,6 +280,7 @@ test "a copy's sheets don't count, even if its original's were never on record" 
     settle()
     expect layout().starts_with("Received/copy")
     expect ask("why", "copy").contains("roast.sheet was already there when the lot was found to be")
+    expect ask("why", "copy").contains("so it needs sheets of its own")
 
     // The journal remembers them.
     if not is_down {

@@ -70,9 +70,10 @@ fn whereabouts(lot: Lot) -> Text {
 fn why(lab: Tracker, lot: Lot) -> Text {
   var lines: List<Text> = ["{lot.title()} is {whereabouts(lot)}."]
   book = lab.log.book
-  for id in lot.originals {
-    lines.push("It's a copy of {book.lot(id).title()}, so it needs sheets of its own.")
-  }
+  lot_sheets = copies.judged_sheets(book, lot)
+  has_copied_sheet = lot_sheets.any(sheet => sheet.flaw is some(:copied | :discounted))
+  advice = if has_copied_sheet { ", so it needs sheets of its own" } else { "" }
+  for id in lot.originals { lines.push("It's a copy of {book.lot(id).title()}{advice}.") }
 
   if lab.failure is some(failure) { lines.push("The daemon is held up: {failure}") }
   if lab.troubles.get(lot.place) is some(trouble) {
@@ -87,7 +88,7 @@ fn why(lab: Tracker, lot: Lot) -> Text {
     lines.push("It has to go back to {plan.to.folder}:")
     lines.extend(plan.reasons.map(reason => "  - {reason}"))
   } else {
-    lines.extend(prospects(lab.lab_rules.in_force, lot, copies.judged_sheets(book, lot)))
+    lines.extend(prospects(lab.lab_rules.in_force, lot, lot_sheets))
   }
 
   lines.map(line => "{safe(line)}\n").join("")
@@ -118,6 +119,8 @@ fn who_moves_it(lab_rules: Rules, lot: Lot, lot_sheets: [Sheet], to: Stage) -> S
     "it's about to move there by itself"
   } else if not lab_rules.automatic_exits(lot.stage, lot_sheets, is_corrected: false).has(to) {
     "a grader may drag it there"
+  } else if to == :approved and review.is_stopped_as_copy(lab_rules, lot, lot_sheets) {
+    wording.copy_reason
   } else if not lab_rules.automatic_exits(lot.stage, lot_sheets, lot.is_corrected).has(to) {
     "a grader has to drag it there, because one of its numbers was corrected"
   } else if lot.is_held {

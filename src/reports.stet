@@ -2,6 +2,7 @@
 import unicode
 import ./copies
 import ./ledger { Entry, Ledger, Lot }
+import ./review
 import ./rules { Rules }
 import ./sheets { Sheet }
 import ./stages { Stage }
@@ -46,6 +47,10 @@ fn warnings(lab: Tracker) -> List<Text> {
 // Returns the first thing that keeps a lot from its next step toward approval.
 fn hold_up(lab_rules: Rules, lot: Lot, lot_sheets: [Sheet]) -> Text {
   if lot.plan is some(plan) { return "on its way to {plan.to.folder}" }
+  if review.is_stopped_as_copy(lab_rules, lot, lot_sheets) {
+    return "to Approved: {wording.copy_reason}"
+  }
+
   to = lab_rules.exits(lot.stage).first_where(exit => exit.rank > lot.stage.rank)
     else return "no rule leads forward"
   objections = lab_rules.objections(lot.stage, to, lot_sheets)

@@ -507,3 +507,11 @@ pub fn next_advance(lab_rules: Rules, lot: Lot, lot_sheets: [Sheet]) -> Stage? {
   [only] = lab_rules.automatic_exits(lot.stage, lot_sheets, lot.is_corrected) else return none
   if lot.needs_a_grader_for(only) { none } else { only }
 }
+
+// Whether a copy would advance into Approved if it weren't one, apart from any correction or hold.
+pub fn is_stopped_as_copy(lab_rules: Rules, lot: Lot, lot_sheets: [Sheet]) -> Bool {
+  if not lot.needs_a_grader_for(:approved) { return false }
+  exits = lab_rules.automatic_exits(lot.stage, lot_sheets, lot.is_corrected)
+  if exits.has(:approved) { return exits.size == 1 }
+  lab_rules.automatic_exits(lot.stage, lot_sheets, is_corrected: false).has(:approved)
+}
