@@ -4,8 +4,8 @@ import server/scenarios { start_command, wait }
 import ./fake_births { FakeBirths }
 import ./folders { Births }
 import ./scene {
-  add_lot, ask, copy_lot, delete, drag, in_lab, layout, make, moves_of, put, put_sheets, settle,
-  start_daemon, stop, text_of,
+  add_lot, ask, copy_lot, delete, drag, in_lab, layout, make, moves_of, put, put_sheets, replace_in,
+  settle, start_daemon, stop, text_of,
 }
 
 with Births = FakeBirths {}
@@ -95,11 +95,6 @@ fn add_copy_of_a() {
 }
 
 fn add_line(path: Str, line: Str) { put(path, "{text_of(path)}\n{line}") }
-
-fn replace_in(path: Str, from: Str, to: Str) {
-  expect text_of(path).contains(from)
-  put(path, text_of(path).replace(from, to))
-}
 
 test "a copy whose sheets are touched up stops short of Approved" with scenarios {
   in_lab(_ => {

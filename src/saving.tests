@@ -1,31 +1,15 @@
 // Files that are half saved. The system says whether the daemon's own user has a file open, but
 // not whether another does, so these tests try both.
-import file_details
 import io
 import sim
-import server/scenarios { main_host, wait }
+import server/scenarios { wait }
 import ./fake_births { FakeBirths }
 import ./folders { Births }
 import ./scene {
-  add_lot, ask, drag, in_lab, layout, on_disk, put, settle, start_daemon, stop, text_of,
+  add_lot, ask, begin_save, drag, in_lab, layout, on_disk, put, settle, start_daemon, stop, text_of,
 }
 
 with Births = FakeBirths {}
-
-const daemon_user = 1000
-
-fn run_as(user: Int) { main_host().edit_disk(disk => disk.user = user) }
-
-// Opens a file and empties it, as a grader's editor does.
-fn begin_save(top: io.Folder, path: Str, is_another_user: Bool) -> io.File {
-  file = top.open_to_write(path)
-  run_as(0)  // Only root can give a file away, but root can also see who has it open.
-  file_details.set_metadata(file, user: if is_another_user { 1001 } else { daemon_user })
-  run_as(daemon_user)
-  expect top.is_open_for_writing(path) == if is_another_user { none } else { true }
-  if file.size() > 0 { file.resize(0) }
-  file
-}
 
 test "a save that stalls is waited for, whoever is saving" with scenarios {
   in_lab(_ => {

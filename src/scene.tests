@@ -1,5 +1,7 @@
 // Helpers for tests that run the real main on a simulated machine, and play the graders.
+import file_details
 import io
+import unix { FakeWatch }
 import server/scenarios { HostProcess, main_host, read_file, run_command, start_command, wait }
 import ./main as program
 
@@ -46,6 +48,31 @@ pub fn copy_lot(from: Str, to: Str, with_hidden_files: Bool = true) {
 }
 
 pub fn text_of(path: Str) -> Text { read_file("lab/{path}") else panic("there's no {path}") }
+
+pub fn replace_in(path: Str, from: Str, to: Str) {
+  expect text_of(path).contains(from)
+  put(path, text_of(path).replace(from, to))
+}
+
+const daemon_user = 1000
+
+fn run_as(user: Int) { main_host().edit_disk(disk => disk.user = user) }
+
+// Opens a file and empties it, as a grader's editor does.
+pub fn begin_save(top: io.Folder, path: Str, is_another_user: Bool) -> io.File {
+  file = top.open_to_write(path)
+  run_as(0)  // Only root can give a file away, but root can also see who has it open.
+  file_details.set_metadata(file, user: if is_another_user { 1001 } else { daemon_user })
+  run_as(daemon_user)
+  expect top.is_open_for_writing(path) == if is_another_user { none } else { true }
+  if file.size() > 0 { file.resize(0) }
+  file
+}
+
+// Tells the daemon that its watch's queue has overflowed.
+pub fn overflow() {
+  main_host().run_function(() => FakeWatch.new().emit(-1, :events_lost, false, 0, []))
+}
 
 // Every sheet names its sample, so that no two lots look like copies.
 pub fn put_sheets(lot: Str, sample: Str, second_score: Str = "85") {

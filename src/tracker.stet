@@ -109,10 +109,13 @@ fn Tracker.note_gap(edit self, cause: Cause) {
   claim every lot in @log.book.lots { @unverified.get(lot.id) == cause }
   claim @waiting.has_no_reports()
 
+  // rules.txt is read again, and isn't left waiting for a close that may have been lost.
+  claim not @lab_rules.is_unclosed and @next_reload is not none
+
   now = Clock.monotonic()
   for lot in @log.book.lots { @unverified[lot.id] = cause }
   @waiting.forget_reports(now)
-  @lab_rules.is_unclosed = false  // Its close may have been lost.
+  @lab_rules.is_unclosed = false
   (@latest_cause, @next_scan, @next_reload) = (cause, now, now + @timing().settle)
 }
 
