@@ -1,5 +1,7 @@
 // Saves of rules.txt that the watch missed some of. The system can't say whether another user has a
 // file open, so to the daemon, one that stays open is just like one whose close was lost.
+import file_details
+import system { FileTime }
 import server/scenarios { HostProcess, start_command, wait }
 import ./fake_births { FakeBirths }
 import ./folders { Births }
@@ -82,5 +84,52 @@ test "half of a rules.txt that was begun during downtime doesn't approve a wet l
     expect not ask("board").contains("!")
     settle()
     expect layout() == "Cupped/wet Approved/a" and ask("history", "wet") == history
+  })
+}
+
+// What may happen after each write of a save, and how long the save then stalls, which is never as
+// long as `patience`.
+type Mishap = nothing | overflow | stop | start | restart | postdate
+type Tenths = Int where 0 <= it <= 38
+data Stall { before: Tenths, mishap: Mishap, lasts: Tenths }
+type Stalls = List<Stall> where 1 <= it.size <= 5
+
+test "whatever the watch misses of a save, its rules come into force whole or not at all" (
+  begins_in_downtime: Bool,
+  is_another_user: Bool,
+  stalls: Stalls,
+  is_close_missed: Bool,
+) with scenarios {
+  set_time_limit(120s)
+  in_quick_lab(first_daemon => {
+    add_wet_lot()
+    (half, history) = (rules_up_to_moisture(), ask("history", "wet"))
+    var daemon: HostProcess? = first_daemon
+    if begins_in_downtime and daemon.take() is some(running) { stop(running) }
+    on_disk(top => {
+      file = begin_save(top, "rules.txt", is_another_user)
+      file.add(half)
+      for Stall { before, mishap, lasts } in stalls {
+        file.add("\n")
+        wait(100ms * min(before, lasts))
+        if mishap is :overflow { overflow() }
+        if mishap is :postdate {
+          file_details.set_metadata(file, modified: FileTime.of(Clock.now() + 24h))
+        }
+
+        if mishap is :stop | :restart and daemon.take() is some(running) { stop(running) }
+        if mishap is :start | :restart and daemon is none { daemon = start_command("watch lab") }
+        wait(100ms * (lasts - min(before, lasts)))
+      }
+
+      // The whole of it is stricter, so it shows when it's in force.
+      file.add("{moisture_need}  need 3 cupping sheets\n")
+    })
+
+    if is_close_missed { overflow() }
+    if daemon is none { _ = start_command("watch lab") }
+    wait(patience + reaction)
+    expect layout() == "Cupped/a Cupped/wet" and ask("history", "wet") == history
+    expect not ask("board").contains("!")
   })
 }

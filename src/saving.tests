@@ -230,8 +230,7 @@ test "whenever a save of rules.txt begins, the last good rules stay until it end
     add_lot("peru", second_score: "80")
     rules_text = text_of("rules.txt")
 
-    // Nothing shows that another user has it open, if that began before the watch did.
-    (is_restart, is_another_user) = each((false, false), (false, true), (true, false))
+    (is_restart, is_another_user) = (each(false, true), each(false, true))
     if is_restart { stop(daemon) } else { put("rules.txt", rules_text) }
     operation = each(1..=160)
     (_, begun) = sim.pause_at_file_operation(
