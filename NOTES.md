@@ -5,7 +5,7 @@
 - **Is a lab that was restored from a backup, or moved to another disk, a set of copies?** Nothing tells it from one, so we say yes: its lots go back to Received and need fresh sheets. To keep them, start a new journal by moving `.lots` aside, and each lot is judged again on its sheets. That also forgets corrections, and a copy whose original has gone is then approved.
 - **Are two lots with word-for-word the same passing sheets a copy?** We say yes, since a copy can be made without its hidden files. A sample code or a date on one sheet tells them apart. So a copy without its tag, and with only its moisture sheet changed, is approved on the other lot's cuppings. Should one shared sheet be enough to make a copy?
 - **What if a lot took a shortcut while nobody was watching?** It gets the benefit of the doubt, if its sheets allow some route of legal moves. The same drag is refused when it's seen, unless the daemon stops before it has settled.
-- **Is another user's sheet finished, if the watch missed its save?** Linux won't say whether it's open, and after downtime or an overflow its close may never be reported. We wait until it has gone unwritten for `patience`, and then take it as finished. So rule 6 can be broken by a save that stalls for longer than that across a gap. It can't if the daemon runs as root, or as the sheets' owner. Across a gap, another user's rules.txt is taken as finished at once, so half of it can approve a failing lot until the save ends. Waiting would leave the old rules in force for `patience` after every such edit. Which is worse?
+- **Is another user's sheet finished, if the watch missed its save?** Linux won't say whether it's open, and after downtime or an overflow its close may never be reported. We wait until it has gone unwritten for `patience`, and then take it as finished. So rule 6 can be broken by a save that stalls for longer than that across a gap. It can't if the daemon runs as root, or as the sheets' owner.
 
 ## Rules that must always hold
 1. A lot stays in Approved only if its sheets satisfy the rules.
@@ -16,6 +16,7 @@
 6. A lot is never judged on a half-saved sheet.
 7. A lot keeps its history through renames, restarts and crashes.
 8. A known copy never advances into Approved by itself.
+9. A save of rules.txt that doesn't stall for `patience` never puts half of it in place of the last good rules.
 
 ## Other rules that a user would notice
 - Every folder directly in a stage is a lot. A file or a link there isn't, and is left alone and shown on the board.
@@ -34,6 +35,7 @@
 - An untagged copy may only be recognized once its sheets would pass, as after a rename or under new rules. The lot that had them on record first is the original. If neither has yet, it's the older folder, even if the sheets were pasted into that one, and the younger waits for it for up to `patience`.
 - A correction is forever: `unless corrected` doesn't apply the move again to that lot. Filling in a blank isn't one. Nor is renaming a sheet, unless the rules read its old kind and the new name has another, or its words changed at the same time.
 - New rules apply to lots that are already approved. A rules.txt that's broken, missing or open for writing leaves the last good rules in force.
+- Once the watch has seen a write to rules.txt, it waits for the close however long that takes, unless there's a gap first. A date in the future on rules.txt counts as the time of its last change of any kind, or the end of the gap if that's earlier.
 - While the journal can't be written, nothing is moved, and the board says so.
 - The daemon refuses a journal that's damaged before its last line. A damaged last line is set aside in .lots, as is a damaged end in which no later batch can be made out.
 - The report's table of graders uses the fields `grader` and `score`, and compares each score with those that other graders gave the same lot.

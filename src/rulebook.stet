@@ -1,5 +1,6 @@
 // The rules in force. A rules.txt that can't be used leaves the last good rules in force, even
 // across a restart.
+import file_details
 import io
 import system
 import ./journal { Journal }
@@ -28,14 +29,13 @@ fn check_closed(top: io.Folder, is_unclosed: Bool) {
   if is_open else is_unclosed { fail BadRules { problem: "it's still open for writing" } }
 }
 
-pub type Reading = good(Text, Rules) | bad(BadRules)
+// A doubtful reading may be of half a save, and is to be tried again at the time given.
+pub type Reading = good(Text, Rules) | bad(BadRules) | doubtful(MonotonicTime)
 
-pub data Rulebook {
-  in_force: Rules,
-  problem: BadRules? = none,
-  // The last that the watch reported of the file was a write.
-  is_unclosed: Bool = false,
-}
+// What the watch last reported of the file, or else when its latest gap ended.
+pub type Report = closed | unclosed | lost(MonotonicTime)
+
+pub data Rulebook { in_force: Rules, problem: BadRules? = none, report: Report }
 
 pub fn Rulebook.open(top: io.Folder, edit log: Journal) -> Rulebook {
   last_good: Rules? = if log.rules_text is some(text) {
@@ -44,30 +44,53 @@ pub fn Rulebook.open(top: io.Folder, edit log: Journal) -> Rulebook {
     none
   }
 
-  var book = Rulebook { in_force: last_good else read(top).1 }
-  _ = book.adopt(book.reread(top), edit log)
+  // With no earlier rules to go by meanwhile, a save that the watch missed can't be waited for.
+  report: Report = if last_good is none { :closed } else { :lost(Clock.monotonic()) }
+  var book = Rulebook { in_force: last_good else read(top).1, report }
+  _ = book.adopt(book.reread(top, log), edit log)
   book
 }
 
-pub fn Rulebook.reread(self, top: io.Folder) -> Reading {
-  (text, parsed) = read(top, @is_unclosed) catch e { return :bad(e) }
+pub fn Rulebook.reread(self, top: io.Folder, log: Journal) -> Reading {
+  (text, parsed) = read(top, @report is :unclosed) catch e { return :bad(e) }
+  if @report is :lost(gap_end) and log.rules_text != text {
+    wait = time_to_wait(top, gap_end, @in_force.timing.patience) catch e {
+      return :bad(BadRules { problem: "{e.reason}" })
+    }
+
+    if wait > 0s { return :doubtful(Clock.monotonic() + wait) }
+  }
+
   :good(text, parsed)
+}
+
+// Returns how much longer a save that the watch missed has to go unwritten, to be taken as
+// finished.
+fn time_to_wait(top: io.Folder, gap_end: MonotonicTime, patience: Duration) -> Duration {
+  if top.is_open_for_writing(rules_file) == false { return 0s }
+  details = file_details.metadata_in(top, rules_file) else fail top.error(rules_file, :missing)
+
+  // Its date may be in the future. But it can't have been written after its last change of any
+  // kind, or after the gap, since the watch would have said so.
+  written = min(details.modified, details.changed).moment()
+  patience - max(Clock.now() - written, Clock.monotonic() - gap_end)
 }
 
 // Returns whether the rules have changed.
 pub fn Rulebook.adopt(edit self, reading: Reading, edit log: Journal) -> Bool {
-  match reading {
-    :bad(problem) => {
-      if @problem != problem { Log.line("{problem} (the last good rules stay in force)") }
-      @problem = problem
-      false
-    }
+  problem = match reading {
     :good(text, parsed) => {
       (@in_force, @problem) = (parsed, none)
       if log.rules_text == text { return false }
       log.record_rules(text)
       Log.line("new rules are in force")
-      true
+      return true
     }
+    :bad(found) => copy found
+    :doubtful(_) => BadRules { problem: "it changed unseen, and may still be open for writing" }
   }
+
+  if @problem != problem { Log.line("{problem} (the last good rules stay in force)") }
+  @problem = problem
+  false
 }

@@ -2,7 +2,7 @@
 // file open, so to the daemon, one that stays open is just like one whose close was lost.
 import file_details
 import system { FileTime }
-import server/scenarios { HostProcess, start_command, wait }
+import server/scenarios { HostProcess, move_clock, run_command, start_command, wait }
 import ./fake_births { FakeBirths }
 import ./folders { Births }
 import ./scene {
@@ -14,13 +14,13 @@ with Births = FakeBirths {}
 
 const patience = 4s
 
-// Long enough to read new rules, and then to move the lots that they affect.
+// Long enough to read new rules, move the lots that they affect, and check those again.
 const reaction = 500ms
 
 // Runs a scene in a quick lab that has lot a in Approved.
 fn in_quick_lab(scene: fn(HostProcess)) {
   in_lab(daemon => {
-    replace_in("rules.txt", "settle 2s\npatience 1m", "settle 200ms\npatience {patience}")
+    replace_in("rules.txt", "settle 2s\npatience 1m", "settle 100ms\npatience {patience}")
     add_lot("a", second_score: "84.5")
     scene(daemon)
   })
@@ -41,6 +41,114 @@ test "new rules come into force even if the watch lost their close" with scenari
       expect layout() == "Cupped/a" and not ask("board").contains("!")
       file.close()
     })
+  })
+}
+
+fn save_rules(text: Str, is_another_user: Bool = true) {
+  on_disk(top => {
+    file = begin_save(top, "rules.txt", is_another_user)
+    file.add(text)
+    file.close()
+  })
+}
+
+fn redate_rules(by: Duration) {
+  on_disk(
+    top => file_details.set_metadata(top.open("rules.txt"), modified: FileTime.of(Clock.now() + by))
+  )
+}
+
+// Checks that the stricter rules come into force just this long from now.
+fn expect_stricter_rules_after(time: Duration) {
+  if time > 0s {
+    wait(time - 100ms)
+    expect layout() == "Approved/a" and ask("board").contains("the last good rules are in force")
+  }
+
+  wait(reaction)
+  expect layout() == "Cupped/a" and not ask("board").contains("!")
+}
+
+test "rules that were saved during downtime wait for what's left of the old patience"
+    with scenarios {
+  in_quick_lab(daemon => {
+    stop(daemon)
+    (is_another_user, downtime, time_left) =
+      each((true, 0s, 4s), (true, 3s, 1s), (true, 1h, 0s), (false, 0s, 0s))
+    new_patience = each("1s", "4s", "1h")
+    save_rules(stricter_rules().replace("patience 4s", "patience {new_patience}"), is_another_user)
+    wait(downtime)
+    _ = start_command("watch lab")
+    expect_stricter_rules_after(time_left)
+  })
+}
+
+test "a date in the future doesn't prolong the wait for rules.txt" with scenarios {
+  in_quick_lab(daemon => {
+    stop(daemon)
+    save_rules(stricter_rules())
+    match each(0..3) {
+      0 => move_clock(-1h)
+      1 => redate_rules(24h)
+      else => redate_rules(24h * 365 * 200)
+    }
+
+    _ = start_command("watch lab")
+    expect_stricter_rules_after(patience)
+  })
+}
+
+test "further gaps don't prolong the wait for rules.txt, whatever its date" with scenarios {
+  in_quick_lab(daemon => {
+    save_rules(stricter_rules())
+    redate_rules(each(0s, 24h))
+    overflow()
+    wait(1s)
+    stop(daemon)
+    _ = start_command("watch lab")
+    wait(1s)
+    overflow()
+    expect_stricter_rules_after(patience - 2s)
+  })
+}
+
+test "a rules.txt that says the same, or whose close was seen, isn't waited for" with scenarios {
+  in_quick_lab(daemon => {
+    stop(daemon)
+    save_rules(text_of("rules.txt"))
+    _ = start_command("watch lab")
+    wait(100ms)
+    expect not ask("board").contains("rules.txt")
+    save_rules(stricter_rules())
+    expect_stricter_rules_after(0s)
+  })
+}
+
+test "a lab's first rules aren't waited for" with scenarios {
+  in_quick_lab(daemon => {
+    stop(daemon)
+    scene.drag(".lots", "old")
+    save_rules(stricter_rules())
+    _ = start_command("watch lab")
+    wait(reaction)
+    expect not layout().contains("Approved") and not ask("board").contains("rules.txt")
+  })
+}
+
+test "a change to a stage's folder doesn't make the daemon forget a save" with scenarios {
+  in_quick_lab(_ => {
+    stricter = stricter_rules()
+    on_disk(top => {
+      file = begin_save(top, "rules.txt", is_another_user: true)
+      file.add(stricter)
+      scene.delete("Rejected")
+      wait(patience * 2)
+      expect layout() == "Approved/a"
+      file.close()
+      scene.delete("Rejected")
+    })
+
+    expect_stricter_rules_after(0s)
   })
 }
 
@@ -78,6 +186,7 @@ test "half of a rules.txt that was begun during downtime doesn't approve a wet l
       }
 
       file.add(moisture_need)
+      file.close()
     })
 
     wait(reaction)
@@ -124,6 +233,7 @@ test "whatever the watch misses of a save, its rules come into force whole or no
 
       // The whole of it is stricter, so it shows when it's in force.
       file.add("{moisture_need}  need 3 cupping sheets\n")
+      file.close()
     })
 
     if is_close_missed { overflow() }

@@ -96,10 +96,12 @@ fn Tracker.observe(edit self, change: unix.Change) {
     Log.line("the watch lost some changes, so every folder will be compared with the journal")
     @note_gap(:overflow)
   } else if Stage.of_folder(name) is not none {
-    if change.kind is :metadata_changed { @next_scan = now } else { @note_gap(:unreported) }
+    if change.kind is :metadata_changed { @next_scan = now } else { @doubt_lots(:unreported) }
   } else if name == watcher.rules_file {
     @next_reload = now + @timing().settle
-    if change.kind is not :metadata_changed { @lab_rules.is_unclosed = change.kind is :written }
+    if change.kind is not :metadata_changed {
+      @lab_rules.report = if change.kind is :written { :unclosed } else { :closed }
+    }
   } else {
     @waiting.observe(change, now, @timing())
   }
@@ -109,14 +111,25 @@ fn Tracker.note_gap(edit self, cause: Cause) {
   claim every lot in @log.book.lots { @unverified.get(lot.id) == cause }
   claim @waiting.has_no_reports()
 
-  // rules.txt is read again, and isn't left waiting for a close that may have been lost.
-  claim not @lab_rules.is_unclosed and @next_reload is not none
+  // rules.txt is read again. It isn't left waiting for a close that may have been lost, nor taken
+  // as closed when a write may have been.
+  claim @lab_rules.report is :lost(_) and @next_reload is not none
+
+  @doubt_lots(cause)
+  now = Clock.monotonic()
+  @lab_rules.report = :lost(now)
+  @next_reload = now + @timing().settle
+}
+
+// The watch may have missed changes in the stages.
+fn Tracker.doubt_lots(edit self, cause: Cause) {
+  claim every lot in @log.book.lots { @unverified.get(lot.id) == cause }
+  claim @waiting.has_no_reports()
 
   now = Clock.monotonic()
   for lot in @log.book.lots { @unverified[lot.id] = cause }
   @waiting.forget_reports(now)
-  @lab_rules.is_unclosed = false
-  (@latest_cause, @next_scan, @next_reload) = (cause, now, now + @timing().settle)
+  (@latest_cause, @next_scan) = (cause, now)
 }
 
 fn Tracker.catch_up(edit self) {
@@ -168,9 +181,11 @@ fn Tracker.do_round(edit self) {
 // What's read is only used once the watch has caught up, and says that no save began meanwhile.
 fn Tracker.reload_rules(edit self, now: MonotonicTime) {
   @next_reload = none
-  reading = @lab_rules.reread(@top)
+  reading = @lab_rules.reread(@top, @log)
   @catch_up()
-  if @next_reload is none and @lab_rules.adopt(reading, edit @log) { @next_scan = now }
+  if @next_reload is not none { return }
+  if @lab_rules.adopt(reading, edit @log) { @next_scan = now }
+  if reading is :doubtful(until) { @next_reload = until }
 }
 
 // Asks for a look at every place that has a lot, on the disk or in the ledger.
