@@ -1,13 +1,16 @@
 // Saves of rules.txt that the watch missed some of. The system can't say whether another user has a
 // file open, so to the daemon, one that stays open is just like one whose close was lost.
 import file_details
-import system { FileTime }
+import io
+import system { FileTime, OpenFile }
+import unix { FileInfo }
 import server/scenarios { HostProcess, move_clock, run_command, start_command, wait }
 import ./fake_births { FakeBirths }
 import ./folders { Births }
+import ./main as program
 import ./scene {
-  add_lot, ask, begin_save, in_lab, layout, on_disk, overflow, put, replace_in, settle, stop,
-  text_of,
+  add_lot, ask, begin_save, in_lab, layout, on_disk, overflow, put, replace_in, settle,
+  start_daemon, stop, text_of,
 }
 
 with Births = FakeBirths {}
@@ -241,5 +244,83 @@ test "whatever the watch misses of a save, its rules come into force whole or no
     wait(patience + reaction)
     expect layout() == "Cupped/a Cupped/wet" and ask("history", "wet") == history
     expect not ask("board").contains("!")
+  })
+}
+
+// Saves rules.txt between two of the daemon's checks that it's closed, so that neither notices. The
+// simulated machine can't pause the daemon at both ends of a read.
+shared type HastyEditor { after_check: Int, ending: Text, checks: Int = 0, file: io.File? = none }
+
+// These make sense by themselves, and would approve any lot.
+const lax_rules = "move Cupped -> Approved automatically\napproval\nneed 1 roast sheet\n"
+
+HastyEditor is FileInfo {
+  forward stat,
+    stat_of,
+    id_of,
+    open_parent,
+    read_folder,
+    read_names,
+    read_link_in,
+    disk_space,
+    get_attribute,
+    read_attributes,
+    check_access,
+    real_path_of,
+    take_cause,
+    forget_causes,
+    are_new_files_private
+
+  fn has_writer_in(edit self, folder: OpenFile, name: [u8]) -> FileInfo.has_writer_in {
+    if name != "rules.txt".bytes { return FileInfo.has_writer_in(folder, name) }
+    if @file.take() is some(file) {
+      {
+        file.add(@ending)
+        file.close()
+      } catch e {
+        panic("{e}")
+      }
+    }
+
+    answer = FileInfo.has_writer_in(folder, name)
+    @checks += 1
+    if @checks == @after_check {
+      {
+        file = io.Folder.open_to_edit("lab").open_to_write("rules.txt", create: false)
+        file.resize(0)
+        file.add(lax_rules)
+        @file = file
+      } catch e {
+        panic("{e}")
+      }
+    }
+
+    answer
+  }
+}
+
+// Runs a scene in a lab that has a wet lot, and a stopped daemon. The program "hasty" is the daemon
+// with a HastyEditor beside it.
+fn with_hasty_editor(after_check: Int, ending: Str, scene: fn()) {
+  scenarios.run(
+    program.main,
+    autostart: false,
+    other_programs: _ => with FileInfo = HastyEditor { after_check, ending } { program.main() },
+    scene: () => {
+      expect run_command("init lab").exit_code == 0
+      daemon = start_daemon()
+      add_wet_lot()
+      stop(daemon)
+      scene()
+    },
+  )
+}
+
+test "a save that fits inside the read at a start isn't taken half done" with scenarios {
+  // The whole of it has a mistake, so the last good rules have to stay.
+  with_hasty_editor(after_check: 1, ending: "need luck", () => {
+    _ = start_command("watch lab", program: "hasty")
+    settle()
+    expect layout() == "Cupped/wet" and ask("board").contains("luck")
   })
 }
