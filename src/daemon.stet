@@ -5,6 +5,7 @@ import tasks
 import ./folders
 import ./journal { Journal }
 import ./questions
+import ./rulebook { Rulebook }
 import ./socket { Server }
 import ./tracker { Tracker }
 import ./watcher
@@ -35,6 +36,10 @@ pub fn run(path: Path) {
 
   // Every entry comes from a review, or else decides nothing.
   claim never uses Journal.record except [Tracker.record_review, Tracker.record_event]
+
+  // Rules only come into force through the one function that asks the watch about their read.
+  claim never uses Rulebook.adopt except [Tracker.reload_rules]
+  claim never uses rulebook.read except [Tracker.reload_rules]
 
   top = io.Folder.open_to_edit(path)
 

@@ -35,7 +35,11 @@ pub type Reading = good(Text, Rules) | bad(BadRules) | doubtful(MonotonicTime)
 // What the watch last reported of the file, or else when its latest gap ended.
 pub type Report = closed | unclosed | lost(MonotonicTime)
 
-pub data Rulebook { in_force: Rules, problem: BadRules? = none, report: Report }
+pub type Rulebook {
+  pub readonly in_force: Rules,
+  pub readonly problem: BadRules? = none,
+  pub report: Report,
+}
 
 pub fn Rulebook.open(top: io.Folder, edit log: Journal) -> Rulebook {
   last_good: Rules? = if log.rules_text is some(text) {

@@ -2,6 +2,7 @@
 // file open, so to the daemon, one that stays open is just like one whose close was lost.
 import file_details
 import io
+import json
 import system { FileTime, OpenFile }
 import unix { FileInfo }
 import server/scenarios { HostProcess, move_clock, run_command, start_command, wait }
@@ -322,5 +323,18 @@ test "a save that fits inside the read at a start isn't taken half done" with sc
     _ = start_command("watch lab", program: "hasty")
     settle()
     expect layout() == "Cupped/wet" and ask("board").contains("luck")
+  })
+}
+
+test "whichever read a save fits inside, only the whole of it is ever in force" with scenarios {
+  with_hasty_editor(after_check: each(1..=4), ending: moisture_need, () => {
+    has_earlier_rules = each(true, false)
+    if not has_earlier_rules { scene.drag(".lots", "old") }
+    _ = start_command("watch lab", program: "hasty")
+    settle()
+    journal = text_of(".lots/journal")
+    expect journal.contains(json.encode(lax_rules + moisture_need))
+    expect not journal.contains(json.encode(Text(lax_rules)))
+    expect not ask("history", "wet").contains("Approved")
   })
 }

@@ -178,8 +178,11 @@ fn Tracker.do_round(edit self) {
   @log.save(@top)
 }
 
-// What's read is only used once the watch has caught up, and says that no save began meanwhile.
 fn Tracker.reload_rules(edit self, now: MonotonicTime) {
+  // What's read is only used once the watch has caught up, and says that no save began meanwhile.
+  claim before Rulebook.reread(_, _, _) { Watcher.catch_up never called }
+  claim before Rulebook.adopt(_, _, _) { Watcher.catch_up returned _ }
+
   @next_reload = none
   reading = @lab_rules.reread(@top, @log)
   @catch_up()
