@@ -34,7 +34,7 @@
 - A changed sheet that's still open `patience` after it was first written to counts as unreadable, until it's closed. Each save gets that long, but overlapping saves put off a lot's verdict for no more than five times `patience` in all.
 - An untagged copy may only be recognized once its sheets would pass, as after a rename or under new rules. The lot that had them on record first is the original. If neither has yet, it's the older folder, even if the sheets were pasted into that one, and the younger waits for it for up to `patience`.
 - A correction is forever: `unless corrected` doesn't apply the move again to that lot. Filling in a blank isn't one. Nor is renaming a sheet, unless the rules read its old kind and the new name has another, or its words changed at the same time.
-- New rules apply to lots that are already approved. A rules.txt that's broken, missing or open for writing leaves the last good rules in force.
+- New rules apply to lots that are already approved. A rules.txt that's broken, missing or open for writing leaves the last good rules in force. If there are none, the daemon doesn't start.
 - Once the watch has seen a write to rules.txt, it waits for the close however long that takes, unless there's a gap first. A date in the future on rules.txt counts as the time of its last change of any kind, or the end of the gap if that's earlier.
 - While the journal can't be written, nothing is moved, and the board says so.
 - The daemon refuses a journal that's damaged before its last line. A damaged last line is set aside in .lots, as is a damaged end in which no later batch can be made out.

@@ -38,26 +38,23 @@ pub type Report = closed | unclosed | lost(MonotonicTime)
 pub type Rulebook {
   pub readonly in_force: Rules,
   pub readonly problem: BadRules? = none,
-  pub report: Report,
+  pub report: Report = :closed,
 }
 
-pub fn Rulebook.open(top: io.Folder, edit log: Journal) -> Rulebook {
-  last_good: Rules? = if log.rules_text is some(text) {
-    rules_language.parse(text) catch _ { none }
-  } else {
-    none
-  }
+// What a lab has until its first rules are read. `parse` never gives rules with no `approval`.
+const no_rules = Rules { moves: [], approval: [] }
 
-  // With no earlier rules to go by meanwhile, a save that the watch missed can't be waited for.
-  report: Report = if last_good is none { :closed } else { :lost(Clock.monotonic()) }
-  var book = Rulebook { in_force: last_good else read(top).1, report }
-  _ = book.adopt(book.reread(top, log), edit log)
-  book
+// Begins with the last good rules, if there are any.
+pub fn Rulebook.new(log: Journal) -> Rulebook {
+  text = log.rules_text else return Rulebook { in_force: no_rules }
+  Rulebook { in_force: rules_language.parse(text) catch _ { no_rules } }
 }
+
+pub fn Rulebook.has_rules(self) -> Bool { not @in_force.approval.is_empty() }
 
 pub fn Rulebook.reread(self, top: io.Folder, log: Journal) -> Reading {
   (text, parsed) = read(top, @report is :unclosed) catch e { return :bad(e) }
-  if @report is :lost(gap_end) and log.rules_text != text {
+  if @report is :lost(gap_end) and @has_rules() and log.rules_text != text {
     wait = time_to_wait(top, gap_end, @in_force.timing.patience) catch e {
       return :bad(BadRules { problem: "{e.reason}" })
     }
@@ -80,7 +77,7 @@ fn time_to_wait(top: io.Folder, gap_end: MonotonicTime, patience: Duration) -> D
   patience - max(Clock.now() - written, Clock.monotonic() - gap_end)
 }
 
-// Returns whether the rules have changed.
+// Returns whether the rules have changed. Fails if it leaves the lab with none.
 pub fn Rulebook.adopt(edit self, reading: Reading, edit log: Journal) -> Bool {
   problem = match reading {
     :good(text, parsed) => {
@@ -94,6 +91,7 @@ pub fn Rulebook.adopt(edit self, reading: Reading, edit log: Journal) -> Bool {
     :doubtful(_) => BadRules { problem: "it changed unseen, and may still be open for writing" }
   }
 
+  if not @has_rules() { fail problem }
   if @problem != problem { Log.line("{problem} (the last good rules stay in force)") }
   @problem = problem
   false

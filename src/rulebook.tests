@@ -139,6 +139,18 @@ test "a lab's first rules aren't waited for" with scenarios {
   })
 }
 
+test "a lab with no earlier rules doesn't start on broken ones" with scenarios {
+  in_lab(daemon => {
+    stop(daemon)
+    scene.drag(".lots", "old")
+    put("rules.txt", "")
+    expect run_command("watch lab") == scenarios.CommandResult {
+      exit_code: 1,
+      stderr: "lots: rules.txt: there has to be an `approval` with a `need`\n",
+    }
+  })
+}
+
 test "a change to a stage's folder doesn't make the daemon forget a save" with scenarios {
   in_quick_lab(_ => {
     stricter = stricter_rules()

@@ -2,6 +2,7 @@
 // makes sure that nothing changed meanwhile, saves what it found, and only then moves anything.
 import io
 import system
+import tasks
 import unix
 import ./activity { Activity, Pending }
 import ./copies
@@ -49,12 +50,12 @@ pub unique type Tracker {
 }
 
 pub fn Tracker.start(path: Path, take top: io.Folder) -> Tracker {
-  var log = Journal.open(top)
+  log = Journal.open(top)
   folders.make_stages(top)
 
   // The watch begins before anything is read, so that no change can fall between the two.
   watch = Watcher.start(path, top)
-  lab_rules = Rulebook.open(top, edit log)
+  lab_rules = Rulebook.new(log)
   now = Clock.monotonic()
   var tracker = Tracker {
     top,
@@ -67,6 +68,14 @@ pub fn Tracker.start(path: Path, take top: io.Folder) -> Tracker {
   }
 
   tracker.note_gap(:downtime)
+
+  // The first round begins by reading rules.txt. A lab with no earlier rules can't start without
+  // it, so it reads until no save gets in the way.
+  tracker.next_reload = now
+  while not tracker.lab_rules.has_rules() {
+    tasks.uncanceled(forever, () => tracker.reload_rules(now))
+  }
+
   tracker
 }
 
