@@ -1,11 +1,7 @@
 # Notes
 
 ## Open questions about the spec
-- **Which sheets did a copy come with?** All that are new in the look that finds it to be a copy, since its original may have changed or gone by then. So if a lot is copied as a template and filled in while the daemon is down, those sheets don't count until a word on each is changed.
-- **Is a lab that was restored from a backup, or moved to another disk, a set of copies?** Nothing tells it from one, so we say yes: its lots go back to Received and need fresh sheets. To keep them, start a new journal by moving `.lots` aside, and each lot is judged again on its sheets. That also forgets corrections, and a copy whose original has gone is then approved.
-- **Are two lots with word-for-word the same passing sheets a copy?** We say yes, since a copy can be made without its hidden files. A sample code or a date on one sheet tells them apart. So a copy without its tag, and with only its moisture sheet changed, is approved on the other lot's cuppings. Should one shared sheet be enough to make a copy?
-- **What if a lot took a shortcut while nobody was watching?** It gets the benefit of the doubt, if its sheets allow some route of legal moves. The same drag is refused when it's seen, unless the daemon stops before it has settled.
-- **Is another user's sheet finished, if the watch missed its save?** Linux won't say whether it's open, and after downtime or an overflow its close may never be reported. We wait until it has gone unwritten for `patience`, and then take it as finished. So rule 6 can be broken by a save that stalls for longer than that across a gap. It can't if the daemon runs as root, or as the sheets' owner.
+None. The owner has decided the earlier ones, which come first among the other rules below.
 
 ## Rules that must always hold
 1. A lot stays in Approved only if its sheets satisfy the rules.
@@ -19,6 +15,11 @@
 9. A save of rules.txt that doesn't stall for `patience` never puts half of it in place of the last good rules.
 
 ## Other rules that a user would notice
+- **Decided:** Two lots with the same passing sheets are a copy, and one shared sheet doesn't make one. The older folder is the original, unless the other had those sheets on record first.
+- **Decided:** The sheets that are new in the look that finds a lot to be a copy don't count, even if they were filled in after the copy was made.
+- **Decided:** A lab that's restored from a backup, or moved to another disk, counts as copies.
+- **Decided:** A shortcut that nobody saw stands if legal moves explain it. So does one that hadn't settled when the daemon stopped.
+- **Decided:** Another user's sheet whose save the watch missed is finished once it has gone unwritten for `patience`, and five times `patience` is the longest wait for a lot's sheets. So rule 6 gives way to a save that stalls for longer across a gap.
 - Every folder directly in a stage is a lot. A file or a link there isn't, and is left alone and shown on the board.
 - A new folder in a later stage is treated as if it had been dragged there from Received.
 - A lot that's dropped into another folder in a stage is taken out again, even if it had left the stages.
