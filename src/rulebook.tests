@@ -242,7 +242,11 @@ test "whatever the watch misses of a save, its rules come into force whole or no
           file_details.set_metadata(file, modified: FileTime.of(Clock.now() + 24h))
         }
 
-        if mishap is :stop | :restart and daemon.take() is some(running) { stop(running) }
+        if mishap is :stop | :restart and daemon.take() is some(running) {
+          running.signal(:kill)  // It may still be starting, and too early to stop cleanly.
+          expect running.wait_for_exit(10s) == 137
+        }
+
         if mishap is :start | :restart and daemon is none { daemon = start_command("watch lab") }
         wait(100ms * (lasts - min(before, lasts)))
       }
