@@ -88,10 +88,11 @@ pub fn Lot.title(self) -> Text { "L{@id} \"{@place.name()}\"" }
 
 pub fn Lot.is_in(self, stage: Stage) -> Bool { not @has_left and @place.stage == stage }
 pub fn Lot.is_home(self) -> Bool { @place.stage == @stage and not @place.is_nested() }
-pub fn Lot.is_copy(self) -> Bool { not @originals.is_empty() }
 
 // No sheet can show that a copy's coffee was tasted, so only a person may approve it.
-pub fn Lot.needs_a_grader_for(self, to: Stage) -> Bool { to == :approved and @is_copy() }
+pub fn Lot.needs_a_grader_for(self, to: Stage) -> Bool {
+  to == :approved and not @originals.is_empty()
+}
 
 // It counts as approved, or the daemon is about to move it to Approved.
 pub spec fn Lot.is_bound_for_approved(self) -> Bool {

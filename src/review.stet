@@ -146,7 +146,7 @@ pub fn review(book: Ledger, lab_rules: Rules, evidence: Evidence, now: Moment) -
   claim copies.discounts_gains(result.lot, lot_before(book, evidence))
 
   // A copy never advances into Approved by itself, whatever the rules and its sheets say.
-  claim not (result.lot.is_copy() and result.lot.is_advancing_to(:approved))
+  claim result.lot.originals.is_empty() or not result.lot.is_advancing_to(:approved)
 
   // The ledger has it where it is. Unless that's where it belongs, it's to be put back with a note.
   claim result.lot.place == evidence.trail.places.last() and not result.lot.has_left
@@ -478,7 +478,7 @@ proof fn index_among_stops(hops: [Hop], at: Int) {
 
 fn Review.replan(edit self, lab_rules: Rules, lot_sheets: [Sheet], reasons: [Text]) {
   claim @stands_as(old self) and @lot.has_same_sheets(old @lot)
-  claim not (@lot.is_copy() and @lot.is_advancing_to(:approved))
+  claim @lot.originals.is_empty() or not @lot.is_advancing_to(:approved)
   claim if @lot.is_advancing_to(:approved) { lab_rules.approves(lot_sheets) }
   claim if @lot.is_home() {
     if @lot.plan is some(plan) {
@@ -501,7 +501,7 @@ fn Review.replan(edit self, lab_rules: Rules, lot_sheets: [Sheet], reasons: [Tex
 // If a lot qualifies for two automatic moves, the rules disagree, and a person has to choose.
 pub fn next_advance(lab_rules: Rules, lot: Lot, lot_sheets: [Sheet]) -> Stage? {
   claim if result is some(to) { is_permitted(lab_rules, lot.stage, to, lot_sheets) }
-  claim if lot.is_copy() { result != :approved }
+  claim lot.originals.is_empty() or result != :approved
 
   if lot.is_held { return none }
   [only] = lab_rules.automatic_exits(lot.stage, lot_sheets, lot.is_corrected) else return none

@@ -337,8 +337,9 @@ fn Tracker.review_lot(
       }
   }
 
-  claim if result is some(id) and @log.book.lot(id).is_copy() {
-    not @log.book.lot(id).is_advancing_to(:approved)
+  // A copy never advances into Approved by itself.
+  claim if result is some(id) {
+    @log.book.lot(id).originals.is_empty() or not @log.book.lot(id).is_advancing_to(:approved)
   }
 
   // Every sheet that was found is on record, and one that's readable there was found so, and
