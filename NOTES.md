@@ -1,7 +1,10 @@
 # Notes
 
 ## Open questions about the spec
-None. The owner has decided the earlier ones, which come first among the other rules below.
+The owner has decided the earlier ones, which come first among the other rules below. These are about rounds, and each says what the program does for now.
+- **Is a lot a copy if the rules don't allow the round that it shares?** Yes. It's a copy once the sheets that it shares would pass `approval` in any one round of each repeated kind, allowed or not.
+- **Does a later round count while a sheet blocks its kind?** No, so `why` doesn't say that it does, and the lot isn't among `Repeated lots`. The table of graders still keeps the rounds that the usable sheets allow.
+- **Is it a correction to mend `round: two` to `round: 2`?** Only if the sheet named no round before that, and had a number that a need reads. Otherwise a typo would be a way around the rule.
 
 ## Rules that must always hold
 1. A lot stays in Approved only if its sheets satisfy the rules.
@@ -13,6 +16,8 @@ None. The owner has decided the earlier ones, which come first among the other r
 7. A lot keeps its history through renames, restarts and crashes.
 8. A known copy never advances into Approved by itself.
 9. A save of rules.txt that doesn't stall for `patience` never puts half of it in place of the last good rules.
+10. Where a kind has a `repeat` rule, no need is ever met on sheets from two rounds, or on a round that the rules don't allow.
+11. A lab with no `repeat` rule keeps its lots' stages and histories, and judges them as before.
 
 ## Other rules that a user would notice
 - **Decided:** Two lots with the same passing sheets are a copy, and one shared sheet doesn't make one. The older folder is the original, unless the other had those sheets on record first.
@@ -31,6 +36,9 @@ None. The owner has decided the earlier ones, which come first among the other r
 - If a rule would advance a copy into Approved, `why` and the board say that a grader has to drag it because it's a copy, even if it was also corrected or sent back. One that qualifies for two automatic moves is still told that a grader has to choose.
 - `why` says that a copy needs sheets of its own only while it has one that doesn't count for being copied.
 - A need isn't met while any sheet of its kind is unreadable or copied, lacks the field, or gives it twice.
+- A round is written in digits alone, so `2.0` and `+2` aren't usable, and nor is one beyond 64 bits. Two `round` lines aren't usable even if they agree, or one is blank.
+- Each later round may be allowed by a different `repeat` rule, but its limit and its needs have to come from the same one.
+- Giving a sheet a later round is only a correction if its kind has a `repeat` rule when the change is found. New rules never make or unmake a past correction. Any need counts as reading a number in the field that it names, even a `different` or one under `repeat`.
 - A sheet is UTF-8, of up to 1 MiB. A number has a decimal point, up to 3 places and perhaps a %, and is within a billion of zero.
 - A changed sheet that's still open `patience` after it was first written to counts as unreadable, until it's closed. Each save gets that long, but overlapping saves put off a lot's verdict for no more than five times `patience` in all.
 - An untagged copy may only be recognized once its sheets would pass, as after a rename or under new rules. The lot that had them on record first is the original. If neither has yet, it's the older folder, even if the sheets were pasted into that one, and the younger waits for it for up to `patience`.
@@ -39,5 +47,5 @@ None. The owner has decided the earlier ones, which come first among the other r
 - Once the watch has seen a write to rules.txt, it waits for the close however long that takes, unless there's a gap first. A date in the future on rules.txt counts as the time of its last change of any kind, or the end of the gap if that's earlier.
 - While the journal can't be written, nothing is moved, and the board says so.
 - The daemon refuses a journal that's damaged before its last line. A damaged last line is set aside in .lots, as is a damaged end in which no later batch can be made out.
-- The report's table of graders uses the fields `grader` and `score`, and compares each score with those that other graders gave the same lot.
+- The report's table of graders uses the fields `grader` and `score`, and compares each score with those that other graders gave the same lot in the same round. For that, the first rounds of all kinds are one round, which includes the kinds that have no `repeat` rule.
 - Times are in UTC. Commands exit with 1 if they fail, and 2 for a wrong command line.
