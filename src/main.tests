@@ -14,3 +14,20 @@ test "a new lab has rules that pass the check, and init never replaces them" wit
       and checked.stderr.starts_with("lots: rules.txt: line 1: expected")
   })
 }
+
+test "the check gives the line of a mistake in a `repeat` rule" with scenarios {
+  scenarios.run(main, autostart: false, () => {
+    (lines, message) = each(
+      ("repeat cupping up to 1 rounds", `line 3: expected a limit of 2 or more, but found "1"`),
+      (
+        "repeat cupping up to 3 rounds\n  need some moisture.percent above 12",
+        "line 4: expected a need on cupping, which is what's repeated",
+      ),
+    )
+
+    expect run_command("init lab") == CommandResult {}
+    write_file("lab/rules.txt", "approval\n  need 2 cupping sheets\n{lines}\n")
+    checked = run_command("check lab")
+    expect checked.exit_code == 1 and checked.stderr.starts_with("lots: rules.txt: {message}")
+  })
+}

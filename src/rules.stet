@@ -1,5 +1,6 @@
 // The lab lead's rules, and which moves they allow.
 import ./needs { Need, shortfalls }
+import ./rounds { Repeat }
 import ./sheets { Sheet }
 import ./stages { Stage }
 
@@ -17,7 +18,12 @@ pub data Timing {
   audit: Duration = 5m,
 }
 
-pub data Rules { moves: List<Move>, approval: List<Need>, timing: Timing = Timing {} }
+pub data Rules {
+  moves: List<Move>,
+  approval: List<Need>,
+  repeats: List<Repeat> = [],
+  timing: Timing = Timing {},
+}
 
 pub spec fn all_met(wanted: [Need], lot_sheets: [Sheet]) -> Bool {
   every need in wanted { need.is_met(lot_sheets) }

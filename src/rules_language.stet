@@ -2,6 +2,7 @@
 import system
 import unicode
 import ./needs { Bound, Column, Count, Measure, Need, Test }
+import ./rounds { Limit, Repeat }
 import ./rules { Mode, Move, Rules }
 import ./sheets { Number }
 import ./stages { Stage }
@@ -21,7 +22,7 @@ pub Mistake is Shown {
 data BadLine { message: Text }
 
 // What the next `need` belongs to.
-type Section = nothing | last_move | approval
+type Section = nothing | last_move | last_repeat | approval
 
 pub fn parse(text: Str) -> Rules {
   claim if succeeds { result.approval.size > 0 }
@@ -51,8 +52,11 @@ fn add_line(edit parsed: Rules, edit section: Section, words: [Str]) {
   if words[0] == "need" {
     need = Need { words: words[1..].join(" "), test: parse_test(words[1..]) }
     match section {
-      :nothing => fail BadLine { message: "a `need` belongs under a `move` or under `approval`" }
+      :nothing => fail BadLine {
+        message: "a `need` belongs under a `move`, a `repeat` or `approval`",
+      }
       :last_move => parsed.moves[parsed.moves.size - 1].needs.push(need)
+      :last_repeat => add_need(edit parsed.repeats[parsed.repeats.size - 1], need)
       :approval => parsed.approval.push(need)
     }
 
@@ -66,11 +70,17 @@ fn add_line(edit parsed: Rules, edit section: Section, words: [Str]) {
       parsed.moves.push(parse_move(parse_stage(from), parse_stage(to), words[4..]))
       section = :last_move
     }
+    ["repeat", ..] => {
+      parsed.repeats.push(parse_repeat(words))
+      section = :last_repeat
+    }
     ["settle", time] => parsed.timing.settle = parse_duration(time)
     ["patience", time] => parsed.timing.patience = parse_duration(time)
     ["audit", time] => parsed.timing.audit = parse_duration(time)
-    else =>
-      fail expected("`move A -> B`, `approval`, `need`, `settle`, `patience` or `audit`", words)
+    else => fail expected(
+      "`move A -> B`, `approval`, `repeat`, `need`, `settle`, `patience` or `audit`",
+      words,
+    )
   }
 }
 
@@ -101,6 +111,21 @@ fn parse_move(from: Stage, to: Stage, words: [Str]) -> Move {
   }
 
   Move { from, to, mode }
+}
+
+fn parse_repeat(words: [Str]) -> Repeat {
+  ["repeat", kind, "up", "to", count, "round" | "rounds"] =
+    words else fail expected("a rule such as `repeat cupping up to 3 rounds`", words)
+  limit = Limit.of(count.to_int() else 0) else fail expected("a limit of 2 or more", [count])
+  Repeat { kind: parse_kind(kind), limit }
+}
+
+fn add_need(edit repeat: Repeat, take need: Need) {
+  if need.test.kind() != repeat.kind {
+    fail expected("a need on {repeat.kind}, which is what's repeated", [need.words])
+  }
+
+  repeat.needs.push(need)
 }
 
 fn parse_test(words: [Str]) -> Test {

@@ -19,6 +19,17 @@ test "case, spacing and comments don't matter" {
   expect rules_of("APPROVAL # why\n\n\tNeed  1 Cupping sheet") == rules_of(approval)
 }
 
+test "a `repeat` has the needs below it, if there are any" {
+  parsed = rules_of(
+    "{approval}repeat roast up to 2 rounds\nRepeat Cupping up to 3 rounds\nneed 1 cupping sheet"
+  )
+  expect parsed.approval.size == 1
+    and parsed.repeats == [
+      Repeat { kind: "roast", limit: 2 },
+      Repeat { kind: "cupping", limit: 3, needs: parsed.approval },
+    ]
+}
+
 test "times have units" {
   expect rules_of("{approval}settle 250ms\npatience 3m\naudit 2h").timing
     == rules.Timing { settle: 250ms, patience: 3m, audit: 2h }
@@ -40,6 +51,12 @@ test "a mistake is reported with its line" {
     ("need every a.b near 1", "expected `at least`"),
     ("need", "expected a need"),
     ("settle 0s", "expected a time"),
+    ("repeat cupping up to 1 rounds", "expected a limit of 2 or more"),
+    ("repeat cupping up to 1 round", "expected a limit of 2 or more"),
+    ("repeat cupping up to -2 rounds", "expected a limit of 2 or more"),
+    ("repeat cupping up to three rounds", "expected a limit of 2 or more"),
+    ("repeat dry-mill up to 2 rounds", "expected a kind"),
+    ("repeat cupping", "expected a rule such as `repeat cupping"),
     ("approve", "expected `move A -> B`"),
   )
   expect mistake_in("{approval}{line}").starts_with("line 3: {message}")
