@@ -139,7 +139,7 @@ pub proof fn discounted_sheets_never_pass(book: Ledger, lab_rules: Rules, lot: L
 // The rules are met by the lot's sheets as they stand, and none that they look at is inherited.
 pub spec fn has_earned_approval(book: Ledger, lab_rules: Rules, lot: Lot) -> Bool {
   lab_rules.approval.size > 0
-    and all_met(lab_rules.approval, lot.sheet_list())
+    and all_met(lab_rules, lab_rules.approval, lot.sheet_list())
     and every need in lab_rules.approval {
       every _, sheet in lot.sheets {
         sheet.kind != need.test.kind() or not is_inherited(book, lot, sheet)

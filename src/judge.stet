@@ -58,7 +58,7 @@ pub spec fn is_sound(
 pub fn judge(lab_rules: Rules, start: Stage, stops: [Stop], lot_sheets: [Sheet]) -> Verdict {
   // A lot stays in Approved only if its sheets satisfy the rules.
   claim if result.home == :approved {
-    lab_rules.approval.size > 0 and all_met(lab_rules.approval, lot_sheets)
+    lab_rules.approval.size > 0 and all_met(lab_rules, lab_rules.approval, lot_sheets)
   }
 
   // An approval that still holds is never taken from a lot that hasn't left Approved.

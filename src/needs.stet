@@ -73,7 +73,7 @@ pub spec fn differ_only_outside(kind: Str, these: [Sheet], those: [Sheet]) -> Bo
   }
 }
 
-proof fn same_of_kind(kind: Str, these: [Sheet], those: [Sheet]) {
+pub proof fn same_of_kind(kind: Str, these: [Sheet], those: [Sheet]) {
   require differ_only_outside(kind, these, those)
   claim these.filter(sheet => sheet.kind == kind) == those.filter(sheet => sheet.kind == kind)
 
@@ -82,7 +82,7 @@ proof fn same_of_kind(kind: Str, these: [Sheet], those: [Sheet]) {
   }
 }
 
-fn of_kind(lot_sheets: [Sheet], kind: Str) -> List<Sheet> {
+pub fn of_kind(lot_sheets: [Sheet], kind: Str) -> List<Sheet> {
   lot_sheets.filter(sheet => sheet.kind == kind)
 }
 
@@ -138,16 +138,8 @@ fn Bound.allows(self, total_units: Int, count: Size = 1) -> Bool {
   }
 }
 
-// Returns a sentence for each need that isn't met.
-pub fn shortfalls(needs: [Need], lot_sheets: [Sheet]) -> List<Text> {
-  claim result.is_empty() == every need in needs { need.is_met(lot_sheets) }
-
-  needs
-    .filter(need => not need.is_met(lot_sheets))
-    .map(need => "needs {need.words}, but {need.test.finding(lot_sheets)}")
-}
-
-fn Test.finding(self, lot_sheets: [Sheet]) -> Text {
+// Says how the sheets fall short of a test that they don't meet.
+pub fn Test.finding(self, lot_sheets: [Sheet]) -> Text {
   relevant = of_kind(lot_sheets, @kind())
   if relevant.is_empty() { return "there's no {@kind()} sheet" }
   for sheet in relevant {

@@ -8,8 +8,8 @@ fn scored(scores: [Text]) -> List<Sheet> { cuppings(scores.map(text => "score: {
 
 // Returns why the sheets fall short, or "met".
 fn outcome(test: Test, lot_sheets: [Sheet]) -> Text {
-  found = shortfalls([Need { words: "it", test }], lot_sheets)
-  (found.first() else return "met").trim_prefix("needs it, but ")
+  need = Need { words: "it", test }
+  if need.is_met(lot_sheets) { "met" } else { test.finding(lot_sheets) }
 }
 
 test "sheets are counted by kind" {

@@ -5,7 +5,6 @@ import ./copies
 import ./folders { Sighting }
 import ./judge { Stop, kept_stage }
 import ./ledger { Basis, Cause, Entry, Event, Ledger, Lot, Plan, replayed }
-import ./needs
 import ./rules { Rules, is_permitted }
 import ./sheets { Sheet, have_different_names }
 import ./stages { Place, Stage }
@@ -458,7 +457,7 @@ fn Review.record_verdict(
   }
 
   if verdict.is_withdrawn {
-    shortfalls = needs.shortfalls(lab_rules.approval, lot_sheets)
+    shortfalls = lab_rules.shortfalls(lab_rules.approval, lot_sheets)
     @record(:withdrawn(shortfalls))
     reasons.push("its sheets no longer satisfy the rules for approval")
     reasons.extend(shortfalls)

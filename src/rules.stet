@@ -1,5 +1,5 @@
 // The lab lead's rules, and which moves they allow.
-import ./needs { Need, shortfalls }
+import ./needs { Need }
 import ./rounds { Repeat }
 import ./sheets { Sheet }
 import ./stages { Stage }
@@ -25,25 +25,25 @@ pub data Rules {
   timing: Timing = Timing {},
 }
 
-pub spec fn all_met(wanted: [Need], lot_sheets: [Sheet]) -> Bool {
-  every need in wanted { need.is_met(lot_sheets) }
+pub spec fn all_met(rules: Rules, wanted: [Need], lot_sheets: [Sheet]) -> Bool {
+  every need in wanted { rounds.meets(rules.repeats, need, lot_sheets) }
 }
 
 // The lab lead wrote a move between these stages, and the sheets meet its needs.
 pub spec fn is_permitted(rules: Rules, from: Stage, to: Stage, lot_sheets: [Sheet]) -> Bool {
-  (to != :approved or (rules.approval.size > 0 and all_met(rules.approval, lot_sheets)))
+  (to != :approved or (rules.approval.size > 0 and all_met(rules, rules.approval, lot_sheets)))
     and any move in rules.moves {
-      move.from == from and move.to == to and all_met(move.needs, lot_sheets)
+      move.from == from and move.to == to and all_met(rules, move.needs, lot_sheets)
     }
 }
 
 pub fn Rules.approves(self, lot_sheets: [Sheet]) -> Bool {
-  claim result == (@approval.size > 0 and all_met(@approval, lot_sheets))
+  claim result == (@approval.size > 0 and all_met(self, @approval, lot_sheets))
 
   // Whatever the rules say, a lot with no sheets that count isn't approved.
   claim if lot_sheets.is_empty() { not result }
 
-  not @approval.is_empty() and @approval.all(need => need.is_met(lot_sheets))
+  not @approval.is_empty() and @approval.all(need => rounds.meets(@repeats, need, lot_sheets))
 }
 
 pub fn Rules.allows(self, from: Stage, to: Stage, lot_sheets: [Sheet]) -> Bool {
@@ -53,7 +53,7 @@ pub fn Rules.allows(self, from: Stage, to: Stage, lot_sheets: [Sheet]) -> Bool {
 }
 
 fn Rules.is_open(self, move: Move, lot_sheets: [Sheet]) -> Bool {
-  move.needs.all(need => need.is_met(lot_sheets))
+  move.needs.all(need => rounds.meets(@repeats, need, lot_sheets))
     and (move.to != :approved or @approves(lot_sheets))
 }
 
@@ -66,13 +66,22 @@ pub fn Rules.objections(self, from: Stage, to: Stage, lot_sheets: [Sheet]) -> Li
 
   options = @moves
     .filter(move => move.from == from and move.to == to)
-    .map(move => shortfalls(move.needs, lot_sheets))
+    .map(move => @shortfalls(move.needs, lot_sheets))
   var reasons = copy (options.min_by(option => option.size) else [@no_such_move(from, to)])
   if to == :approved {
-    for reason in shortfalls(@approval, lot_sheets) { reasons.push_unique(reason) }
+    for reason in @shortfalls(@approval, lot_sheets) { reasons.push_unique(reason) }
   }
 
   reasons
+}
+
+// Returns a sentence for each need that isn't met.
+pub fn Rules.shortfalls(self, wanted: [Need], lot_sheets: [Sheet]) -> List<Text> {
+  claim result.is_empty() == all_met(self, wanted, lot_sheets)
+
+  wanted
+    .filter(need => not rounds.meets(@repeats, need, lot_sheets))
+    .map(need => "needs {need.words}, but {rounds.finding(@repeats, need, lot_sheets)}")
 }
 
 fn Rules.no_such_move(self, from: Stage, to: Stage) -> Text {

@@ -11,6 +11,13 @@ approval
   need average cupping.score at least 80
   need every moisture.percent between 10 and 12
 
+# When graders disagree, the lot may be cupped again, on sheets that say
+# `round: 2` and then `round: 3`. Only the latest round counts, and it's only
+# allowed if the one before it meets these needs.
+repeat cupping up to 3 rounds
+  need 2 different cupping.grader
+  need spread cupping.score above 1.5
+
 # Only the moves that are listed here are legal.
 move Received -> Roasted automatically
   need 1 roast sheet

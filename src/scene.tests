@@ -115,3 +115,39 @@ pub fn moves_of(lot: Str) -> List<Text> {
     .map(line => Text(line[21..]))
     .filter(line => not line.contains(".sheet added"))
 }
+
+// Saves a grader's cupping sheet for the lot at this path. One of round 1 names no round.
+pub fn cup(lot: Str, grader: Str, score: Str, round: Int = 1) {
+  (suffix, line): (Text, Text) = if round == 1 {
+    ("", "")
+  } else {
+    ("-{round}", "round: {round}\n")
+  }
+
+  put(
+    "{lot}/cupping-{grader.lower_ascii()}{suffix}.sheet",
+    "sample: {lot.cut('/').1 else lot}\n{line}grader: {grader}\nscore: {score}",
+  )
+}
+
+// Has Ann and Bo both cup a lot, and lets that settle.
+pub fn add_round(lot: Str, round: Int, ann: Str, bo: Str) {
+  cup(lot, "Ann", ann, round)
+  cup(lot, "Bo", bo, round)
+  settle()
+}
+
+// Makes a lot in Cupped whose graders disagree, with 84 from Ann and 81 from Bo.
+pub fn add_disputed_lot(name: Str) { add_lot(name, second_score: "81") }
+
+pub fn add_rule(lines: Str) {
+  put("rules.txt", "{text_of("rules.txt")}{lines}\n")
+  settle()
+}
+
+pub const repeat_rule = """
+  repeat cupping up to 3 rounds
+    need 2 different cupping.grader
+    need spread cupping.score above 1.5
+
+  """

@@ -8,6 +8,8 @@ import unicode
 pub type Exact3 = Decimal(3)
 pub type Number = Exact3 where -1_000_000_000 <= it <= 1_000_000_000
 
+pub type Round = Int where it >= 1
+
 // Sheets are kept in memory and in the journal, so a stray video mustn't be taken for one.
 pub const max_bytes = 1 << 20
 
@@ -82,6 +84,15 @@ pub fn Sheet.number(self, field: Str) -> Number? {
   claim if @flaw is not none { result is none }
 
   parse_number(try @value(field))
+}
+
+// Returns none if the sheet can't be read, or has no usable round.
+pub fn Sheet.round(self) -> Round? {
+  claim if @flaw is not none { result is none }
+
+  if @flaw is not none or @fields.count(each => each.name == "round") > 1 { return none }
+  text = @value("round") else return 1
+  Round.of(try text.parse_digits(10))
 }
 
 pub fn parse_number(text: Str) -> Number? {

@@ -31,6 +31,17 @@ test "a doubtful number is no number" {
   expect cupping(text).number("score") is none
 }
 
+test "a sheet is of round 1 unless it names another" {
+  expect cupping(each("", "score: 84", "round:", "Round :  ", "round: 1")).round() == 1
+  expect cupping(each("round: 12", " ROUND:012 \r\n")).round() == 12
+}
+
+test "a doubtful round is no round" {
+  value = each("two", "0", "-1", "+2", "1.5", "2.0", "2%", "2 3", "2\nround: 2", "\nround: 2")
+  expect cupping("round: {value}").round() is none
+  expect cupping("round: {"9".repeat(20)}").round() is none
+}
+
 expect Sheet.parse("cupping.sheet", [0xff]).flaw == :not_text
 
 test "spacing doesn't change the digest, and words do" {

@@ -1,0 +1,75 @@
+// A kind of sheet that has a `repeat` rule comes in rounds, each of which replaces the one before.
+import ./needs { Need, of_kind }
+import ./sheets { Round, Sheet }
+
+pub type Limit = Int where it >= 2
+
+// Allows a round up to `limit`, if the round before it meets the needs.
+pub data Repeat { kind: Text, limit: Limit, needs: List<Need> = [] }
+
+pub fn is_repeated(repeats: [Repeat], kind: Str) -> Bool {
+  repeats.any(repeat => repeat.kind == kind)
+}
+
+// Whether the sheets that count meet a need.
+pub fn meets(repeats: [Repeat], need: Need, lot_sheets: [Sheet]) -> Bool {
+  kind = need.test.kind()
+  if not is_repeated(repeats, kind) { return need.is_met(lot_sheets) }
+  relevant = of_kind(lot_sheets, kind)
+  round = counting_round(repeats, kind, relevant) else return false
+  need.is_met(of_round(relevant, round))
+}
+
+// Says how the sheets fall short of a need that they don't meet.
+pub fn finding(repeats: [Repeat], need: Need, lot_sheets: [Sheet]) -> Text {
+  kind = need.test.kind()
+  if not is_repeated(repeats, kind) { return need.test.finding(lot_sheets) }
+  relevant = of_kind(lot_sheets, kind)
+  round = counting_round(repeats, kind, relevant) else return obstacle(relevant)
+  need.test.finding(of_round(relevant, round))
+}
+
+// Returns the round that needs see, or none if a sheet blocks the kind. Here and below, `relevant`
+// is a lot's sheets of that kind.
+fn counting_round(repeats: [Repeat], kind: Str, relevant: [Sheet]) -> Round? {
+  highest = try highest_round(relevant)
+  if highest == 1 or highest <= last_allowed(repeats, kind, relevant) { highest } else { none }
+}
+
+// Returns none if a sheet can't be read, or has no usable round.
+fn highest_round(relevant: [Sheet]) -> Round? {
+  var highest: Round = 1
+  for sheet in relevant { highest = max(highest, try sheet.round()) }
+  highest
+}
+
+// The rules allow every round up to this one, which may have no sheets yet, and none after it.
+fn last_allowed(repeats: [Repeat], kind: Str, relevant: [Sheet]) -> Round {
+  by_round = relevant.group_by(sheet => sheet.round())
+  var round: Round = 1
+  while by_round.get(round) is some(group) and allows_another(repeats, kind, round, group) {
+    round += 1
+  }
+
+  round
+}
+
+fn allows_another(repeats: [Repeat], kind: Str, round: Round, group: [Sheet]) -> Bool {
+  repeats.any(repeat => {
+    repeat.kind == kind and round < repeat.limit and repeat.needs.all(need => need.is_met(group))
+  })
+}
+
+fn of_round(relevant: [Sheet], round: Round) -> List<Sheet> {
+  relevant.filter(sheet => sheet.round() == round)
+}
+
+// Describes the sheet that keeps any round from counting. A lot's sheets are in order of name.
+fn obstacle(relevant: [Sheet]) -> Text {
+  if relevant.first_where(sheet => sheet.round() is none) is some(sheet) {
+    return "{sheet.name} {sheet.flaw?.words else "has no usable round"}"
+  }
+
+  round = highest_round(relevant) else panic("every sheet has a round")
+  "{of_round(relevant, round)[0].name} is of round {round}, which the rules don't allow"
+}

@@ -1,0 +1,231 @@
+import server/scenarios
+import ./fake_births { FakeBirths }
+import ./folders { Births }
+import ./rules
+import ./samples { rules_of }
+import ./scene {
+  add_disputed_lot, add_lot, add_round, add_rule, ask, cup, drag, in_lab, layout, make, moves_of,
+  put, put_sheets, repeat_rule, replace_in, settle, start_daemon, stop, text_of,
+}
+
+with Births = FakeBirths {}
+
+test "a second round replaces the first, even while it's unfinished" with scenarios {
+  in_lab(_ => {
+    add_disputed_lot("a")
+    cup("Cupped/a", "Ann", "83.5", round: 2)
+    settle()
+    expect layout() == "Cupped/a"
+    expect ask("why", "a").contains("needs 2 different cupping.grader, but it has only 1")
+
+    cup("Cupped/a", "Bo", "83", round: 2)
+    settle()
+    expect layout() == "Approved/a" and not ask("history", "a").contains("correction")
+  })
+}
+
+test "a move's needs see only the latest round too" with scenarios {
+  in_lab(_ => {
+    add_disputed_lot("a")
+    drag("Cupped/a", "Roasted/a")
+    settle()
+    cup("Roasted/a", "Ann", "70", round: 2)
+    settle()
+    expect layout() == "Roasted/a"
+
+    cup("Roasted/a", "Bo", "71", round: 2)
+    settle()
+    expect moves_of("a").last_items(2)
+      == ["advanced automatically to Cupped/a", "advanced automatically to Rejected/a"]
+  })
+}
+
+const stray_round = "cupping-ann-2.sheet is of round 2, which the rules don't allow"
+
+test "a round that isn't allowed doesn't count, until another rule allows it" with scenarios {
+  in_lab(_ => {
+    make("Received/low")
+    put_sheets("Received/low", "low")
+    add_round("Received/low", 1, "78", "79")
+    add_round("Cupped/low", 2, "84", "84.5")
+    expect layout() == "Cupped/low" and ask("why", "low").contains(stray_round)
+
+    drag("Cupped/low", "Approved/low")
+    settle()
+    expect layout() == "Cupped/low"
+
+    add_rule("repeat cupping up to 2 rounds\n  need average cupping.score between 78 and 80")
+    expect layout() == "Approved/low"
+  })
+}
+
+test "a stray round withdraws an approval" with scenarios {
+  in_lab(_ => {
+    add_lot("good", second_score: "84.5")
+    cup("Approved/good", "Ann", "70", round: 2)
+    settle()
+    expect layout() == "Cupped/good" and text_of("Cupped/good/RETURNED.txt").contains(stray_round)
+  })
+}
+
+test "a lot can't be cupped until it passes" with scenarios {
+  in_lab(_ => {
+    add_disputed_lot("a")
+    for round in [2, 3] { add_round("Cupped/a", round, "84", "81") }
+    add_round("Cupped/a", 4, "84", "84.5")
+    expect layout() == "Cupped/a"
+
+    replace_in("rules.txt", "up to 3 rounds", "up to 4 rounds")
+    settle()
+    expect layout() == "Approved/a"
+  })
+}
+
+test "a round can't be skipped, or given in words" with scenarios {
+  in_lab(_ => {
+    add_disputed_lot("skip")
+    add_round("Cupped/skip", 3, "84", "84.5")
+    add_disputed_lot("odd")
+    put("Cupped/odd/cupping-ann-2.sheet", "sample: odd\nround: two\ngrader: Ann\nscore: 84")
+    put("Cupped/odd/cupping-bo-2.sheet", "sample: odd\nround: two\ngrader: Bo\nscore: 84.5")
+    settle()
+    expect layout() == "Cupped/odd Cupped/skip"
+    expect ask("why", "skip").contains("cupping-ann-3.sheet is of round 3, which the rules don't")
+    expect ask("why", "odd").contains("cupping-ann-2.sheet has no usable round")
+  })
+}
+
+test "rounds are judged on the sheets and rules as they are now" with scenarios {
+  in_lab(daemon => {
+    add_disputed_lot("a")
+    stop(daemon)
+    add_round("Cupped/a", 2, "83.5", "83")
+    drag("Cupped/a", "Approved/a")
+    _ = start_daemon()
+    settle()
+    expect layout() == "Approved/a"
+    for line in [
+      "cupping-ann-2.sheet added",
+      "cupping-bo-2.sheet added",
+      "moved from Cupped/a to Approved/a",
+    ] {
+      expect ask("history", "a").contains("[inferred after downtime] {line}")
+    }
+
+    replace_in("rules.txt", repeat_rule, "")
+    settle()
+    expect layout() == "Cupped/a" and text_of("Cupped/a/RETURNED.txt").contains("the spread is 3 (")
+
+    add_rule(repeat_rule)
+    expect layout() == "Approved/a"
+  })
+}
+
+test "each kind has its own rounds" with scenarios {
+  in_lab(_ => {
+    add_rule("repeat moisture up to 2 rounds\n  need some moisture.percent above 12")
+    make("Received/damp")
+    put_sheets("Received/damp", "damp", second_score: "84.5")
+    put("Received/damp/moisture.sheet", "sample: damp\npercent: 12.5")
+    settle()
+    expect layout() == "Cupped/damp"
+
+    put("Cupped/damp/moisture-2.sheet", "sample: damp\nround: 2\npercent: 11.5")
+    settle()
+    expect layout() == "Approved/damp"
+  })
+}
+
+// What one round of a drawn lot has.
+table Session | scores: List<Int> {
+  nobody      | []
+  alone       | [84]
+  apart       | [84, 81]
+  low         | [78, 79]
+  passing     | [84, 85]
+}
+
+// The needs of a drawn `repeat` rule.
+table Terms | lines: Str {
+  always    | ""
+  if_apart  | "need 2 cupping sheets\nneed spread cupping.score above 1.5\n"
+  if_low    | "need every cupping.score below 80\n"
+}
+
+type Drawn = List<(Terms, Int)>
+
+// The ticket's words, for rules that approve two close scores with an average of 80.
+fn model_approves(drawn: Drawn, sessions: [Session]) -> Bool {
+  last = sessions.find_last_where(session => session != :nobody) else return false
+  if drawn.is_empty() {
+    return sessions.all(session => session is :nobody | :alone | :passing)
+      and sessions.sum(session => session.scores.size) >= 2
+  }
+
+  model_allows(drawn, sessions, last + 1) and sessions[last] == :passing
+}
+
+fn model_allows(drawn: Drawn, sessions: [Session], round: Int) -> Bool {
+  if round == 1 { return true }
+  before = sessions[round - 2]
+  model_allows(drawn, sessions, round - 1) and before != :nobody and drawn.any(((terms, limit)) => {
+    round <= limit and match terms {
+      :always => true
+      :if_apart => before == :apart
+      :if_low => before == :low
+    }
+  })
+}
+
+fn drawn_rules(drawn: Drawn) -> rules.Rules {
+  repeats = drawn.map(((terms, limit)) => "repeat cupping up to {limit} rounds\n{terms.lines}")
+  rules_of("""
+    approval
+    need 2 cupping sheets
+    need spread cupping.score at most 1.5
+    need average cupping.score at least 80
+    repeat moisture up to 9 rounds
+    {repeats.join("")}
+    """)
+}
+
+fn sheets_at(sessions: [Session]) -> List<Sheet> {
+  var found = List<Sheet>()
+  for at, session in sessions {
+    for score in session.scores {
+      found.push(Sheet.parse("cupping-{score}-{at}.sheet", "round: {at + 1}\nscore: {score}"))
+    }
+  }
+
+  found.sorted_by(sheet => sheet.name[..])
+}
+
+test "every lot of up to four rounds is judged as the ticket says, under up to two rules" {
+  choices: Drawn = Terms.all.flat_map(terms => [2, 3, 4].map(limit => (terms, limit)))
+  drawn: Drawn = [each(-1..9), each(-1..9)].filter_map(at => try choices.get(at))
+  lab_rules = drawn_rules(drawn)
+  for number in 0..625 {
+    sessions = [1, 5, 25, 125].map(place => Session.all[number / place % 5])
+    lot_sheets = sheets_at(sessions)
+    is_approved = model_approves(drawn, sessions)
+    expect lab_rules.approves(lot_sheets) == is_approved
+    expect lab_rules.shortfalls(lab_rules.approval, lot_sheets).is_empty() == is_approved
+  }
+}
+
+test "a sheet that can't be used blocks its kind, whichever round it's in" {
+  lab_rules = drawn_rules([(:always, 3)])
+  var lot_sheets = sheets_at([:apart, :passing])
+  edit sheet = lot_sheets[each(0..4)]
+  flaw = each(sheets.Flaw.all)
+  sheet.flaw = flaw
+  reason = "but {sheet.name} {flaw.words}"
+  expect not lab_rules.approves(lot_sheets)
+  expect lab_rules.shortfalls(lab_rules.approval, lot_sheets).count(line => line.ends_with(reason))
+    == 3
+}
+
+test "a kind with no `repeat` rule ignores what its sheets say of rounds" {
+  extra = Sheet.parse("cupping.sheet", "round: {each("2", "9", "two", "0")}\nscore: 84")
+  expect drawn_rules([]).approves(sheets_at([:alone]) + [extra])
+}
