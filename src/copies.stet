@@ -5,6 +5,7 @@
 import ./folders { Sighting }
 import ./ledger { Ledger, Lot, LotId }
 import ./needs
+import ./rounds
 import ./rules { Rules, all_met }
 import ./sheets { Sheet }
 
@@ -57,7 +58,9 @@ pub fn lookalike(book: Ledger, lab_rules: Rules, lot: Lot, fresh: [Text]) -> Lot
       same = readable.filter(each => had.has(each.digest))
       is_earlier = fresh.any(digest => had.has(digest))
         or same.all(each => had_first(book, id, lot.id, each.digest))
-      if is_earlier and lab_rules.approves(same) { return id }
+
+      // The rounds that led up to the shared one may be the lot's own.
+      if is_earlier and rounds.could_meet(lab_rules.repeats, lab_rules.approval, same) { return id }
     }
   }
 

@@ -4,8 +4,8 @@ import server/scenarios { start_command, wait }
 import ./fake_births { FakeBirths }
 import ./folders { Births }
 import ./scene {
-  add_lot, ask, copy_lot, delete, drag, in_lab, layout, make, moves_of, put, put_sheets, replace_in,
-  settle, start_daemon, stop, text_of,
+  add_disputed_lot, add_lot, add_round, ask, copy_lot, delete, drag, in_lab, layout, make, moves_of,
+  put, put_sheets, replace_in, settle, start_daemon, stop, text_of,
 }
 
 with Births = FakeBirths {}
@@ -400,6 +400,71 @@ test "another lab's tag doesn't make a lot a copy" with scenarios {
     put_sheets("Received/peru", "peru")
     settle()
     expect layout() == "Approved/kenya Approved/peru"
+  })
+}
+
+// Leaves a in Approved, on its second round.
+fn add_recupped_lot() {
+  add_disputed_lot("a")
+  add_round("Cupped/a", 2, "83.5", "83")
+}
+
+fn paste(names: [Text], from: Str, to: Str) {
+  for name in names { put("{to}/{name}", text_of("{from}/{name}")) }
+  settle()
+}
+
+const second_round: List<Text> = ["cupping-ann-2.sheet", "cupping-bo-2.sheet"]
+
+test "a lot with another's passing round is a copy, even if its first round is its own"
+    with scenarios {
+  in_lab(_ => {
+    add_recupped_lot()
+    make("Received/b")
+    put("Received/b/roast.sheet", "sample: b")
+
+    // The second of these doesn't allow another round.
+    add_round("Received/b", 1, "84", each("81", "84.5"))
+    paste(second_round + ["moisture.sheet"], "Approved/a", "Cupped/b")
+    expect layout() == "Cupped/b Approved/a" and ask("why", "b").contains("It's a copy of L1 \"a\"")
+
+    drag("Cupped/b", "Approved/b")
+    settle()
+    expect layout() == "Cupped/b Approved/a"
+  })
+}
+
+test "a later round doesn't hide that a lot has another's passing round" with scenarios {
+  in_lab(_ => {
+    add_recupped_lot()
+    add_round("Approved/a", 3, "70", "71")
+    copy_lot("Cupped/a", "Received/b", with_hidden_files: false)
+    settle()
+    expect ask("why", "b").contains("It's a copy of L1 \"a\"")
+  })
+}
+
+test "sheets that only pass if their rounds are mixed don't make a lot a copy" with scenarios {
+  in_lab(_ => {
+    add_recupped_lot()
+    add_disputed_lot("b")
+    paste(["moisture.sheet", "cupping-ann.sheet", "cupping-bo-2.sheet"], "Approved/a", "Cupped/b")
+    expect not ask("why", "b").contains("copy")
+  })
+}
+
+test "a copied sheet in an earlier round blocks a copy's own later one" with scenarios {
+  in_lab(_ => {
+    add_recupped_lot()
+    copy_lot("Approved/a", "Received/c")
+    settle()
+    for name in second_round + ["moisture.sheet", "roast.sheet"] {
+      replace_in("Received/c/{name}", "sample: a", "sample: c")
+    }
+
+    settle()
+    expect layout() == "Roasted/c Approved/a"
+    expect ask("why", "c").contains("cupping-ann.sheet is a copy of another lot's sheet")
   })
 }
 

@@ -20,6 +20,19 @@ pub fn meets(repeats: [Repeat], need: Need, lot_sheets: [Sheet]) -> Bool {
   need.is_met(of_round(relevant, round))
 }
 
+// Whether the sheets would meet all the needs, if they could pick one round of each repeated kind
+// to count, allowed or not.
+pub fn could_meet(repeats: [Repeat], wanted: [Need], lot_sheets: [Sheet]) -> Bool {
+  wanted.all(need => {
+    kind = need.test.kind()
+    if not is_repeated(repeats, kind) { return need.is_met(lot_sheets) }
+    by_round = of_kind(lot_sheets, kind).group_by(sheet => sheet.round())
+    by_round.any((round, group) => {
+      round is not none and wanted.all(other => other.test.kind() != kind or other.is_met(group))
+    })
+  })
+}
+
 // Says how the sheets fall short of a need that they don't meet.
 pub fn finding(repeats: [Repeat], need: Need, lot_sheets: [Sheet]) -> Text {
   kind = need.test.kind()
