@@ -468,6 +468,22 @@ test "a copied sheet in an earlier round blocks a copy's own later one" with sce
   })
 }
 
+test "a copy is recognized by sheets that were given their round afterward" with scenarios {
+  in_lab(_ => {
+    add_disputed_lot("a")
+    for grader in ["Cy", "Di"] { scene.cup("Cupped/a", grader, "84") }
+    settle()
+    moved: List<Text> = ["cupping-cy.sheet", "cupping-di.sheet"]
+    for name in moved {
+      replace_in("Cupped/a/{name}", "grader:", "round: 2\ngrader:")
+    }
+
+    add_disputed_lot("b")
+    paste(moved + ["moisture.sheet"], "Cupped/a", "Cupped/b")
+    expect layout() == "Cupped/a Cupped/b" and ask("why", "b").contains("It's a copy of L1")
+  })
+}
+
 // What may happen between the making of a copy and the daemon's verdict on it.
 type Upset = note_in_original | rename_original | rename_copy | second | upload | crowd | restart
 type Upsets = List<Upset> where it.size <= 5

@@ -48,6 +48,9 @@ pub type Event =
   | note_written
   | copied_from(LotId)
   | discounted(digests: List<Text>)
+  // A save that's a correction for giving its sheet a later round. That depends on the rules at the
+  // time, so a replay couldn't work it out.
+  | round_given(Sheet)
 
 pub data Entry { at: Moment, lot: LotId, basis: Basis, event: Event }
 
@@ -128,11 +131,13 @@ pub spec fn Lot.has_just(self, found: [Sheet]) -> Bool {
     and every name, _ in @sheets { found.any(sheet => sheet.name == name) }
 }
 
-// If the event changes or takes away a number that's on record, returns the sheet that had it.
+// If the event changes or takes away a number that's on record, or moves it to a later round,
+// returns the sheet that had it.
 pub fn Lot.corrected_sheet(self, event: Event) -> read Sheet? {
   newer = match event {
     :sheet_saved(sheet) if sheet.flaw is none => copy sheet
     :sheet_removed(name) => Sheet.parse(name, "")
+    :round_given(sheet) => return @sheets.get(sheet.name)
     else => return none
   }
 
@@ -160,7 +165,7 @@ pub fn Lot.apply(edit self, entry: Entry) {
     }
     :refused(_) => {}
     :withdrawn(_) => @stage = :cupped
-    :sheet_saved(sheet) => @save_sheet(sheet)
+    :sheet_saved(sheet) | :round_given(sheet) => @save_sheet(sheet)
     :sheet_renamed(from, to) => if @sheets.swap_remove(from) is some(had) {
       @sheets[to] = had.renamed(to)
       if @sheets[to].kind != had.kind { @is_held = false }
@@ -235,6 +240,23 @@ pub fn Ledger.lots_at(self, place: Place) -> List<LotId> { copy (@by_place.get(p
 
 pub fn Ledger.lots_with(self, digest: Str) -> [LotId] { @by_digest.get(digest) else [] }
 
+// Returns the last that a lot's sheet said while it had a usable round, through any renames.
+pub fn Ledger.last_usable(self, id: LotId, sheet_name: Str) -> Sheet? {
+  var name = Text(sheet_name)
+  for entry in reverse @history(id) {
+    match entry.event {
+      :sheet_saved(sheet) | :round_given(sheet) => {
+        if sheet.name == name and sheet.round() is not none { return sheet }
+      }
+      :sheet_renamed(from, to) => if to == name { name = from }
+      :sheet_removed(removed) => if removed == name { return none }
+      else => {}
+    }
+  }
+
+  none
+}
+
 // An entry has to be about known lots, or else be the arrival of the next one.
 pub fn Ledger.accepts(self, entry: Entry) -> Bool {
   if entry.event is :copied_from(original) and original > @lots.size { return false }
@@ -287,7 +309,7 @@ pub fn Ledger.apply(edit self, entry: Entry) {
   }
 
   if entry.event is :copied_from(_) { @copies.add(id) }
-  if entry.event is :sheet_saved(sheet)
+  if entry.event is :sheet_saved(sheet) | :round_given(sheet)
       and sheet.flaw is none
       and not lot.digests.has(sheet.digest) {
     @by_digest.get_or_insert(sheet.digest, []).push(id)

@@ -30,6 +30,10 @@ pub fn Test.kind(self) -> Str {
   }
 }
 
+pub fn Test.reads(self, wanted: Column) -> Bool {
+  self is :different(_, column) | :numbers(_, column, _) and column == wanted
+}
+
 pub fn Need.is_met(self, lot_sheets: [Sheet]) -> Bool {
   // No need is met for lack of sheets, or by overlooking one that can't be read.
   claim if result {

@@ -4,7 +4,9 @@ import ./activity { Trail }
 import ./copies
 import ./folders { Sighting }
 import ./judge { Stop, kept_stage }
-import ./ledger { Basis, Cause, Entry, Event, Ledger, Lot, Plan, replayed }
+import ./ledger { Basis, Cause, Entry, Event, Ledger, Lot, LotId, Plan, replayed }
+import ./needs { Column }
+import ./rounds
 import ./rules { Rules, is_permitted }
 import ./sheets { Sheet, have_different_names }
 import ./stages { Place, Stage }
@@ -63,7 +65,7 @@ pub spec fn Evidence.shows(self, event: Event) -> Bool {
     :moved(place) => @trail.saw_move_to(place)
     // A route by way of other stages is always a guess.
     :accepted(route) => route.size == 2
-    :sheet_saved(sheet) => @reported_sheets.has(sheet.name)
+    :sheet_saved(sheet) | :round_given(sheet) => @reported_sheets.has(sheet.name)
     :sheet_removed(name) => @reported_sheets.has(name)
     :sheet_renamed(from, to) => @reported_sheets.has(from) and @reported_sheets.has(to)
     // These are the review's own decisions.
@@ -253,7 +255,7 @@ fn Review.record_contents(edit self, book: Ledger, lab_rules: Rules, evidence: E
   }
 
   earlier_digests = copy @lot.digests
-  @record_sheets(lab_rules, evidence)
+  @record_sheets(book, lab_rules, evidence)
   @record_originals(book, lab_rules, evidence.sighting.tags, earlier_digests)
 }
 
@@ -262,7 +264,19 @@ fn is_rename(lab_rules: Rules, had: Sheet, sheet: Sheet) -> Bool {
   had.renamed(sheet.name) == sheet and (had.kind == sheet.kind or not lab_rules.reads(had.kind))
 }
 
-fn Review.record_sheets(edit self, lab_rules: Rules, evidence: Evidence) {
+// Whether saving this sheet takes a number that a need reads out of the first round. An unusable
+// round in between doesn't hide that.
+fn is_round_given(book: Ledger, lab_rules: Rules, id: LotId, sheet: Sheet) -> Bool {
+  is_later = sheet.round() is some(round) and round > 1
+  if not is_later or not rounds.is_repeated(lab_rules.repeats, sheet.kind) { return false }
+  had = book.last_usable(id, sheet.name) else return false
+  had.value("round") is none and had.fields.any(field => {
+    sheets.parse_number(field.value) is not none
+      and lab_rules.reads_column(Column { kind: sheet.kind, field: field.name })
+  })
+}
+
+fn Review.record_sheets(edit self, book: Ledger, lab_rules: Rules, evidence: Evidence) {
   proved require identical(@evidence, evidence)
   claim @stands_as(old self) and @lot.originals == old @lot.originals
   claim if have_different_names(evidence.sighting.sheets) {
@@ -289,7 +303,8 @@ fn Review.record_sheets(edit self, lab_rules: Rules, evidence: Evidence) {
     if is_new_name and missing.find_where(had => is_rename(lab_rules, had, sheet)) is some(at) {
       @record_rename(missing.remove(at), sheet, evidence)
     } else {
-      @record_save(sheet, evidence)
+      gives_round = not is_new_name and is_round_given(book, lab_rules, @lot.id, sheet)
+      @record_save(sheet, gives_round, evidence)
     }
   }
 
@@ -314,11 +329,12 @@ spec fn Review.changed_only(self, earlier: Review, first: Str, second: Str) -> B
   }
 }
 
-fn Review.record_save(edit self, sheet: Sheet, evidence: Evidence) {
+fn Review.record_save(edit self, sheet: Sheet, gives_round: Bool, evidence: Evidence) {
   proved require identical(@evidence, evidence)
   claim @changed_only(old self, sheet.name, sheet.name) and @lot.has_sheet(sheet)
 
-  @record(:sheet_saved(sheet), evidence.basis_for(sheet.name))
+  event: Event = if gives_round { :round_given(sheet) } else { :sheet_saved(sheet) }
+  @record(event, evidence.basis_for(sheet.name))
 }
 
 fn Review.record_rename(edit self, had: Sheet, sheet: Sheet, evidence: Evidence) {

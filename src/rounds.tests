@@ -136,6 +136,129 @@ test "each kind has its own rounds" with scenarios {
   })
 }
 
+fn corrections_of(lot: Str) -> List<Text> {
+  moves_of(lot).filter(line => line.contains("correction"))
+}
+
+test "moving scores into a later round is a correction" with scenarios {
+  in_lab(daemon => {
+    add_disputed_lot("four")
+    cup("Cupped/four", "Cy", "84.5")
+    cup("Cupped/four", "Di", "84")
+    settle()
+    for grader in ["cy", "di"] {
+      replace_in("Cupped/four/cupping-{grader}.sheet", "grader:", "round: 2\ngrader:")
+    }
+
+    settle()
+    stop(daemon)
+    _ = start_daemon()
+    settle()
+    expect layout() == "Cupped/four"
+      and corrections_of("four") == [
+        "correction: cupping-cy.sheet changed: nothing -> round 2",
+        "correction: cupping-di.sheet changed: nothing -> round 2",
+      ]
+
+    drag("Cupped/four", "Approved/four")
+    settle()
+    expect layout() == "Approved/four"
+
+    replace_in("Approved/four/cupping-bo.sheet", "81", "83.5")
+    settle()
+    expect layout() == "Cupped/four" and corrections_of("four").size == 3
+    expect text_of("Cupped/four/RETURNED.txt").contains("cupping-cy.sheet is of round 2, which")
+  })
+}
+
+test "filling in a blank form as a later round isn't a correction" with scenarios {
+  in_lab(_ => {
+    add_disputed_lot("forms")
+    form = "sample: forms\ncups: 5\nround:\ngrader:\nscore:"
+    for grader in ["ann", "bo"] { put("Cupped/forms/cupping-{grader}-2.sheet", form) }
+    settle()
+    for (grader, score) in [("ann", "83.5"), ("bo", "83")] {
+      replace_in(
+        "Cupped/forms/cupping-{grader}-2.sheet",
+        "round:\ngrader:\nscore:",
+        "round: 2\ngrader: {grader}\nscore: {score}",
+      )
+    }
+
+    settle()
+    expect layout() == "Approved/forms" and corrections_of("forms").is_empty()
+  })
+}
+
+test "a sheet's round makes one correction at most, by whatever steps it's changed" with scenarios {
+  // What the sheet says at each step, and how many corrections that makes.
+  (steps, count): (List<Text>, Int) = each(
+    (["score: 84", "score: 84\nround: 1"], 0),
+    (["score: 84", "score: 84\nround: one", "score: 84\nround: 1"], 0),
+    (["score: 84\nround: two", "score: 84\nround: 2"], 0),
+    (["score: 84\nround: 2", "score: 84\nround: 2\nfloral"], 0),
+    (["score: high", "score: 84\nround: 2"], 0),
+    (["score: 84\nround:", "score: 84\nround: 2", "score: 84\nround: 2\nfloral"], 1),
+    (["score: 84", "score: 85\nround: 2"], 1),
+    (["score: 84", "score: 84\nround: 1", "score: 84\nround: 2"], 1),
+    (["score: 84", "score: 84\nround: two", "score: 84\nround: 2"], 1),
+    (["score: 84", "score: 84\nround: two", "rename", "score: 84\nround: 2"], 1),
+    (["score: 84", "remove", "score: 84\nround: two", "score: 84\nround: 2"], 1),
+    (["score: 84", "spoil", "score: 84\nround: 2"], 1),
+  )
+
+  in_lab(_ => {
+    make("Received/a")
+    var path = "Received/a/cupping.sheet"
+    for step in steps {
+      match step {
+        "rename" => drag(replace(edit path, "Received/a/cupping-cy.sheet"), path)
+        "remove" => scene.delete(path)
+        "spoil" => scene.on_disk(top => top.save(path, [0xff]))
+        else => put(path, step)
+      }
+
+      settle()
+    }
+
+    expect corrections_of("a").size == count
+  })
+}
+
+test "a round is no correction without a `repeat` rule, even once there is one" with scenarios {
+  in_lab(daemon => {
+    replace_in("rules.txt", repeat_rule, each("", "repeat moisture up to 2 rounds\n"))
+    add_lot("a")
+    replace_in("Approved/a/cupping-bo.sheet", "grader:", "round: 2\ngrader:")
+    settle()
+    expect layout() == "Approved/a"
+
+    history = ask("history", "a")
+    stop(daemon)
+    add_rule(repeat_rule)
+    _ = start_daemon()
+    settle()
+    expect ask("history", "a").starts_with(history) and corrections_of("a").is_empty()
+  })
+}
+
+test "a need under `repeat` reads a sheet like any other" with scenarios {
+  in_lab(_ => {
+    add_rule("repeat water up to 2 rounds\n  need some water.activity above 0.7")
+    make("Received/a")
+    put("Received/a/water.sheet", "activity: 0.8")
+    settle()
+    if each(true, false) {
+      put("Received/a/water.sheet", "activity: 0.8\nround: 2")
+    } else {
+      drag("Received/a/water.sheet", "Received/a/draft.sheet")
+    }
+
+    settle()
+    expect corrections_of("a").size == 1
+  })
+}
+
 // What one round of a drawn lot has.
 table Session | scores: List<Int> {
   nobody      | []

@@ -1,5 +1,5 @@
 // The lab lead's rules, and which moves they allow.
-import ./needs { Need }
+import ./needs { Column, Need }
 import ./rounds { Repeat }
 import ./sheets { Sheet }
 import ./stages { Stage }
@@ -90,10 +90,17 @@ fn Rules.no_such_move(self, from: Stage, to: Stage) -> Text {
   "a lot can't go from {from.folder} to {to.folder}, only to {exits.join(" or ")}"
 }
 
+fn Rules.has_need(self, is_match: fn(Need) -> Bool) -> Bool {
+  @approval.any(is_match)
+    or @moves.any(move => move.needs.any(is_match))
+    or @repeats.any(repeat => repeat.needs.any(is_match))
+}
+
 // Whether any need looks at sheets of this kind.
-pub fn Rules.reads(self, kind: Str) -> Bool {
-  @approval.any(need => need.test.kind() == kind)
-    or @moves.any(move => move.needs.any(need => need.test.kind() == kind))
+pub fn Rules.reads(self, kind: Str) -> Bool { @has_need(need => need.test.kind() == kind) }
+
+pub fn Rules.reads_column(self, column: Column) -> Bool {
+  @has_need(need => need.test.reads(column))
 }
 
 pub fn Rules.exits(self, from: Stage) -> List<Stage> {

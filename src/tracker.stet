@@ -481,7 +481,7 @@ fn Tracker.record(edit self, entry: Entry) {
   @log.record(entry)
 
   // A sheet that an original gains stops counting for its copies.
-  if entry.event is :sheet_saved(_) {
+  if entry.event is :sheet_saved(_) | :round_given(_) {
     for id in @log.book.copies {
       lot = @log.book.lot(id)
       if lot.originals.has(entry.lot) and not lot.has_left {

@@ -50,7 +50,8 @@ fn describe(before: Lot, entry: Entry) -> Text? {
     }
     :refused(reasons) => "refused: {reasons.join("; ")}"
     :withdrawn(reasons) => "approval withdrawn: {reasons.join("; ")}"
-    :sheet_saved(sheet) => "{correction}{sheet.name} {describe_save(before, sheet)}"
+    :sheet_saved(sheet) | :round_given(sheet) =>
+      "{correction}{sheet.name} {describe_save(before, sheet)}"
     :sheet_renamed(from, to) => "{from} renamed to {to}"
     :sheet_removed(name) => "{correction}{name} removed"
     :carried_out(plan, place) =>
