@@ -3,6 +3,7 @@ import ./copies
 import ./ledger { Entry, Ledger, Lot, LotId }
 import ./reports
 import ./review
+import ./rounds
 import ./rules { Rules }
 import ./sheets { Sheet }
 import ./socket { Answer }
@@ -82,6 +83,7 @@ fn why(lab: Tracker, lot: Lot) -> Text {
     lines.push("Its folder is waiting to be checked, so this may be out of date.")
   }
 
+  lines.extend(round_lines(lab.lab_rules.in_force, lot, lot_sheets))
   if lot.has_left {
     lines.push("If its folder comes back, it will go on from {lot.stage.folder}.")
   } else if lot.plan is some(plan) and plan.is_return() {
@@ -92,6 +94,14 @@ fn why(lab: Tracker, lot: Lot) -> Text {
   }
 
   lines.map(line => "{safe(line)}\n").join("")
+}
+
+fn round_lines(lab_rules: Rules, lot: Lot, lot_sheets: [Sheet]) -> List<Text> {
+  counting: List<Text> = rounds.repeated(lab_rules.repeats, lot_sheets)
+    .map(latest => "Round {latest.round} of {latest.kind} counts.")
+  if lot.stage.is_final() { return counting }
+  offers = rounds.on_offer(lab_rules.repeats, lot_sheets)
+  counting + offers.map(next => Text("It may have {next.words()}."))
 }
 
 // Says what each way forward is waiting for.

@@ -37,6 +37,7 @@ test "why says what's holding a lot up" with scenarios {
     add_lot("peru", second_score: "80")
     expect ask("why", "peru") == """
       L1 "peru" is in Cupped.
+      It may have round 2 of cupping.
       To Approved, it:
         - needs spread cupping.score at most 1.5, but the spread is 4 (84 in cupping-ann.sheet, 80 in cupping-bo.sheet)
       To Rejected: a grader may drag it there.

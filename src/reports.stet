@@ -3,6 +3,7 @@ import unicode
 import ./copies
 import ./ledger { Entry, Ledger, Lot }
 import ./review
+import ./rounds
 import ./rules { Rules }
 import ./sheets { Sheet }
 import ./stages { Stage }
@@ -54,7 +55,14 @@ fn hold_up(lab_rules: Rules, lot: Lot, lot_sheets: [Sheet]) -> Text {
   to = lab_rules.exits(lot.stage).first_where(exit => exit.rank > lot.stage.rank)
     else return "no rule leads forward"
   objections = lab_rules.objections(lot.stage, to, lot_sheets)
-  objections.first() else "waiting for a grader to drag it"
+  reason = objections.first() else return "waiting for a grader to drag it"
+  for next in rounds.on_offer(lab_rules.repeats, lot_sheets) {
+    if lab_rules.first_unmet(lot.stage, to, lot_sheets)?.test.kind() == next.kind {
+      return "may have {next.words()}: {reason}"
+    }
+  }
+
+  reason
 }
 
 // What the histories add up to.

@@ -42,6 +42,30 @@ pub fn finding(repeats: [Repeat], need: Need, lot_sheets: [Sheet]) -> Text {
   need.test.finding(of_round(relevant, round))
 }
 
+// A round of one kind of sheet.
+pub data KindRound { kind: Text, round: Round }
+
+pub fn KindRound.words(self) -> Text { "round {@round} of {@kind}" }
+
+// Returns the rounds past the first that count for a lot.
+pub fn repeated(repeats: [Repeat], lot_sheets: [Sheet]) -> List<KindRound> {
+  kinds(repeats).filter_map(kind => {
+    round = try counting_round(repeats, kind, of_kind(lot_sheets, kind))
+    if round > 1 { KindRound { kind, round } } else { none }
+  })
+}
+
+// Returns the next rounds that the rules would allow a lot, of the kinds that no sheet blocks.
+pub fn on_offer(repeats: [Repeat], lot_sheets: [Sheet]) -> List<KindRound> {
+  kinds(repeats).filter_map(kind => {
+    relevant = of_kind(lot_sheets, kind)
+    round = last_allowed(repeats, kind, relevant)
+    if round > try highest_round(relevant) { KindRound { kind, round } } else { none }
+  })
+}
+
+fn kinds(repeats: [Repeat]) -> List<Text> { Set.of(repeats.map(repeat => repeat.kind)).keys() }
+
 // Returns the round that needs see, or none if a sheet blocks the kind. Here and below, `relevant`
 // is a lot's sheets of that kind.
 fn counting_round(repeats: [Repeat], kind: Str, relevant: [Sheet]) -> Round? {

@@ -10,17 +10,35 @@ import ./scene {
 
 with Births = FakeBirths {}
 
+// Returns the lines of `why` that say which round counts, and which may follow.
+fn round_lines(lot: Str) -> List<Text> {
+  ask("why", lot)
+    .lines()
+    .filter(line => line.starts_with("Round ") or line.starts_with("It may have"))
+    .map(line => Text(line))
+}
+
+fn board_reason(lot: Str) -> Text {
+  rest = ask("board").cut_text("  {lot}  ").1 else panic("{lot} isn't on the board")
+  rest.lines()[0].trim()
+}
+
 test "a second round replaces the first, even while it's unfinished" with scenarios {
   in_lab(_ => {
     add_disputed_lot("a")
+    expect round_lines("a") == ["It may have round 2 of cupping."]
+    expect board_reason("a")
+      .starts_with("may have round 2 of cupping: needs spread cupping.score at most 1.5")
+
     cup("Cupped/a", "Ann", "83.5", round: 2)
     settle()
-    expect layout() == "Cupped/a"
+    expect layout() == "Cupped/a" and round_lines("a") == ["Round 2 of cupping counts."]
     expect ask("why", "a").contains("needs 2 different cupping.grader, but it has only 1")
 
     cup("Cupped/a", "Bo", "83", round: 2)
     settle()
     expect layout() == "Approved/a" and not ask("history", "a").contains("correction")
+    expect round_lines("a") == ["Round 2 of cupping counts."]
   })
 }
 
@@ -47,7 +65,9 @@ test "a round that isn't allowed doesn't count, until another rule allows it" wi
     make("Received/low")
     put_sheets("Received/low", "low")
     add_round("Received/low", 1, "78", "79")
+    expect round_lines("low").is_empty()
     add_round("Cupped/low", 2, "84", "84.5")
+    expect round_lines("low").is_empty()
     expect layout() == "Cupped/low" and ask("why", "low").contains(stray_round)
 
     drag("Cupped/low", "Approved/low")
@@ -71,7 +91,10 @@ test "a stray round withdraws an approval" with scenarios {
 test "a lot can't be cupped until it passes" with scenarios {
   in_lab(_ => {
     add_disputed_lot("a")
-    for round in [2, 3] { add_round("Cupped/a", round, "84", "81") }
+    add_round("Cupped/a", 2, "84", "81")
+    expect round_lines("a") == ["Round 2 of cupping counts.", "It may have round 3 of cupping."]
+    add_round("Cupped/a", 3, "84", "81")
+    expect round_lines("a") == ["Round 3 of cupping counts."]
     add_round("Cupped/a", 4, "84", "84.5")
     expect layout() == "Cupped/a"
 
@@ -91,6 +114,7 @@ test "a round can't be skipped, or given in words" with scenarios {
     settle()
     expect layout() == "Cupped/odd Cupped/skip"
     expect ask("why", "skip").contains("cupping-ann-3.sheet is of round 3, which the rules don't")
+    expect round_lines("skip").is_empty() and round_lines("odd").is_empty()
     expect ask("why", "odd").contains("cupping-ann-2.sheet has no usable round")
   })
 }
@@ -128,11 +152,45 @@ test "each kind has its own rounds" with scenarios {
     put_sheets("Received/damp", "damp", second_score: "84.5")
     put("Received/damp/moisture.sheet", "sample: damp\npercent: 12.5")
     settle()
-    expect layout() == "Cupped/damp"
+    expect layout() == "Cupped/damp" and round_lines("damp") == ["It may have round 2 of moisture."]
+    expect board_reason("damp").starts_with("may have round 2 of moisture: needs every moisture")
 
     put("Cupped/damp/moisture-2.sheet", "sample: damp\nround: 2\npercent: 11.5")
     settle()
     expect layout() == "Approved/damp"
+  })
+}
+
+test "a round isn't offered to a lot that's decided, or that a sheet blocks" with scenarios {
+  in_lab(_ => {
+    add_disputed_lot("a")
+    if each(true, false) {
+      drag("Cupped/a", "Rejected/a")
+    } else {
+      scene.on_disk(top => top.save("Cupped/a/cupping-cy.sheet", [0xff]))
+    }
+
+    settle()
+    expect round_lines("a").is_empty() and not ask("board").contains("may have")
+  })
+}
+
+test "the board only offers a round if the lot is held up by a need on that kind" with scenarios {
+  in_lab(_ => {
+    add_disputed_lot("a")
+    drag("Cupped/a", "Roasted/a")
+    make("Received/b")
+    add_round("Received/b", 1, "84", "81")
+    for lot in ["a", "b"] {
+      expect round_lines(lot) == ["It may have round 2 of cupping."]
+    }
+
+    expect board_reason("a") == "waiting for a grader to drag it"
+    expect board_reason("b") == "needs 1 roast sheet, but there's no roast sheet"
+
+    replace_in("rules.txt", "need 2 cupping sheets", "need 3 cupping sheets")
+    settle()
+    expect board_reason("a").starts_with("may have round 2 of cupping: needs 3 cupping sheets")
   })
 }
 
@@ -333,6 +391,12 @@ test "every lot of up to four rounds is judged as the ticket says, under up to t
     is_approved = model_approves(drawn, sessions)
     expect lab_rules.approves(lot_sheets) == is_approved
     expect lab_rules.shortfalls(lab_rules.approval, lot_sheets).is_empty() == is_approved
+
+    last = (sessions.find_last_where(session => session != :nobody) else 0) + 1
+    expect repeated(lab_rules.repeats, lot_sheets).map(found => Int(found.round))
+      == [last].filter(round => round > 1 and model_allows(drawn, sessions, round))
+    expect on_offer(lab_rules.repeats, lot_sheets).map(found => Int(found.round))
+      == [last + 1].filter(round => model_allows(drawn, sessions, round))
   }
 }
 

@@ -64,10 +64,11 @@ pub fn Rules.objections(self, from: Stage, to: Stage, lot_sheets: [Sheet]) -> Li
     result.is_empty() == is_permitted(self, from, to, lot_sheets)
   }
 
-  options = @moves
-    .filter(move => move.from == from and move.to == to)
-    .map(move => @shortfalls(move.needs, lot_sheets))
-  var reasons = copy (options.min_by(option => option.size) else [@no_such_move(from, to)])
+  var reasons: List<Text> = match @closest_unmet(from, to, lot_sheets) {
+    some(unmet) => unmet.map(need => @shortfall(need, lot_sheets))
+    none => [@no_such_move(from, to)]
+  }
+
   if to == :approved {
     for reason in @shortfalls(@approval, lot_sheets) { reasons.push_unique(reason) }
   }
@@ -75,13 +76,36 @@ pub fn Rules.objections(self, from: Stage, to: Stage, lot_sheets: [Sheet]) -> Li
   reasons
 }
 
+// Returns the need that a move's first objection is about, if it's about one.
+pub fn Rules.first_unmet(self, from: Stage, to: Stage, lot_sheets: [Sheet]) -> Need? {
+  var unmet = try @closest_unmet(from, to, lot_sheets)
+  if to == :approved { unmet.extend(@unmet(@approval, lot_sheets)) }
+  unmet.first()
+}
+
+// Returns none if there's no rule for the move.
+fn Rules.closest_unmet(self, from: Stage, to: Stage, lot_sheets: [Sheet]) -> List<Need>? {
+  options = @moves
+    .filter(move => move.from == from and move.to == to)
+    .map(move => @unmet(move.needs, lot_sheets))
+  options.min_by(option => option.size)
+}
+
+fn Rules.unmet(self, wanted: [Need], lot_sheets: [Sheet]) -> List<Need> {
+  claim result.is_empty() == all_met(self, wanted, lot_sheets)
+
+  wanted.filter(need => not rounds.meets(@repeats, need, lot_sheets))
+}
+
 // Returns a sentence for each need that isn't met.
 pub fn Rules.shortfalls(self, wanted: [Need], lot_sheets: [Sheet]) -> List<Text> {
   claim result.is_empty() == all_met(self, wanted, lot_sheets)
 
-  wanted
-    .filter(need => not rounds.meets(@repeats, need, lot_sheets))
-    .map(need => "needs {need.words}, but {rounds.finding(@repeats, need, lot_sheets)}")
+  @unmet(wanted, lot_sheets).map(need => @shortfall(need, lot_sheets))
+}
+
+fn Rules.shortfall(self, need: Need, lot_sheets: [Sheet]) -> Text {
+  "needs {need.words}, but {rounds.finding(@repeats, need, lot_sheets)}"
 }
 
 fn Rules.no_such_move(self, from: Stage, to: Stage) -> Text {
