@@ -19,7 +19,7 @@ pub fn answer(lab: Tracker, question: Str) -> Answer {
     ("history", some(name)) => wording.history(book, find(book, name))
     ("why", some(name)) => why(lab, book.lot(find(book, name)))
     ("board", none) => reports.board(lab)
-    ("report", none) => reports.report(book)
+    ("report", none) => reports.report(book, lab.lab_rules.in_force)
     else => fail Unanswerable { reason: "ask `history LOT`, `why LOT`, `board` or `report`" }
   } catch Unanswerable { reason } {
     return :refused(safe(reason))

@@ -70,6 +70,7 @@ data Totals {
   returns: Int = 0,
   withdrawals: Int = 0,
   corrections: Int = 0,
+  repeated_lots: Int = 0,
   inferences: Int = 0,
   times_to_decide: List<Duration> = [],
   graders: Map<Text, Grader> = Map(),
@@ -78,17 +79,19 @@ data Totals {
 data Grader {
   name: Text,
   scores: List<F64> = [],
-  // How far each score was above the other graders' average for the same lot.
+  // How far each score was above the other graders' average for the same lot and round.
   differences: List<F64> = [],
   corrections: Int = 0,
 }
 
 // Sums up the journal, and shows how each grader's scores compare with the others'.
-pub fn report(book: Ledger) -> Text {
+pub fn report(book: Ledger, lab_rules: Rules) -> Text {
   var totals = Totals {}
   for lot in book.lots {
     totals.add_history(lot, book.history(lot.id))
-    totals.add_scores(copies.judged_sheets(book, lot))
+    lot_sheets = copies.judged_sheets(book, lot)
+    if not rounds.repeated(lab_rules.repeats, lot_sheets).is_empty() { totals.repeated_lots += 1 }
+    for group in rounds.allowed_groups(lab_rules.repeats, lot_sheets) { totals.add_scores(group) }
   }
 
   times = totals.times_to_decide.sorted()
@@ -101,6 +104,7 @@ pub fn report(book: Ledger) -> Text {
     ["Returns", "{totals.returns}"],
     ["Approvals withdrawn", "{totals.withdrawals}"],
     ["Corrections", "{totals.corrections}"],
+    ["Repeated lots", "{totals.repeated_lots}"],
     ["Copies", "{book.copies.size}"],
     ["Inferred entries", "{totals.inferences}"],
   ]

@@ -64,6 +64,22 @@ pub fn on_offer(repeats: [Repeat], lot_sheets: [Sheet]) -> List<KindRound> {
   })
 }
 
+// Returns the sheets of each round that the rules allow. All first rounds are together, along with
+// the kinds that aren't repeated.
+pub fn allowed_groups(repeats: [Repeat], lot_sheets: [Sheet]) -> List<List<Sheet>> {
+  first = lot_sheets.filter(sheet => not is_repeated(repeats, sheet.kind) or sheet.round() == 1)
+  var groups: List<List<Sheet>> = [first]
+  for kind in kinds(repeats) {
+    relevant = of_kind(lot_sheets, kind)
+    last = last_allowed(repeats, kind, relevant)
+    for round, group in relevant.group_by(sheet => sheet.round()) {
+      if round is some(number) and 1 < number <= last { groups.push(group) }
+    }
+  }
+
+  groups
+}
+
 fn kinds(repeats: [Repeat]) -> List<Text> { Set.of(repeats.map(repeat => repeat.kind)).keys() }
 
 // Returns the round that needs see, or none if a sheet blocks the kind. Here and below, `relevant`
