@@ -99,14 +99,32 @@ fn check_folders(top: io.Folder, shifts: [Shift]) {
   }
 }
 
-// The sample rules, written out again. Each grader writes at most one cupping sheet for a lot.
+// The sample rules, written out again. Each grader writes at most one cupping sheet for a round.
 fn deserves_approval(texts: [Text]) -> Bool {
-  (scores, readings) = (numbers_after("score: ", texts), numbers_after("percent: ", texts))
-  scores.size >= 2
-    and scores.all(a => scores.all(b => a - b <= 1.5))
+  last = texts.map(text => round_of(text)).max() else 1
+  for round in 1..last {
+    earlier = scores_in(round, texts)
+    if earlier.size < 2 or are_close(earlier) { return false }
+  }
+
+  (scores, readings) = (scores_in(last, texts), numbers_after("percent: ", texts))
+  last <= 3
+    and scores.size >= 2
+    and are_close(scores)
     and scores.sum() >= 80.0 * F64(scores.size)
     and readings.size == 1
     and 10.0 <= readings[0] <= 12.0
+}
+
+fn are_close(scores: [F64]) -> Bool { scores.all(a => scores.all(b => a - b <= 1.5)) }
+
+fn round_of(text: Str) -> Int {
+  rest = text.cut_text("round: ").1 else return 1
+  rest.cut('\n').0.to_int() else panic("the graders write a round in digits")
+}
+
+fn scores_in(round: Int, texts: [Text]) -> List<F64> {
+  numbers_after("score: ", texts.filter(text => round_of(text) == round))
 }
 
 fn numbers_after(label: Str, texts: [Text]) -> List<F64> {

@@ -19,6 +19,9 @@ test "the rules hold in a busy lab" with scenarios {
       expect simulated.stderr.contains(happening)
     }
 
+    repeated = simulated.stdout.cut_text("Repeated lots").1?.words().first()?.to_int()
+    expect repeated is some(count) and count > 0
+
     expect run_command("simulate lab").stderr.contains("needs a new or empty folder")
   })
 }
@@ -51,4 +54,22 @@ test "the simulation's check notices each broken rule"
   expect verdict("86").contains("doesn't satisfy the rules")
   expect verdict("85", is_copy: true).contains("inherited its approval")
   expect verdict("85", has_lost_file: true).contains("was lost")
+}
+
+// Whether the check would approve a lot with 84 and each of these scores, a round at a time.
+fn passes_with(second_scores: [Int?]) -> Bool {
+  var texts: List<Text> = ["percent: 11"]
+  for at, second in second_scores {
+    if second is some(score) {
+      for each_score in [84, score] { texts.push("round: {at + 1}\nscore: {each_score}") }
+    }
+  }
+
+  deserves_approval(texts)
+}
+
+test "the simulation's check only counts the last round, and only if it's allowed" {
+  expect passes_with([81, 85]) and passes_with([81, 81, 85])
+  expect not passes_with([81, 81]) and not passes_with([85, 85])
+  expect not passes_with([81, none, 85]) and not passes_with([81, 81, 81, 85])
 }

@@ -1,5 +1,6 @@
-// Simulated graders. They mostly do their jobs, but they also take shortcuts, rename and copy
-// lots, save slowly and change their minds, all without waiting for each other or the daemon.
+// Simulated graders. They mostly do their jobs, and cup a lot again if they disagree. But they also
+// take shortcuts, rename and copy lots, save slowly and change their minds, all without waiting for
+// each other or the daemon.
 import io
 import random
 import tasks
@@ -9,6 +10,7 @@ import ./stages { Stage }
 const first_names: [Str; 6] = ["Ann", "Bo", "Chidi", "Dee", "Emre", "Fen"]
 const origins: [Str; 6] = ["Huila", "Nyeri", "Sidama", "Cusco", "Gayo", "Antigua"]
 const steps_per_lot = 16
+const max_rounds = 3
 
 // A file, by the inode of its folder and its name, which no drag changes.
 pub type FileKey = (Int, Text)
@@ -75,8 +77,9 @@ fn Grader.add_next_sheet(edit self, lot: io.Folder) {
     ("roast.sheet", "level: light")
   } else if not names.has("moisture.sheet") {
     ("moisture.sheet", "percent: {(F64(@rng.between(99, 122)) / 10.0).to_fixed(1)}")
-  } else if names.count(each => each.starts_with("cupping")) < 2 {
-    ("cupping-{@name}.sheet", @cupping_fields(lot))
+  } else if @round_to_cup(lot, names) is some(round) {
+    line: Text = if round == 1 { "" } else { "round: {round}\n" }
+    ("{cupping_prefix(round)}{@name}.sheet", line + @cupping_fields(lot))
   } else {
     return
   }
@@ -84,6 +87,25 @@ fn Grader.add_next_sheet(edit self, lot: io.Folder) {
   file = lot.create_new(name, replacing: none)
   @shift.written.push((inode_of(lot), name))
   @save_in_parts(file, fields)
+}
+
+fn cupping_prefix(round: Int) -> Text {
+  if round == 1 { "cupping-" } else { "cupping{round}-" }
+}
+
+// Returns the round that's short of a sheet. Now and then a grader begins one that the rules don't
+// allow.
+fn Grader.round_to_cup(edit self, lot: io.Folder, names: [Text]) -> Int? {
+  var round = 1
+  loop {
+    cupped = names.filter(name => name.starts_with(cupping_prefix(round)))
+    if cupped.size < 2 { return round }
+    texts = cupped.map(name => lot.read_text(name))
+    scores = texts.filter_map(text => text.cut_text("score: ").1?.trim().to_float())
+    is_disputed = scores.any(a => scores.any(b => a - b > 1.5))
+    if not (is_disputed and round < max_rounds) and not @rng.chance(0.05) { return none }
+    round += 1
+  }
 }
 
 // Each lot has a true quality, which graders come close to.

@@ -33,6 +33,10 @@ def deserves_approval(number):
     return number % 50 != 0
 
 
+def is_recupped(number):
+    return number % 6 == 0
+
+
 def sheets_of(number):
     sheets = {
         "roast.sheet": "level: light",
@@ -40,6 +44,10 @@ def sheets_of(number):
         "cupping-ann.sheet": "grader: Ann\nscore: 84",
         "cupping-bo.sheet": "grader: Bo\nscore: 85",
     }
+    if is_recupped(number):
+        sheets["cupping-bo.sheet"] = "grader: Bo\nscore: 81"
+        sheets["cupping-ann-2.sheet"] = "round: 2\ngrader: Ann\nscore: 83.5"
+        sheets["cupping-bo-2.sheet"] = "round: 2\ngrader: Bo\nscore: 83"
     return {name: f"sample: {number}\n{text}\n" for name, text in sheets.items()}
 
 
@@ -54,6 +62,8 @@ def check_folders():
                 assert open(f"{lot.path}/{name}").read() == text, lot.path
     assert sorted(numbers) == list(range(LOT_COUNT)), "a lot was lost"
     assert ask("report").split()[:2] == ["Lots", str(LOT_COUNT)], "a lot wasn't recognized"
+    repeated = ask("report").split("Repeated lots")[1].split()[0]
+    assert int(repeated) == sum(map(is_recupped, range(LOT_COUNT)))
 
 
 def drag_at_random(rng):
