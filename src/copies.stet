@@ -4,7 +4,6 @@
 // it's copied with everything else, but that's just why it gives a copy away.
 import ./folders { Sighting }
 import ./ledger { Ledger, Lot, LotId }
-import ./needs
 import ./rounds
 import ./rules { Rules, all_met }
 import ./sheets { Sheet }
@@ -158,9 +157,15 @@ pub proof fn approval_is_earned(book: Ledger, lab_rules: Rules, lot: Lot) {
 
   if lab_rules.approves(judged_sheets(book, lot)) {
     prove every need in lab_rules.approval {
-      need.is_met(lot.sheet_list()) returns _ and need.is_met(lot.sheet_list())
+      rounds.meets(lab_rules.repeats, need, lot.sheet_list()) returns _
+        and rounds.meets(lab_rules.repeats, need, lot.sheet_list())
     } by {
-      needs.other_kinds_are_ignored(need, judged_sheets(book, lot), lot.sheet_list())
+      rounds.other_kinds_are_ignored(
+        lab_rules.repeats,
+        need,
+        judged_sheets(book, lot),
+        lot.sheet_list(),
+      )
     }
   }
 }

@@ -85,6 +85,10 @@ pub fn Rules.first_unmet(self, from: Stage, to: Stage, lot_sheets: [Sheet]) -> N
 
 // Returns none if there's no rule for the move.
 fn Rules.closest_unmet(self, from: Stage, to: Stage, lot_sheets: [Sheet]) -> List<Need>? {
+  claim (result is some(unmet) and unmet.is_empty()) == any move in @moves {
+    move.from == from and move.to == to and all_met(self, move.needs, lot_sheets)
+  }
+
   options = @moves
     .filter(move => move.from == from and move.to == to)
     .map(move => @unmet(move.needs, lot_sheets))
