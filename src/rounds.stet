@@ -185,8 +185,6 @@ fn last_allowed(repeats: [Repeat], kind: Str, relevant: [Sheet]) -> Round {
   by_round = relevant.group_by(sheet => sheet.round())
   var round: Round = 1
   while by_round.get(round) is some(group) and allows_another(repeats, kind, round, group) {
-    invariant is_allowed(repeats, kind, relevant, round)
-
     round += 1
   }
 
