@@ -1,10 +1,9 @@
 # Notes
 
 ## Open questions about the spec
-The owner has decided the earlier ones, which come first among the other rules below. These are about rounds, and each says what the program does for now.
-- **Is a lot a copy if the rules don't allow the round that it shares?** Yes. It's a copy once the sheets that it shares would pass `approval` in any one round of each repeated kind, allowed or not.
-- **Does a later round count while a sheet blocks its kind?** No, so `why` doesn't say that it does, and the lot isn't among `Repeated lots`. The table of graders still keeps the rounds that the usable sheets allow.
-- **Is it a correction to mend `round: two` to `round: 2`?** Only if the sheet named no round before that, and had a number that a need reads. Otherwise a typo would be a way around the rule.
+The owner has decided the earlier ones, which come first among the other rules below. These only arise if a lab shares a kind that `approval` reads. There sharing can clash with rule 2, which is kept.
+- **May a copy be approved on shared sheets alone?** No, not even by a grader's drag, since that would be its original's approval. At least one sheet that `approval` reads, in the round that counts, has to be its own. Its other moves go on.
+- **Is a copy also a copy of a second lot, if it only has that lot's passing sheets when its shared ones are counted?** Yes, as long as one of the sheets that they have in common is read by `approval` and would otherwise be taken for its own. Or else, with moisture shared, one copy of a lot could be approved on another copy's cupping sheets.
 
 ## Rules that must always hold
 1. A lot stays in Approved only if its sheets satisfy the rules.
@@ -18,13 +17,18 @@ The owner has decided the earlier ones, which come first among the other rules b
 9. A save of rules.txt that doesn't stall for `patience` never puts half of it in place of the last good rules.
 10. Where a kind has a `repeat` rule, no need is ever met on sheets from two rounds, or on a round that the rules don't allow.
 11. A lab with no `repeat` rule keeps its lots' stages and histories, and judges them as before.
+12. A copied sheet of a kind that isn't shared never counts.
+13. A lab with no `share` line keeps its lots' stages and histories, and judges them as before.
 
 ## Other rules that a user would notice
-- **Decided:** Two lots with the same passing sheets are a copy, and one shared sheet doesn't make one. The older folder is the original, unless the other had those sheets on record first.
+- **Decided:** Two lots with the same passing sheets are a copy, and one sheet in common doesn't make one. The older folder is the original, unless the other had those sheets on record first.
 - **Decided:** The sheets that are new in the look that finds a lot to be a copy don't count, even if they were filled in after the copy was made.
 - **Decided:** A lab that's restored from a backup, or moved to another disk, counts as copies.
 - **Decided:** A shortcut that nobody saw stands if legal moves explain it. So does one that hadn't settled when the daemon stopped.
 - **Decided:** Another user's sheet whose save the watch missed is finished once it has gone unwritten for `patience`, and five times `patience` is the longest wait for a lot's sheets. So rule 6 gives way to a save that stalls for longer across a gap.
+- **Decided:** A lot is a copy once the sheets that it has in common with another would pass `approval` in any one round of each repeated kind, whether or not the rules allow that round.
+- **Decided:** No later round counts while a sheet blocks its kind, so `why` doesn't say that one does, and the lot isn't among `Repeated lots`. The table of graders still keeps the rounds that the usable sheets allow.
+- **Decided:** Mending `round: two` to `round: 2` is only a correction if the sheet named no round before that, and had a number that a need reads.
 - Every folder directly in a stage is a lot. A file or a link there isn't, and is left alone and shown on the board.
 - A new folder in a later stage is treated as if it had been dragged there from Received.
 - A lot that's dropped into another folder in a stage is taken out again, even if it had left the stages.
@@ -35,7 +39,9 @@ The owner has decided the earlier ones, which come first among the other rules b
 - A lot that qualifies for two automatic moves makes neither, even if it's a copy and one of them is to Approved.
 - If a rule would advance a copy into Approved, `why` and the board say that a grader has to drag it because it's a copy, even if it was also corrected or sent back. One that qualifies for two automatic moves is still told that a grader has to choose.
 - `why` says that a copy needs sheets of its own only while it has one that doesn't count for being copied.
-- A need isn't met while any sheet of its kind is unreadable or copied, lacks the field, or gives it twice.
+- `why` calls every readable, copied sheet of a shared kind shared, even if it falls short of a need, is of an earlier round, or no need reads it.
+- Shared sheets can allow a later round, and put a copy among `Repeated lots`. In the table of graders, a copy's own scores aren't compared with its shared ones.
+- A need isn't met while any sheet of its kind is unreadable, is copied and not shared, lacks the field, or gives it twice.
 - A round is written in digits alone, so `2.0` and `+2` aren't usable, and nor is one beyond 64 bits. Two `round` lines aren't usable even if they agree, or one is blank.
 - Each later round may be allowed by a different `repeat` rule, but its limit and its needs have to come from the same one.
 - Giving a sheet a later round is only a correction if its kind has a `repeat` rule when the change is found. New rules never make or unmake a past correction. Any need counts as reading a number in the field that it names, even a `different` or one under `repeat`.
