@@ -31,3 +31,24 @@ test "the check gives the line of a mistake in a `repeat` rule" with scenarios {
     expect checked.exit_code == 1 and checked.stderr.starts_with("lots: rules.txt: {message}")
   })
 }
+
+test "the check gives the line of a mistake in a `share` rule, and lets one be repeated"
+    with scenarios {
+  scenarios.run(main, autostart: false, () => {
+    good = "approval\n  need 2 cupping sheets\nshare roast sheets\nshare roast sheets\n"
+    expect run_command("init lab") == CommandResult {}
+    write_file("lab/rules.txt", good)
+    expect run_command("check lab").exit_code == 0
+
+    (line, message) = each(
+      ("share sheets", "expected a rule such as `share roast sheets`"),
+      ("share roast origin sheets", "expected a rule such as `share roast sheets`"),
+      ("  need 1 roast sheet", "a `need` belongs under"),
+    )
+
+    write_file("lab/rules.txt", "{good}{line}\n")
+    checked = run_command("check lab")
+    expect checked.exit_code == 1
+      and checked.stderr.starts_with("lots: rules.txt: line 5: {message}")
+  })
+}

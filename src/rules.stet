@@ -22,6 +22,8 @@ pub data Rules {
   moves: List<Move>,
   approval: List<Need>,
   repeats: List<Repeat> = [],
+  // The kinds of sheet that count for a copy, even if they were copied.
+  shared_kinds: List<Text> = [],
   timing: Timing = Timing {},
 }
 

@@ -1,4 +1,4 @@
-// Reads rules.txt. The sample that a new lab starts with shows the whole language.
+// Reads rules.txt. The sample that a new lab starts with shows all of the language but `share`.
 import system
 import unicode
 import ./needs { Bound, Column, Count, Measure, Need, Test }
@@ -74,11 +74,12 @@ fn add_line(edit parsed: Rules, edit section: Section, words: [Str]) {
       parsed.repeats.push(parse_repeat(words))
       section = :last_repeat
     }
+    ["share", ..] => parsed.shared_kinds.push_unique(parse_share(words))
     ["settle", time] => parsed.timing.settle = parse_duration(time)
     ["patience", time] => parsed.timing.patience = parse_duration(time)
     ["audit", time] => parsed.timing.audit = parse_duration(time)
     else => fail expected(
-      "`move A -> B`, `approval`, `repeat`, `need`, `settle`, `patience` or `audit`",
+      "`move A -> B`, `approval`, `repeat`, `need`, `share`, `settle`, `patience` or `audit`",
       words,
     )
   }
@@ -126,6 +127,12 @@ fn add_need(edit repeat: Repeat, take need: Need) {
   }
 
   repeat.needs.push(need)
+}
+
+fn parse_share(words: [Str]) -> Text {
+  ["share", kind, "sheet" | "sheets"] =
+    words else fail expected("a rule such as `share roast sheets`", words)
+  parse_kind(kind)
 }
 
 fn parse_test(words: [Str]) -> Test {

@@ -30,6 +30,12 @@ test "a `repeat` has the needs below it, if there are any" {
     ]
 }
 
+test "each `share` names a kind, and a new lab has none" {
+  expect sample_rules().shared_kinds.is_empty()
+  parsed = rules_of("{approval}share roast sheets\nShare Origin sheet\nshare roast sheets")
+  expect parsed.shared_kinds == ["roast", "origin"]
+}
+
 test "times have units" {
   expect rules_of("{approval}settle 250ms\npatience 3m\naudit 2h").timing
     == rules.Timing { settle: 250ms, patience: 3m, audit: 2h }
@@ -57,6 +63,8 @@ test "a mistake is reported with its line" {
     ("repeat cupping up to three rounds", "expected a limit of 2 or more"),
     ("repeat dry-mill up to 2 rounds", "expected a kind"),
     ("repeat cupping", "expected a rule such as `repeat cupping"),
+    ("share dry-mill sheets", "expected a kind"),
+    ("share roast", "expected a rule such as `share roast sheets`"),
     ("approve", "expected `move A -> B`"),
   )
   expect mistake_in("{approval}{line}").starts_with("line 3: {message}")
