@@ -473,7 +473,7 @@ fn Review.record_verdict(
   }
 
   if verdict.is_withdrawn {
-    shortfalls = lab_rules.shortfalls(lab_rules.approval, lot_sheets)
+    shortfalls = lab_rules.approval_shortfalls(lot_sheets)
     @record(:withdrawn(shortfalls))
     reasons.push("its sheets no longer satisfy the rules for approval")
     reasons.extend(shortfalls)

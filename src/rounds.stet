@@ -77,6 +77,25 @@ pub fn meets(repeats: [Repeat], need: Need, lot_sheets: [Sheet]) -> Bool {
   need.is_met(of_round(relevant, round))
 }
 
+// Whether a need on the sheet's kind looks at it.
+pub spec fn is_current(repeats: [Repeat], sheet: Sheet, lot_sheets: [Sheet]) -> Bool {
+  (every repeat in repeats { repeat.kind != sheet.kind })
+    or (sheet.round() is some(round)
+      and is_latest(lot_sheets.filter(other => other.kind == sheet.kind), round))
+}
+
+// Whether a need on this kind looks at any sheet that isn't shared.
+pub fn has_own(repeats: [Repeat], kind: Str, lot_sheets: [Sheet]) -> Bool {
+  claim result == any sheet in lot_sheets {
+    sheet.kind == kind and not sheet.is_shared and is_current(repeats, sheet, lot_sheets)
+  }
+
+  relevant = of_kind(lot_sheets, kind)
+  if not is_repeated(repeats, kind) { return relevant.any(sheet => not sheet.is_shared) }
+  round = highest_round(relevant) else return false
+  relevant.any(sheet => not sheet.is_shared and sheet.round() == round)
+}
+
 // A need doesn't depend on the sheets of other kinds, or on their rounds.
 pub proof fn other_kinds_are_ignored(
   repeats: [Repeat],

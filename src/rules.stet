@@ -31,21 +31,63 @@ pub spec fn all_met(rules: Rules, wanted: [Need], lot_sheets: [Sheet]) -> Bool {
   every need in wanted { rounds.meets(rules.repeats, need, lot_sheets) }
 }
 
+// A need under `approval` looks at a sheet that isn't shared.
+pub spec fn rests_on_own_sheet(rules: Rules, lot_sheets: [Sheet]) -> Bool {
+  any need in rules.approval {
+    any sheet in lot_sheets {
+      sheet.kind == need.test.kind()
+        and not sheet.is_shared
+        and rounds.is_current(rules.repeats, sheet, lot_sheets)
+    }
+  }
+}
+
+pub spec fn passes(rules: Rules, lot_sheets: [Sheet]) -> Bool {
+  rules.approval.size > 0
+    and all_met(rules, rules.approval, lot_sheets)
+    and rests_on_own_sheet(rules, lot_sheets)
+}
+
 // The lab lead wrote a move between these stages, and the sheets meet its needs.
 pub spec fn is_permitted(rules: Rules, from: Stage, to: Stage, lot_sheets: [Sheet]) -> Bool {
-  (to != :approved or (rules.approval.size > 0 and all_met(rules, rules.approval, lot_sheets)))
-    and any move in rules.moves {
-      move.from == from and move.to == to and all_met(rules, move.needs, lot_sheets)
-    }
+  (to != :approved or passes(rules, lot_sheets)) and any move in rules.moves {
+    move.from == from and move.to == to and all_met(rules, move.needs, lot_sheets)
+  }
 }
 
 pub fn Rules.approves(self, lot_sheets: [Sheet]) -> Bool {
-  claim result == (@approval.size > 0 and all_met(self, @approval, lot_sheets))
+  claim result == passes(self, lot_sheets)
+
+  // A lot that shares no sheet only has to meet the needs.
+  claim if every sheet in lot_sheets { not sheet.is_shared } {
+    result == (@approval.size > 0 and all_met(self, @approval, lot_sheets))
+  }
 
   // Whatever the rules say, a lot with no sheets that count isn't approved.
   claim if lot_sheets.is_empty() { not result }
 
-  not @approval.is_empty() and @approval.all(need => rounds.meets(@repeats, need, lot_sheets))
+  not @approval.is_empty()
+    and @approval.all(need => rounds.meets(@repeats, need, lot_sheets))
+    and not @is_all_shared(lot_sheets)
+}
+
+// Whether `approval` looks at nothing but shared sheets. A copy that was approved on those would
+// have inherited its original's approval.
+fn Rules.is_all_shared(self, lot_sheets: [Sheet]) -> Bool {
+  lot_sheets.any(sheet => sheet.is_shared)
+    and not @approval.any(need => rounds.has_own(@repeats, need.test.kind(), lot_sheets))
+}
+
+// Says why a lot can't be in Approved.
+pub fn Rules.approval_shortfalls(self, lot_sheets: [Sheet]) -> List<Text> {
+  claim if @approval.size > 0 { result.is_empty() == passes(self, lot_sheets) }
+
+  reasons = @shortfalls(@approval, lot_sheets)
+  if reasons.is_empty() and @is_all_shared(lot_sheets) {
+    return ["needs a sheet of its own to be approved on, but all that count for that are shared"]
+  }
+
+  reasons
 }
 
 pub fn Rules.allows(self, from: Stage, to: Stage, lot_sheets: [Sheet]) -> Bool {
@@ -72,7 +114,7 @@ pub fn Rules.objections(self, from: Stage, to: Stage, lot_sheets: [Sheet]) -> Li
   }
 
   if to == :approved {
-    for reason in @shortfalls(@approval, lot_sheets) { reasons.push_unique(reason) }
+    for reason in @approval_shortfalls(lot_sheets) { reasons.push_unique(reason) }
   }
 
   reasons

@@ -33,3 +33,28 @@ test "a corrected lot may be approved, but not automatically" {
   expect rules.allows(:cupped, :approved, passing())
   expect rules.automatic_exits(:received, [roast()], true) == [:roasted]
 }
+
+test "approval takes one sheet that it reads and that isn't shared" {
+  rules = sample_rules()
+  (own, is_enough) =
+    each(("", false), ("roast.sheet", false), ("moisture.sheet", true), ("cupping-bo.sheet", true))
+  lot_sheets = passing().map(sheet => Sheet { ..sheet, is_shared: sheet.name != own })
+  expect rules.approves(lot_sheets) == is_enough and rules.allows(:roasted, :cupped, lot_sheets)
+  expect rules.objections(:cupped, :approved, lot_sheets).join("; ")
+    == if is_enough {
+      ""
+    } else {
+      "needs a sheet of its own to be approved on, but all that count for that are shared"
+    }
+}
+
+test "a lot's own sheet has to be in the round that counts" {
+  shared_round = each(1, 2)
+  var lot_sheets: List<Sheet> = [Sheet { ..moisture("11"), is_shared: true }]
+  for (round, grader, score) in [(1, "ann", 84), (1, "bo", 81), (2, "cy", 83), (2, "di", 83)] {
+    sheet = cupping(grader, "{score}\nround: {round}")
+    lot_sheets.push(Sheet { ..sheet, is_shared: round == shared_round })
+  }
+
+  expect sample_rules().approves(lot_sheets) == (shared_round == 1)
+}

@@ -33,9 +33,12 @@ pub data Sheet {
   digest: Text = "",
   fields: List<Field> = [],
   flaw: Flaw? = none,
+  // It was copied, and only counts thanks to a `share` rule. That's never on record, since it goes
+  // by the rules as they are now.
+  is_shared: Bool = false,
 }
 
-pub Sheet is Json
+pub Sheet is Json { skip is_shared }
 
 pub spec fn have_different_names(found: [Sheet]) -> Bool {
   every j in 0..found.size {
