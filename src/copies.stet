@@ -1,12 +1,13 @@
-// Recognizes copies, and keeps the sheets that they came with from counting.
+// Recognizes copies, and keeps the sheets that they came with from counting, unless the rules
+// share them.
 //
 // The daemon leaves an empty, hidden tag in each lot's folder. A tag never identifies a lot, since
 // it's copied with everything else, but that's just why it gives a copy away.
 import ./folders { Sighting }
 import ./ledger { Ledger, Lot, LotId }
 import ./rounds
-import ./rules { Rules, all_met }
-import ./sheets { Sheet }
+import ./rules { Rules, passes }
+import ./sheets { Flaw, Sheet }
 
 const tag_prefix = ".lot-"
 
@@ -45,7 +46,8 @@ pub fn new_digests(book: Ledger, sighting: Sighting) -> Set<Text> {
 // sheets for this one to be approved on those alone. It has to have had them all before this one
 // did, or else one of the `fresh` digests, or an original would be taken for a copy of its copy.
 pub fn lookalike(book: Ledger, lab_rules: Rules, lot: Lot, fresh: [Text]) -> LotId? {
-  readable = judged_sheets(book, lot).filter(sheet => sheet.flaw is none)
+  readable =
+    judged_sheets(book, lab_rules, lot).filter(sheet => sheet.flaw is none and not sheet.is_shared)
 
   // Such a lot shares a sheet of each kind that approval needs, so the rarest kind is enough.
   by_kind = lab_rules.approval.map(need => readable.filter(sheet => sheet.kind == need.test.kind()))
@@ -77,42 +79,67 @@ pub spec fn is_inherited(book: Ledger, lot: Lot, sheet: Sheet) -> Bool {
 }
 
 // Returns a lot's sheets as the rules see them. One that it came with as a copy, or that an
-// original has ever had, is flawed, and not just left out, so that it can't sit in an approved lot
-// with a bad score on it.
-pub fn judged_sheets(book: Ledger, lot: Lot) -> List<Sheet> {
-  claim every sheet in result { sheet.flaw is not none or not is_inherited(book, lot, sheet) }
+// original has ever had, is marked as shared if its kind is. Otherwise it's flawed, and not just
+// left out, so that it can't sit in an approved lot with a bad score on it.
+pub fn judged_sheets(book: Ledger, lab_rules: Rules, lot: Lot) -> List<Sheet> {
+  // A copied sheet of a kind that isn't shared never counts.
+  claim every sheet in result {
+    sheet.flaw is not none
+      or not is_inherited(book, lot, sheet)
+      or (sheet.is_shared and lab_rules.shared_kinds.has(sheet.kind))
+  }
 
-  // No sheet is dropped, and a lot that isn't a copy is judged on its sheets as they are.
+  // No sheet is dropped, and only a readable, copied one is judged other than as it is.
   claim result.size == lot.sheets.size
   claim every i, sheet in lot.sheet_list() {
-    result[i] == sheet
-      or (result[i].kind == sheet.kind
-        and result[i].flaw is not none
-        and is_inherited(book, lot, sheet))
+    if sheet.flaw is not none or not is_inherited(book, lot, sheet) {
+      result[i] == sheet
+    } else if lab_rules.shared_kinds.has(sheet.kind) {
+      result[i] == Sheet { ..sheet, is_shared: true }
+    } else {
+      result[i].flaw is not none and result[i] == Sheet { ..sheet, flaw: result[i].flaw }
+    }
   }
 
   claim if lot.originals.is_empty() and lot.discounted.is_empty() { result == lot.sheet_list() }
 
   lot.sheet_list().map(sheet => {
-    if sheet.flaw is not none {
-      sheet
-    } else if lot.originals.any(id => book.lot(id).digests.has(sheet.digest)) {
-      Sheet { ..sheet, flaw: :copied }
-    } else if lot.discounted.has(sheet.digest) {
-      Sheet { ..sheet, flaw: :discounted }
+    flaw = copy_flaw(book, lot, sheet) else return sheet
+    if lab_rules.shared_kinds.has(sheet.kind) {
+      Sheet { ..sheet, is_shared: true }
     } else {
-      sheet
+      Sheet { ..sheet, flaw }
     }
   })
 }
 
-// A copy's approval rests on none of its originals' sheets, and none that it came with, whatever
-// the rules are.
+// Returns none for a sheet that's the lot's own, or can't be read.
+fn copy_flaw(book: Ledger, lot: Lot, sheet: Sheet) -> Flaw? {
+  if sheet.flaw is not none { return none }
+  if lot.originals.any(id => book.lot(id).digests.has(sheet.digest)) { return :copied }
+  if lot.discounted.has(sheet.digest) { :discounted } else { none }
+}
+
+// A copy's approval only rests on its originals' sheets, or on those that it came with, if their
+// kind is shared. Whatever the rules are, it also rests on one that's neither.
 pub proof fn approval_is_never_inherited(book: Ledger, lab_rules: Rules, lot: Lot) {
-  claim if lab_rules.approves(judged_sheets(book, lot)) {
+  spec judged = judged_sheets(book, lab_rules, lot)
+  claim if lab_rules.approves(judged) {
     every need in lab_rules.approval {
-      every sheet in judged_sheets(book, lot) {
-        sheet.kind != need.test.kind() or not is_inherited(book, lot, sheet)
+      every sheet in judged {
+        sheet.kind != need.test.kind()
+          or not is_inherited(book, lot, sheet)
+          or lab_rules.shared_kinds.has(sheet.kind)
+      }
+    }
+  }
+
+  claim if lab_rules.approves(judged) {
+    any need in lab_rules.approval {
+      any sheet in judged {
+        sheet.kind == need.test.kind()
+          and rounds.is_current(lab_rules.repeats, sheet, judged)
+          and not is_inherited(book, lot, sheet)
       }
     }
   }
@@ -131,40 +158,55 @@ pub spec fn discounts_gains(lot: Lot, earlier: Lot) -> Bool {
 }
 
 pub proof fn discounted_sheets_never_pass(book: Ledger, lab_rules: Rules, lot: Lot) {
-  claim if is_wholly_discounted(lot) { not lab_rules.approves(judged_sheets(book, lot)) }
+  claim if is_wholly_discounted(lot) { not lab_rules.approves(judged_sheets(book, lab_rules, lot)) }
 
   prove if is_wholly_discounted(lot) {
-    every sheet in judged_sheets(book, lot) { sheet.flaw is not none }
+    every sheet in judged_sheets(book, lab_rules, lot) { sheet.flaw is not none or sheet.is_shared }
   }
 }
 
-// The rules are met by the lot's sheets as they stand, and none that they look at is inherited.
-pub spec fn has_earned_approval(book: Ledger, lab_rules: Rules, lot: Lot) -> Bool {
-  lab_rules.approval.size > 0
-    and all_met(lab_rules, lab_rules.approval, lot.sheet_list())
-    and every need in lab_rules.approval {
-      every _, sheet in lot.sheets {
-        sheet.kind != need.test.kind() or not is_inherited(book, lot, sheet)
-      }
+// A lot's sheets as they stand, with a mark on each readable one that's inherited and shared.
+pub spec fn marked_sheets(book: Ledger, lab_rules: Rules, lot: Lot) -> [Sheet] {
+  lot.sheet_list().map(sheet => {
+    if sheet.flaw is none
+        and is_inherited(book, lot, sheet)
+        and lab_rules.shared_kinds.has(sheet.kind) {
+      Sheet { ..sheet, is_shared: true }
+    } else {
+      sheet
     }
+  })
+}
+
+// The lot's sheets pass as they stand, so not on shared ones alone, and none that the rules look
+// at is inherited unless its kind is shared.
+pub spec fn has_earned_approval(book: Ledger, lab_rules: Rules, lot: Lot) -> Bool {
+  passes(lab_rules, marked_sheets(book, lab_rules, lot)) and every need in lab_rules.approval {
+    every _, sheet in lot.sheets {
+      sheet.kind != need.test.kind()
+        or not is_inherited(book, lot, sheet)
+        or lab_rules.shared_kinds.has(sheet.kind)
+    }
+  }
 }
 
 // Marking sheets as copied can only stand in an approval's way.
 pub proof fn approval_is_earned(book: Ledger, lab_rules: Rules, lot: Lot) {
-  claim if lab_rules.approves(judged_sheets(book, lot)) {
+  claim if lab_rules.approves(judged_sheets(book, lab_rules, lot)) {
     has_earned_approval(book, lab_rules, lot)
   }
 
-  if lab_rules.approves(judged_sheets(book, lot)) {
+  spec marked = marked_sheets(book, lab_rules, lot)
+  if lab_rules.approves(judged_sheets(book, lab_rules, lot)) {
     prove every need in lab_rules.approval {
-      rounds.meets(lab_rules.repeats, need, lot.sheet_list()) returns _
-        and rounds.meets(lab_rules.repeats, need, lot.sheet_list())
+      rounds.meets(lab_rules.repeats, need, marked) returns _
+        and rounds.meets(lab_rules.repeats, need, marked)
     } by {
       rounds.other_kinds_are_ignored(
         lab_rules.repeats,
         need,
-        judged_sheets(book, lot),
-        lot.sheet_list(),
+        judged_sheets(book, lab_rules, lot),
+        marked,
       )
     }
   }

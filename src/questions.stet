@@ -71,7 +71,7 @@ fn whereabouts(lot: Lot) -> Text {
 fn why(lab: Tracker, lot: Lot) -> Text {
   var lines: List<Text> = ["{lot.title()} is {whereabouts(lot)}."]
   book = lab.log.book
-  lot_sheets = copies.judged_sheets(book, lot)
+  lot_sheets = copies.judged_sheets(book, lab.lab_rules.in_force, lot)
   has_copied_sheet = lot_sheets.any(sheet => sheet.flaw is some(:copied | :discounted))
   advice = if has_copied_sheet { ", so it needs sheets of its own" } else { "" }
   for id in lot.originals { lines.push("It's a copy of {book.lot(id).title()}{advice}.") }

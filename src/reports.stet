@@ -13,6 +13,7 @@ import ./wording { safe }
 // Shows where things stand: what's wrong, and what each undecided lot is waiting for.
 pub fn board(lab: Tracker) -> Text {
   book = lab.log.book
+  lab_rules = lab.lab_rules.in_force
   counts = Stage.all.map(stage => "{stage.folder} {book.lots.count(lot => lot.is_in(stage))}")
   var text = "{counts.join(", ")}\n"
   for warning in warnings(lab) { text.add("! {safe(warning)}\n") }
@@ -21,7 +22,7 @@ pub fn board(lab: Tracker) -> Text {
   for stage in Stage.all {
     for lot in book.lots {
       if not lot.is_in(stage) or (stage.is_final() and lot.plan is none) { continue }
-      waits_for = hold_up(lab.lab_rules.in_force, lot, copies.judged_sheets(book, lot))
+      waits_for = hold_up(lab_rules, lot, copies.judged_sheets(book, lab_rules, lot))
       rows.push([stage.folder, "L{lot.id}", safe(lot.place.path), safe(waits_for)])
     }
   }
@@ -89,7 +90,7 @@ pub fn report(book: Ledger, lab_rules: Rules) -> Text {
   var totals = Totals {}
   for lot in book.lots {
     totals.add_history(lot, book.history(lot.id))
-    lot_sheets = copies.judged_sheets(book, lot)
+    lot_sheets = copies.judged_sheets(book, lab_rules, lot)
     if not rounds.repeated(lab_rules.repeats, lot_sheets).is_empty() { totals.repeated_lots += 1 }
     for group in rounds.allowed_groups(lab_rules.repeats, lot_sheets) { totals.add_scores(group) }
   }
@@ -144,9 +145,11 @@ fn Totals.grader(edit self, name: Str) -> edit Grader {
 }
 
 fn Totals.add_scores(edit self, lot_sheets: [Sheet]) {
-  scores = lot_sheets.filter_map(
-    sheet => (Text(try sheet.value("grader")), F64((try sheet.number("score")).units) / 1000.0)
-  )
+  scores = lot_sheets.filter_map(sheet => {
+    if sheet.is_shared { return none }  // Its score belongs to the original.
+    (Text(try sheet.value("grader")), F64((try sheet.number("score")).units) / 1000.0)
+  })
+
   total = scores.sum(((_, score)) => score)
   for _, own in scores.group_by(((name, _)) => unicode.name_key(name)) {
     others_total = total - own.sum(((_, score)) => score)

@@ -132,7 +132,7 @@ pub spec fn is_tagged_copy(book: Ledger, sighting: Sighting) -> Bool {
 pub fn review(book: Ledger, lab_rules: Rules, evidence: Evidence, now: Moment) -> Review {
   claim identical(result.evidence, evidence) and identical(result.start, lot_before(book, evidence))
 
-  spec judged = copies.judged_sheets(book, result.lot)
+  spec judged = copies.judged_sheets(book, lab_rules, result.lot)
 
   // A lot is only approved, or sent to Approved, if the sheets that count for it satisfy the rules.
   claim if result.lot.is_bound_for_approved() { lab_rules.approves(judged) }
@@ -142,7 +142,7 @@ pub fn review(book: Ledger, lab_rules: Rules, evidence: Evidence, now: Moment) -
     result.lot.has_just(evidence.sighting.sheets)
   }
 
-  // No sheet counts that's in a new folder with another lot's tag.
+  // No sheet that's in a new folder with another lot's tag is taken for that folder's own.
   claim if is_tagged_copy(book, evidence.sighting) { copies.is_wholly_discounted(result.lot) }
   claim copies.discounts_gains(result.lot, lot_before(book, evidence))
 
@@ -196,13 +196,13 @@ pub fn review(book: Ledger, lab_rules: Rules, evidence: Evidence, now: Moment) -
   if hops.first() is some(hop) and current.finish_plan(hop) { _ = hops.remove(0) }
 
   current.record_contents(book, lab_rules, evidence)
-  lot_sheets = copies.judged_sheets(book, current.lot)
+  lot_sheets = copies.judged_sheets(book, lab_rules, current.lot)
   reasons = current.record_verdict(lab_rules, hops, lot_sheets, is_new)
   current.replan(lab_rules, lot_sheets, reasons)
 
   // The verdict was on `lot_sheets`, and nothing since has changed how the sheets are judged.
   prove if current.lot.is_bound_for_approved() { lab_rules.approves(lot_sheets) }
-  prove copies.judged_sheets(book, current.lot) == lot_sheets
+  prove copies.judged_sheets(book, lab_rules, current.lot) == lot_sheets
   current
 }
 

@@ -1,0 +1,220 @@
+// Labs whose rules share some kinds of sheet.
+import server/scenarios
+import ./fake_births { FakeBirths }
+import ./folders { Births }
+import ./scene {
+  add_disputed_lot, add_round, add_rule, ask, copy_lot, delete, drag, in_lab, layout, make,
+  moves_of, put, put_sheets, replace_in, settle, start_daemon, stop, text_of,
+}
+
+with Births = FakeBirths {}
+
+fn share(kinds: Str) {
+  add_rule(kinds.words().map(kind => "share {kind} sheets").join("\n"))
+}
+
+fn stop_sharing(kind: Str) {
+  replace_in("rules.txt", "share {kind} sheets", "")
+  settle()
+}
+
+// Leaves a in Approved, with a roast sheet that doesn't name it.
+fn add_a() {
+  make("Received/a")
+  put_sheets("Received/a", "a", second_score: "84.5")
+  put("Received/a/roast.sheet", "level: light")
+  settle()
+}
+
+fn copy_a(to: Str, has_tag: Bool = true) {
+  copy_lot("Approved/a", to, has_tag)
+  settle()
+}
+
+fn add_need_for_roasted(need: Str) {
+  replace_in("rules.txt", "need 1 roast sheet", "need 1 roast sheet\n  need {need}")
+  settle()
+}
+
+// Returns the rest of the report's row that begins with a label, with single spaces.
+fn reported(label: Str) -> Text {
+  rows = ask("report").lines().filter_map(line => Text(try line.strip_prefix("{label} ")))
+  rows.join(" ").words().list().join(" ")
+}
+
+test "a copy advances on a shared sheet, and no further" with scenarios {
+  in_lab(_ => {
+    share("roast")
+    add_a()
+    has_tag = each(true, false)
+    copy_a("Received/b", has_tag)
+    expect layout() == "Roasted/b Approved/a" and reported("Copies") == "1"
+    expect ask("why", "b").contains("cupping-ann.sheet is a copy of another lot's sheet")
+    source = if has_tag { "a copied tag" } else { "identical sheets" }
+    expect moves_of("b")
+      .has("[inferred from {source}] a copy of L1, whose sheets don't count for it")
+  })
+}
+
+test "a copy that shares its roast sheet can earn its own approval" with scenarios {
+  in_lab(_ => {
+    share("roast")
+    add_a()
+    copy_a("Received/b")
+    put("Roasted/b/moisture.sheet", "sample: b\npercent: 10.5")
+    add_round("Roasted/b", 1, "82", "82.5")
+    expect layout() == "Cupped/b Approved/a"
+
+    drag("Cupped/b", "Approved/b")
+    settle()
+    expect layout() == "Approved/a Approved/b"
+  })
+}
+
+test "sharing goes by the rules as they are now" with scenarios {
+  in_lab(_ => {
+    add_a()
+    copy_a("Received/b")
+    expect layout() == "Received/b Approved/a"
+
+    share("roast")
+    expect layout() == "Roasted/b Approved/a"
+
+    stop_sharing("roast")
+    copy_a("Received/c")
+    expect layout() == "Received/c Roasted/b Approved/a"
+    expect not text_of(".lots/journal").contains("is_shared")
+  })
+}
+
+test "a shared sheet explains a route after downtime, as far as it goes" with scenarios {
+  in_lab(daemon => {
+    share("roast")
+    add_a()
+    stop(daemon)
+    copy_lot("Approved/a", "Roasted/b")
+    copy_lot("Approved/a", "Cupped/c")
+    _ = start_daemon()
+    settle()
+    expect layout() == "Roasted/b Roasted/c Approved/a"
+    expect moves_of("b").last()
+      == "[inferred after downtime] accepted, as it could have gone Received -> Roasted"
+    expect moves_of("c").last_items(2)
+      == ["returned to Received/c", "advanced automatically to Roasted/c"]
+    expect text_of("Roasted/c/RETURNED.txt").contains("from Cupped/c to Received/c")
+  })
+}
+
+test "a shared sheet still has to meet the needs, and be readable" with scenarios {
+  in_lab(_ => {
+    share("roast")
+    add_need_for_roasted("every roast.agtron between 55 and 65")
+    make("Received/dark")
+    put("Received/dark/roast.sheet", "agtron: 40")
+    settle()
+    copy_lot("Received/dark", "Received/d")
+    settle()
+    expect layout() == "Received/d Received/dark"
+    expect ask("why", "d").contains("it has 40 in roast.sheet")
+
+    scene.on_disk(top => top.save("Received/d/roast.sheet", [0xff, 0xfe]))
+    settle()
+    expect ask("why", "d").contains("roast.sheet isn't UTF-8 text")
+  })
+}
+
+test "each kind is shared by its own line, and a shared score is only reported once"
+    with scenarios {
+  in_lab(_ => {
+    share("roast")
+    add_a()
+    put("Approved/a/origin.sheet", "grader: Cy\nscore: 86")
+    add_need_for_roasted("1 origin sheet")
+    copy_a("Received/b")
+    expect layout() == "Received/b Approved/a"
+
+    share("origin")
+    expect layout() == "Roasted/b Approved/a" and reported("Cy") == "1 86.00 1.75 0"
+  })
+}
+
+test "a shared sheet counts if it's pasted in later" with scenarios {
+  in_lab(_ => {
+    share("roast")
+    make("Received/a")
+    settle()
+    copy_lot("Received/a", "Received/b")
+    put("Received/a/roast.sheet", "level: light")
+    settle()
+    put("Received/b/roast.sheet", text_of("Roasted/a/roast.sheet"))
+    settle()
+    expect layout() == "Roasted/a Roasted/b" and reported("Copies") == "1"
+  })
+}
+
+test "a shared sheet counts even if the original never had it on record" with scenarios {
+  in_lab(_ => {
+    share("roast")
+    make("Received/a")
+    settle()
+    copy_lot("Received/a", "Received/b")
+    put("Received/b/roast.sheet", "level: light")
+    settle()
+    expect layout() == "Received/a Roasted/b" and reported("Copies") == "1"
+  })
+}
+
+test "an approval that rests partly on a shared sheet lasts as long as the rule" with scenarios {
+  in_lab(_ => {
+    share("roast moisture")
+    add_a()
+    copy_a("Received/b")
+    add_round("Roasted/b", 1, "82", "82.5")
+    drag("Cupped/b", "Approved/b")
+    settle()
+    expect layout() == "Approved/a Approved/b"
+
+    stop_sharing("moisture")
+    expect layout() == "Cupped/b Approved/a"
+    expect text_of("Cupped/b/RETURNED.txt")
+      .contains("moisture.sheet is a copy of another lot's sheet")
+  })
+}
+
+test "a copy doesn't inherit an approval even if every kind is shared" with scenarios {
+  in_lab(daemon => {
+    share("roast moisture cupping")
+    add_a()
+    is_down = each(true, false)
+    if is_down { stop(daemon) }
+    copy_lot("Approved/a", "Approved/b", each(true, false))
+    if is_down { _ = start_daemon() }
+    settle()
+    expect layout() == "Cupped/b Approved/a"
+
+    delete("Cupped/b/RETURNED.txt")
+    drag("Cupped/b", "Approved/b")
+    settle()
+    expect text_of("Cupped/b/RETURNED.txt").contains("needs a sheet of its own to be approved on")
+
+    put("Cupped/b/moisture.sheet", "sample: b\npercent: 10.5")
+    drag("Cupped/b", "Approved/b")
+    settle()
+    expect layout() == "Approved/a Approved/b"
+
+    delete("Approved/b/RETURNED.txt")
+    copy_a("Approved/b")
+    expect text_of("Cupped/b/RETURNED.txt").contains("needs a sheet of its own to be approved on")
+  })
+}
+
+test "a shared round allows a copy's own next one, whose scores are reported" with scenarios {
+  in_lab(_ => {
+    share("roast cupping")
+    add_disputed_lot("a")
+    copy_lot("Cupped/a", "Received/b")
+    settle()
+    add_round("Cupped/b", 2, "83", "83")
+    expect reported("Repeated lots") == "1" and reported("Ann") == "2 83.50 1.50 0"
+  })
+}
