@@ -75,6 +75,9 @@ fn why(lab: Tracker, lot: Lot) -> Text {
   has_copied_sheet = lot_sheets.any(sheet => sheet.flaw is some(:copied | :discounted))
   advice = if has_copied_sheet { ", so it needs sheets of its own" } else { "" }
   for id in lot.originals { lines.push("It's a copy of {book.lot(id).title()}{advice}.") }
+  for sheet in lot_sheets {
+    if sheet.is_shared { lines.push("{sheet.name} is shared.") }
+  }
 
   if lab.failure is some(failure) { lines.push("The daemon is held up: {failure}") }
   if lab.troubles.get(lot.place) is some(trouble) {

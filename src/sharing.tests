@@ -49,6 +49,9 @@ test "a copy advances on a shared sheet, and no further" with scenarios {
     has_tag = each(true, false)
     copy_a("Received/b", has_tag)
     expect layout() == "Roasted/b Approved/a" and reported("Copies") == "1"
+    expect ask("why", "b").lines()[1..3]
+      == ["It's a copy of L1 \"a\", so it needs sheets of its own.", "roast.sheet is shared."]
+    expect not ask("why", "a").contains("shared")
     expect ask("why", "b").contains("cupping-ann.sheet is a copy of another lot's sheet")
     source = if has_tag { "a copied tag" } else { "identical sheets" }
     expect moves_of("b")
@@ -64,6 +67,7 @@ test "a copy that shares its roast sheet can earn its own approval" with scenari
     put("Roasted/b/moisture.sheet", "sample: b\npercent: 10.5")
     add_round("Roasted/b", 1, "82", "82.5")
     expect layout() == "Cupped/b Approved/a"
+    expect ask("why", "b").lines()[1..3] == ["It's a copy of L1 \"a\".", "roast.sheet is shared."]
 
     drag("Cupped/b", "Approved/b")
     settle()
@@ -83,6 +87,7 @@ test "sharing goes by the rules as they are now" with scenarios {
     stop_sharing("roast")
     copy_a("Received/c")
     expect layout() == "Received/c Roasted/b Approved/a"
+    expect not ask("why", "b").contains("shared")
     expect not text_of(".lots/journal").contains("is_shared")
   })
 }
@@ -116,10 +121,12 @@ test "a shared sheet still has to meet the needs, and be readable" with scenario
     settle()
     expect layout() == "Received/d Received/dark"
     expect ask("why", "d").contains("it has 40 in roast.sheet")
+    expect ask("why", "d").contains("roast.sheet is shared.")
 
     scene.on_disk(top => top.save("Received/d/roast.sheet", [0xff, 0xfe]))
     settle()
     expect ask("why", "d").contains("roast.sheet isn't UTF-8 text")
+    expect not ask("why", "d").contains("shared")
   })
 }
 
@@ -135,6 +142,26 @@ test "each kind is shared by its own line, and a shared score is only reported o
 
     share("origin")
     expect layout() == "Roasted/b Approved/a" and reported("Cy") == "1 86.00 1.75 0"
+    expect ask("why", "b").lines()[2..4] == ["origin.sheet is shared.", "roast.sheet is shared."]
+  })
+}
+
+test "a sheet is no longer shared once it's edited, or renamed to another kind" with scenarios {
+  in_lab(_ => {
+    share("roast")
+    add_a()
+    copy_a("Received/b")
+    is_edited = each(true, false)
+    if is_edited {
+      put("Roasted/b/roast.sheet", "level: dark")
+    } else {
+      drag("Roasted/b/roast.sheet", "Roasted/b/cupping-al.sheet")
+    }
+
+    settle()
+    expect not ask("why", "b").contains("shared")
+    expect is_edited
+      or ask("why", "b").contains("cupping-al.sheet is a copy of another lot's sheet")
   })
 }
 
