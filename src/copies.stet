@@ -46,21 +46,29 @@ pub fn new_digests(book: Ledger, sighting: Sighting) -> Set<Text> {
 // sheets for this one to be approved on those alone. It has to have had them all before this one
 // did, or else one of the `fresh` digests, or an original would be taken for a copy of its copy.
 pub fn lookalike(book: Ledger, lab_rules: Rules, lot: Lot, fresh: [Text]) -> LotId? {
-  readable =
-    judged_sheets(book, lab_rules, lot).filter(sheet => sheet.flaw is none and not sheet.is_shared)
+  readable = judged_sheets(book, lab_rules, lot).filter(sheet => sheet.flaw is none)
 
-  // Such a lot shares a sheet of each kind that approval needs, so the rarest kind is enough.
-  by_kind = lab_rules.approval.map(need => readable.filter(sheet => sheet.kind == need.test.kind()))
-  rarest = try by_kind.min_by(group => group.sum(sheet => book.lots_with(sheet.digest).size))
+  // A shared sheet has a known source, so it may complete a likeness, but can't be all of one.
+  telling = readable.filter(
+    sheet => not sheet.is_shared and lab_rules.approval.any(need => need.test.kind() == sheet.kind)
+  )
+
+  // Such a lot has one of those, and a sheet of each kind that approval needs, so the rarest of
+  // these groups is enough.
+  var groups =
+    lab_rules.approval.map(need => readable.filter(sheet => sheet.kind == need.test.kind()))
+  groups.push(telling)
+  rarest = try groups.min_by(group => group.sum(sheet => book.lots_with(sheet.digest).size))
   for sheet in rarest {
     for id in book.lots_with(sheet.digest) {
       if not can_be_original(book, id, lot) { continue }
       had = book.lot(id).digests
+      if not telling.any(each => had.has(each.digest)) { continue }
       same = readable.filter(each => had.has(each.digest))
       is_earlier = fresh.any(digest => had.has(digest))
-        or same.all(each => had_first(book, id, lot.id, each.digest))
+        or same.all(each => each.is_shared or had_first(book, id, lot.id, each.digest))
 
-      // The rounds that led up to the shared one may be the lot's own.
+      // The rounds that led up to the common one may be the lot's own.
       if is_earlier and rounds.could_meet(lab_rules.repeats, lab_rules.approval, same) { return id }
     }
   }

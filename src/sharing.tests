@@ -245,3 +245,31 @@ test "a shared round allows a copy's own next one, whose scores are reported" wi
     expect reported("Repeated lots") == "1" and reported("Ann") == "2 83.50 1.50 0"
   })
 }
+
+test "two copies aren't copies of each other for the sheets that they share" with scenarios {
+  in_lab(_ => {
+    share(each("roast", "roast moisture cupping"))
+    add_a()
+    has_tag = each(true, false)
+    for name in ["b", "c"] { copy_a("Received/{name}", has_tag) }
+    for name in ["b", "c"] { expect ask("why", name).count("It's a copy of") == 1 }
+  })
+}
+
+test "a shared sheet doesn't let one copy inherit the approval of another" with scenarios {
+  in_lab(_ => {
+    share("roast moisture")
+    add_a()
+    for name in each(["b", "c"], ["c", "b"]) { copy_a("Received/{name}") }
+    add_round("Roasted/b", 1, "82", "82.5")
+    drag("Cupped/b", "Approved/b")
+    settle()
+
+    copy_lot("Approved/b", "Roasted/c", with_hidden_files: false)
+    drag("Roasted/c", "Cupped/c")
+    drag("Cupped/c", "Approved/c")
+    settle()
+    expect layout() == "Roasted/c Approved/a Approved/b"
+    expect ask("why", "c").contains("cupping-ann.sheet is a copy of another lot's sheet")
+  })
+}
