@@ -5,6 +5,7 @@
 // it's copied with everything else, but that's just why it gives a copy away.
 import ./folders { Sighting }
 import ./ledger { Ledger, Lot, LotId }
+import ./needs
 import ./rounds
 import ./rules { Rules, passes }
 import ./sheets { Flaw, Sheet }
@@ -204,18 +205,13 @@ pub proof fn approval_is_earned(book: Ledger, lab_rules: Rules, lot: Lot) {
     has_earned_approval(book, lab_rules, lot)
   }
 
+  spec judged = judged_sheets(book, lab_rules, lot)
   spec marked = marked_sheets(book, lab_rules, lot)
-  if lab_rules.approves(judged_sheets(book, lab_rules, lot)) {
+  if lab_rules.approves(judged) {
     prove every need in lab_rules.approval {
-      rounds.meets(lab_rules.repeats, need, marked) returns _
-        and rounds.meets(lab_rules.repeats, need, marked)
-    } by {
-      rounds.other_kinds_are_ignored(
-        lab_rules.repeats,
-        need,
-        judged_sheets(book, lab_rules, lot),
-        marked,
-      )
+      needs.differ_only_outside(need.test.kind(), judged, marked)
     }
+
+    rules.other_kinds_are_ignored(lab_rules, judged, marked)
   }
 }

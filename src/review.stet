@@ -384,10 +384,13 @@ fn Review.record_originals(
 
   known_originals = @lot.originals.size
   for id in copies.tagged_lots(book, tags) {
+    invariant identical(@lot.digests, old @lot.digests)
+
     if copies.can_be_original(book, id, @lot) { @record(:copied_from(id), :tag) }
   }
 
   fresh = @lot.digests.difference(earlier_digests).keys()
+  prove every digest in @lot.digests { earlier_digests.has(digest) or fresh.has(digest) }
 
   // With no new sheet, a rename, a removal or new rules may still have made its old ones pass.
   if fresh.is_empty() and (@lot.stage == :approved or not lab_rules.approves(@lot.sheet_list())) {
@@ -395,6 +398,8 @@ fn Review.record_originals(
   }
 
   while copies.lookalike(book, lab_rules, @lot, fresh) is some(id) {
+    invariant identical(@lot.digests, old @lot.digests)
+
     @record(:copied_from(id), :likeness)
   }
 

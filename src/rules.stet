@@ -48,6 +48,26 @@ pub spec fn passes(rules: Rules, lot_sheets: [Sheet]) -> Bool {
     and rests_on_own_sheet(rules, lot_sheets)
 }
 
+// An approval doesn't depend on the kinds of sheet that it doesn't read.
+pub proof fn other_kinds_are_ignored(rules: Rules, these: [Sheet], those: [Sheet]) {
+  require passes(rules, these)
+  require every need in rules.approval { needs.differ_only_outside(need.test.kind(), these, those) }
+  claim passes(rules, those)
+
+  prove every need in rules.approval {
+    rounds.meets(rules.repeats, need, those) returns _ and rounds.meets(rules.repeats, need, those)
+  } by {
+    rounds.other_kinds_are_ignored(rules.repeats, need, these, those)
+  }
+
+  prove every need in rules.approval {
+    these.filter(sheet => sheet.kind == need.test.kind())
+      == those.filter(sheet => sheet.kind == need.test.kind())
+  } by {
+    needs.same_of_kind(need.test.kind(), these, those)
+  }
+}
+
 // The lab lead wrote a move between these stages, and the sheets meet its needs.
 pub spec fn is_permitted(rules: Rules, from: Stage, to: Stage, lot_sheets: [Sheet]) -> Bool {
   (to != :approved or passes(rules, lot_sheets)) and any move in rules.moves {
