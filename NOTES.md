@@ -40,6 +40,7 @@ The owner has decided the earlier ones, which come first among the other rules b
 - If a rule would advance a copy into Approved, `why` and the board say that a grader has to drag it because it's a copy, even if it was also corrected or sent back. One that qualifies for two automatic moves is still told that a grader has to choose.
 - `why` says that a copy needs sheets of its own only while it has one that doesn't count for being copied.
 - `why` calls every readable, copied sheet of a shared kind shared, even if it falls short of a need, is of an earlier round, or no need reads it.
+- Whether a copied sheet is shared goes by the name that it has now, and not the one that it had in its original.
 - Shared sheets can allow a later round, and put a copy among `Repeated lots`. In the table of graders, a copy's own scores aren't compared with its shared ones.
 - A need isn't met while any sheet of its kind is unreadable, is copied and not shared, lacks the field, or gives it twice.
 - A round is written in digits alone, so `2.0` and `+2` aren't usable, and nor is one beyond 64 bits. Two `round` lines aren't usable even if they agree, or one is blank.
