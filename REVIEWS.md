@@ -57,3 +57,83 @@ Each of these was seen. README.md or NOTES.md names the first five, but they cou
 - A journal that's cut short, or replaced while in use, and bad questions beside 50 idle clients.
 
 Files that belong to other users, power cuts and a full disk weren't tried.
+
+## 2027-01-06, at 9155d76
+This review looked where the one above didn't: corrections, rounds, the report, the first moments after a start, blank forms and a failing disk. There are six more bugs. None lost a file, or left a lot in Approved on failing sheets. The three above are still open, since the code hasn't changed.
+
+Each was seen in the built program on ext4, with a new lab's rules. *Passing sheets* are as above, and each step is left to settle unless it says otherwise.
+
+### Bug 4. In a large lab that uses blank forms, a few new sheets stop the daemon for over a minute
+README.md says to keep blank templates outside the stages, and gives timings for 30,000 lots. Here the forms are moisture.sheet with `sample:` and `percent:`, and cupping-ann.sheet and cupping-bo.sheet with `sample:`, `grader:` and `score:`, all left blank.
+1. With the daemon stopped, make 30,000 lots in Received, each with those forms. Start it, and let it take them in.
+2. Stop it. Give each lot a roast sheet and passing sheets, move it to Approved, and start it.
+3. Make 50 new lots with the blank forms.
+4. Give each of the 50 a roast sheet with its own `sample:`, and run `lots board` until nothing is left to be checked.
+
+**Right answer:** a few seconds, with questions answered meanwhile. If each form has its lot's name after `sample:` from the start, step 1 takes 18 s, step 4 takes 6 s, nearly all of it settling, and every answer comes within a second.
+
+**What it did:** step 1 took 14 minutes, and step 4 took 77 s. In step 4, `lots board` failed after a minute with `the peer timed out`. With 10,000 lots still on blank forms, 200 roast sheets took 30 s in place of 1 s, and with 3,000 they took 5 s (both with `settle 100ms`).
+
+### Bug 5. Clearing out a copy's sheets counts as corrections by the original's graders
+1. Make Received/a with a roast sheet and passing sheets. It goes to Approved.
+2. `cp -r Approved/a Received/b`
+3. Remove `b`'s copied cupping sheets, so that other graders can cup it.
+4. Do steps 2 and 3 for four more copies, and run `lots report`.
+
+**Right answer:** Ann and Bo each have 1 score and 0 corrections, since neither changed anything. README.md says that "the table of graders leaves out what was copied", and the ticket says that copying a folder is how graders start the next lot.
+
+**What it did:** Ann and Bo each have 1 score and 5 corrections. It's the same with `share roast sheets`.
+
+### Bug 6. A lot that's sent back just after a start is approved again by itself
+1. Make Received/a with a roast sheet and passing cupping sheets, but no moisture sheet. It stops in Cupped.
+2. Stop the daemon. Add the passing moisture sheet, and `mv Cupped/a Approved/`.
+3. Start the daemon, and a second later, `mv Approved/a Cupped/`.
+
+**Right answer:** `a` stays in Cupped. NOTES.md says that a lot that a grader sends back doesn't advance by itself, and that a change that's found in the same look doesn't count. Its history has the inferred move to Approved, and the drag back. That's just what happens if the drag comes five seconds after the start.
+
+**What it did:** `a` went back to Approved by itself. Its history has neither drag, though the daemon was watching for the second, and only says `advanced automatically to Approved/a`.
+
+### Bug 7. Mending a typo in a free note counts as correcting a number
+1. Make the lot in step 1 of bug 6, with the line `Cuped at 10:30` at the end of Ann's sheet.
+2. Change `Cuped` to `Cupped`.
+3. Add the passing moisture sheet.
+
+**Right answer:** it goes to Approved by itself, as it does if the note says `10.30`. README.md says that such lines are free notes, and that `unless corrected` is about a number that "has been changed or removed". None was.
+
+**What it did:** it stays in Cupped, and `why` says `a grader has to drag it there, because one of its numbers was corrected`. The history has `correction: cupping-ann.sheet changed: cuped_at_10 30 -> cupped_at_10 30`, and the report gives Ann a correction.
+
+### Bug 8. A renamed sheet counts as corrected if another sheet takes its old name
+1. Make Received/a with a roast sheet and passing sheets, but with 81 from Bo. It stops in Cupped, and may have round 2.
+2. Stop the daemon. Rename the cupping sheets to cupping-ann-1.sheet and cupping-bo-1.sheet.
+3. Save a new cupping-ann.sheet and cupping-bo.sheet, each with its grader, `round: 2` and `score: 83`. Start the daemon.
+
+**Right answer:** it goes to Approved by itself with no corrections, as it does if the daemon is running and step 2 has settled. Both first scores are still there, unchanged. README.md says that adding a round isn't a correction, and NOTES.md that renaming a sheet isn't.
+
+**What it did:** it stays in Cupped `because one of its numbers was corrected`, and the report gives Ann and Bo a correction each. Swapping the names of two cupping sheets, with the daemon running, is also recorded as two corrections.
+
+### Bug 9. A grader's correction is missing from their row if the sheet was unreadable in between
+1. Make the lot in step 1 of bug 8.
+2. Change Bo's score to 84, and save it in Latin-1 with a note that has `café`. Then save the same text in UTF-8.
+
+**Right answer:** the report has 1 correction, and it's in Bo's row.
+
+**What it did:** it has `Corrections 1`, but Ann and Bo both have 0.
+
+### For the owner to decide
+Each of these was seen.
+
+9. **Should a sheet whose kind no rule reads be pointed out?** A lot with passing sheets and Cy's 60 went to Approved by itself when Cy's sheet was named `cupping–cy.sheet` with an en dash, `cupping,cy.sheet` or `CuppingCy.sheet`, or had a space in front. The report still counts the 60.
+10. **Should blanks inside a name make a different grader?** `Ann Lee` counted as two graders when one sheet had two spaces or a no-break space in the name, and the lot went to Approved by itself. So did `Ann` and `Ann.`.
+11. **Should replacing a copy's sheets count as correcting it?** A copy whose copied sheets were removed, and which then scored 70 twice, wasn't rejected by itself, `because one of its numbers was corrected`. Any lot that's started from a cupped one will be so, and adds to the report's `Corrections`.
+12. **Should a sheet with hard links be watched more closely?** After `cp -al Approved/a Received/b`, saving a moisture of 15 in `b` changed `a`'s sheet too. `a` stayed in Approved, with no warning from `why`, until the daemon was restarted. README.md leaves such changes to `audit`, which is every five minutes.
+13. **Should the median of an even number of lots be halfway between the middle two?** For lots decided in 0 s and 10 s, the report has 10 s.
+
+### Tried, with no bug found
+- A journal write that fails partway, by a limit on file size, with a drag meanwhile and a restart afterward. Running out of file descriptors during a look.
+- A lab that's watched through a link. If the link is removed or the lab's parent is renamed, the daemon stops and says why. A link, a pipe or a folder as rules.txt.
+- A lab inside a lot, lots nested three deep, two lots swapped in one step, and archived lots that come back inside a folder with a changed sheet.
+- Numbers with four places, a comma, an exponent, a sign or 40 digits. Graders' names in two Unicode forms. A copy that's saved again with a byte-order mark and CR LF. Lots named `...`, `-x`, `.lots` and `x.sheet`.
+- A drag during a stalled save, and 127,000 opens for writing while the daemon kept rereading the sheet.
+- A 9 MB history across a restart, a 2 MB board, and `lots simulate` with 6 to 96 graders.
+
+Other users' files, power cuts and a disk that's really full still weren't tried.
