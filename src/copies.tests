@@ -5,7 +5,7 @@ import ./fake_births { FakeBirths }
 import ./folders { Births }
 import ./scene {
   add_disputed_lot, add_lot, add_round, ask, copy_lot, delete, drag, in_lab, layout, make, moves_of,
-  put, put_sheets, replace_in, settle, start_daemon, stop, text_of,
+  paste, path_of, put, put_sheets, replace_in, settle, start_daemon, stop, text_of,
 }
 
 with Births = FakeBirths {}
@@ -409,11 +409,6 @@ fn add_recupped_lot() {
   add_round("Cupped/a", 2, "83.5", "83")
 }
 
-fn paste(names: [Text], from: Str, to: Str) {
-  for name in names { put("{to}/{name}", text_of("{from}/{name}")) }
-  settle()
-}
-
 const second_round: List<Text> = ["cupping-ann-2.sheet", "cupping-bo-2.sheet"]
 
 test "a lot with another's passing round is a copy, even if its first round is its own"
@@ -487,11 +482,6 @@ test "a copy is recognized by sheets that were given their round afterward" with
 // What may happen between the making of a copy and the daemon's verdict on it.
 type Upset = note_in_original | rename_original | rename_copy | second | upload | crowd | restart
 type Upsets = List<Upset> where it.size <= 5
-
-// Returns where a lot is, whatever it has been renamed to.
-fn path_of(name: Str) -> Text {
-  layout().words().first_where(path => path.contains(name)) else panic("{name} is lost")
-}
 
 // If the daemon moves the lot first, the grader finds it again.
 fn handle(name: Str, act: fn(io.Folder, Str) fails io.Error) {

@@ -54,6 +54,11 @@ pub fn replace_in(path: Str, from: Str, to: Str) {
   put(path, text_of(path).replace(from, to))
 }
 
+pub fn paste(names: [Text], from: Str, to: Str) {
+  for name in names { put("{to}/{name}", text_of("{from}/{name}")) }
+  settle()
+}
+
 const daemon_user = 1000
 
 fn run_as(user: Int) { main_host().edit_disk(disk => disk.user = user) }
@@ -102,10 +107,21 @@ pub fn layout() -> Text {
   })
 }
 
+// Returns where a lot is, whatever it has been renamed to.
+pub fn path_of(name: Str) -> Text {
+  layout().words().first_where(path => path.contains(name)) else panic("{name} is lost")
+}
+
 pub fn ask(command: Str, lot: Str = "") -> Text {
   answered = run_command("{command} lab {lot}")
   expect answered.stderr == "" and answered.exit_code == 0
   answered.stdout
+}
+
+// Returns the rest of the report's row that begins with a label, with single spaces.
+pub fn reported(label: Str) -> Text {
+  rows = ask("report").lines().filter_map(line => Text(try line.strip_prefix("{label} ")))
+  rows.join(" ").words().list().join(" ")
 }
 
 // Returns a lot's history without its times, its heading or its sheets.
@@ -151,3 +167,31 @@ pub const repeat_rule = """
     need spread cupping.score above 1.5
 
   """
+
+// Runs a scene with and without `share roast sheets`, and with and without the `repeat` rule.
+pub fn in_each_lab(scene: fn(HostProcess)) {
+  in_lab(daemon => {
+    if each(false, true) { replace_in("rules.txt", repeat_rule, "") }
+    add_rule(each("share roast sheets", ""))
+    scene(daemon)
+  })
+}
+
+// Leaves a lot in Roasted, with only a roast sheet that doesn't name it.
+pub fn add_roasted_lot(name: Str) {
+  make("Received/{name}")
+  put("Received/{name}/roast.sheet", "level: light")
+  settle()
+}
+
+// Gives a lot passing scores and a moisture sheet, which by default names it and passes.
+pub fn grade(lot: Str, moisture: Str? = none) {
+  put("{lot}/moisture.sheet", moisture else "sample: {lot.cut('/').1 else lot}\npercent: 11")
+  add_round(lot, 1, "84", "84.5")
+}
+
+pub fn restart(daemon: HostProcess) {
+  stop(daemon)
+  _ = start_daemon()
+  settle()
+}

@@ -4,7 +4,7 @@ import ./fake_births { FakeBirths }
 import ./folders { Births }
 import ./scene {
   add_disputed_lot, add_round, add_rule, ask, copy_lot, delete, drag, in_lab, layout, make,
-  moves_of, put, put_sheets, replace_in, settle, start_daemon, stop, text_of,
+  moves_of, put, put_sheets, replace_in, reported, settle, start_daemon, stop, text_of,
 }
 
 with Births = FakeBirths {}
@@ -34,12 +34,6 @@ fn copy_a(to: Str, has_tag: Bool = true) {
 fn add_need_for_roasted(need: Str) {
   replace_in("rules.txt", "need 1 roast sheet", "need 1 roast sheet\n  need {need}")
   settle()
-}
-
-// Returns the rest of the report's row that begins with a label, with single spaces.
-fn reported(label: Str) -> Text {
-  rows = ask("report").lines().filter_map(line => Text(try line.strip_prefix("{label} ")))
-  rows.join(" ").words().list().join(" ")
 }
 
 test "a copy advances on a shared sheet, and no further" with scenarios {
