@@ -1,7 +1,10 @@
 // Which of two lots with the same sheets is the original.
 import server/scenarios
+import ./bench { Bench, Kind, Pick }
 import ./fake_births { FakeBirths }
 import ./folders { Births }
+import ./samples { cupping, moisture, passing }
+import ./sheets { Sheet }
 import ./scene {
   add_roasted_lot, ask, copy_lot, grade, in_each_lab, path_of, put, reported, restart, settle,
 }
@@ -32,4 +35,68 @@ test "an approved lot doesn't become a copy by getting the same new sheet as its
     expect path_of("/a") == "Approved/a" and not ask("why", "a").contains("copy")
     expect reported("Copies") == "2" and reported("Ann").starts_with("1 ")
   })
+}
+
+// Sheets that name no lot, and that spoil no approval.
+type Extra = roast | origin | moisture | third_score
+
+fn Extra.sheet(self) -> Sheet {
+  match self {
+    :roast => Sheet.parse("roast.sheet", "level: medium")
+    :origin => Sheet.parse("origin.sheet", "farm: Gatomboya")
+    :moisture => moisture("11.5")
+    :third_score => cupping("cy", "84.5")
+  }
+}
+
+type Chore = duplicate(Pick, has_tag: Bool) | hand_out(Extra, to: [Pick; 2])
+type Chores = List<Chore> where it.size <= 8
+
+test "the only lot that was cupped stays the original, whichever of its copies gets a sheet first" (
+  chores: Chores,
+  is_sharing: Bool,
+) {
+  shared_kinds: List<Kind> = if is_sharing { [:roast, :moisture] } else { [] }
+  var lab = Bench.new(shared_kinds)
+  lab.save(lab.add_folder(), passing())
+  lab.settle()
+  for chore in chores {
+    match chore {
+      :duplicate(pick, has_tag) => {
+        lab.add_copy(lab.pick(pick), has_tag)
+        lab.settle()
+      }
+      :hand_out(extra, picks) => for pick in picks {
+        lab.save(lab.pick(pick), [extra.sheet()])
+        lab.settle()
+      }
+    }
+
+    expect lab.lot(0).stage == :approved and lab.lot(0).originals.is_empty()
+  }
+
+  // Nor does sending it back make it a copy.
+  lab.folders[0].place.stage = :cupped
+  lab.settle()
+  expect lab.lot(0).originals.is_empty()
+}
+
+test "an approved lot stays the original even while a misnamed sheet hides its copy" {
+  var lab = Bench.new([])
+  lab.save(lab.add_folder(), passing())
+  lab.settle()
+  lab.add_copy(0, has_tag: false)
+  lab.remove(1, "moisture.sheet")
+  lab.save(1, [moisture("11").renamed("moisure.sheet")])
+  for at in [1, 0] {
+    lab.save(at, [Extra.third_score.sheet()])
+    lab.settle()
+  }
+
+  expect lab.lot(0).stage == :approved and lab.lot(0).originals.is_empty()
+
+  lab.remove(1, "moisure.sheet")
+  lab.save(1, [moisture("11")])
+  lab.settle()
+  expect lab.lot(1).stage == :cupped and lab.lot(1).originals == [1]
 }
