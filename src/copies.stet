@@ -43,38 +43,73 @@ pub fn new_digests(book: Ledger, sighting: Sighting) -> Set<Text> {
   }))
 }
 
-// Catches a copy that was made without its tag. Returns a lot that has had enough of the same
-// sheets for this one to be approved on those alone. It has to have had them all before this one
-// did, or else one of the `fresh` digests, or an original would be taken for a copy of its copy.
+// Catches a copy that was made without its tag. Returns a lot whose passing sheets this one has.
 pub fn lookalike(book: Ledger, lab_rules: Rules, lot: Lot, fresh: [Text]) -> LotId? {
-  readable = judged_sheets(book, lab_rules, lot).filter(sheet => sheet.flaw is none)
+  graded = sheets_for_approval(book, lab_rules, lot)
 
-  // A shared sheet has a known source, so it may complete a likeness, but can't be all of one.
-  telling = readable.filter(
-    sheet => not sheet.is_shared and lab_rules.approval.any(need => need.test.kind() == sheet.kind)
-  )
-
-  // Such a lot has one of those, and a sheet of each kind that approval needs, so the rarest of
-  // these groups is enough.
+  // Such a lot has one of these that isn't shared, and one of each kind, so the rarest of these
+  // groups is enough.
   var groups =
-    lab_rules.approval.map(need => readable.filter(sheet => sheet.kind == need.test.kind()))
-  groups.push(telling)
+    lab_rules.approval.map(need => graded.filter(sheet => sheet.kind == need.test.kind()))
+  groups.push(graded.filter(sheet => not sheet.is_shared))
   rarest = try groups.min_by(group => group.sum(sheet => book.lots_with(sheet.digest).size))
   for sheet in rarest {
     for id in book.lots_with(sheet.digest) {
-      if not can_be_original(book, id, lot) { continue }
-      had = book.lot(id).digests
-      if not telling.any(each => had.has(each.digest)) { continue }
-      same = readable.filter(each => had.has(each.digest))
-      is_earlier = fresh.any(digest => had.has(digest))
-        or same.all(each => each.is_shared or had_first(book, id, lot.id, each.digest))
-
-      // The rounds that led up to the common one may be the lot's own.
-      if is_earlier and rounds.could_meet(lab_rules.repeats, lab_rules.approval, same) { return id }
+      if can_be_original(book, id, lot)
+          and is_copy_of(book, lab_rules, lot, graded, book.lot(id), fresh) {
+        return id
+      }
     }
   }
 
   none
+}
+
+// Returns the sheets that count for a lot, of the kinds that `approval` reads.
+fn sheets_for_approval(book: Ledger, lab_rules: Rules, lot: Lot) -> List<Sheet> {
+  judged_sheets(book, lab_rules, lot).filter(
+    sheet => sheet.flaw is none and lab_rules.approval.any(need => need.test.kind() == sheet.kind)
+  )
+}
+
+// Whether `other` had enough of a lot's `graded` sheets for an approval before that lot did.
+fn is_copy_of(
+  book: Ledger,
+  lab_rules: Rules,
+  lot: Lot,
+  graded: [Sheet],
+  other: Lot,
+  fresh: [Text],
+) -> Bool {
+  var same = graded.filter(sheet => other.digests.has(sheet.digest))
+  if not is_likeness(lab_rules, same) { return false }
+
+  // Otherwise one more sheet, given to both lots, could hand an approval to the one that was
+  // copied.
+  gained = same.filter(sheet => had_first(book, other.id, lot.id, sheet.digest))
+  if other.was_approved and is_likeness(lab_rules, gained) { return true }
+  if lot.was_approved {
+    own = same.filter(sheet => not had_first(book, other.id, lot.id, sheet.digest))
+    same = if is_likeness(lab_rules, own) {
+      gained
+    } else {
+      gained + own.filter(
+        sheet => copy_flaw(book, other, sheet) is none or lab_rules.shared_kinds.has(sheet.kind)
+      )
+    }
+  }
+
+  is_earlier = same.any(each => fresh.has(each.digest))
+    or same.all(each => each.is_shared or had_first(book, other.id, lot.id, each.digest))
+  is_earlier and is_likeness(lab_rules, same)
+}
+
+// Whether these are too many sheets for two lots to have in common. A shared one has a known
+// source, so it can't be all of a likeness. The rounds that led up to the common one may be a lot's
+// own.
+fn is_likeness(lab_rules: Rules, same: [Sheet]) -> Bool {
+  same.any(sheet => not sheet.is_shared)
+    and rounds.could_meet(lab_rules.repeats, lab_rules.approval, same)
 }
 
 fn had_first(book: Ledger, id: LotId, other: LotId, digest: Str) -> Bool {

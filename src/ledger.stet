@@ -68,6 +68,8 @@ pub type Lot {
   pub readonly has_left: Bool = false,
   // The stage that it has legally reached. Its folder is elsewhere only until it's put back.
   pub readonly stage: Stage = :received,
+  // It has reached Approved at some time, wherever it is now.
+  pub readonly was_approved: Bool = false,
   pub readonly sheets: Map<Text, Sheet> = Map(),
   // The digest of every sheet that it has ever had.
   pub readonly digests: Set<Text> = Set(),
@@ -187,6 +189,8 @@ pub fn Lot.apply(edit self, entry: Entry) {
     :copied_from(original) => @originals.push(original)
     :discounted(digests) => @discounted.extend(digests)
   }
+
+  if @stage == :approved { @was_approved = true }
 }
 
 // This is optional only so that proofs needn't suppose that it returns.
