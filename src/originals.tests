@@ -6,7 +6,8 @@ import ./folders { Births }
 import ./samples { cupping, moisture, passing }
 import ./sheets { Sheet }
 import ./scene {
-  add_roasted_lot, ask, copy_lot, grade, in_each_lab, path_of, put, reported, restart, settle,
+  add_roasted_lot, ask, copy_lot, grade, in_each_lab, layout, make, paste, path_of, put, replace_in,
+  reported, restart, settle,
 }
 
 with Births = FakeBirths {}
@@ -99,4 +100,32 @@ test "an approved lot stays the original even while a misnamed sheet hides its c
   lab.save(1, [moisture("11")])
   lab.settle()
   expect lab.lot(1).stage == :cupped and lab.lot(1).originals == [1]
+}
+
+const sheet_names: List<Text> = [
+  "roast.sheet", "cupping-ann.sheet", "cupping-bo.sheet", "moisture.sheet",
+]
+
+test "the original is the lot that first had all the passing sheets, and not each of them"
+    with scenarios {
+  in_each_lab(_ => {
+    for lot in ["a", "b"] {
+      make("Received/{lot}")
+      settle()
+    }
+
+    for lot in ["b", "a"] { add_roasted_lot(lot) }
+    is_bare = each(false, true)
+    if is_bare {
+      put("Roasted/b/moisture.sheet", "percent: 12.5")
+      settle()
+    }
+
+    grade("Roasted/a", if is_bare { "percent: 12.5" } else { "sample: a\npercent: 12.5" })
+    paste(sheet_names, "Cupped/a", "Roasted/b")
+    replace_in("rules.txt", "between 10 and 12", "between 10 and 13")
+    settle()
+    expect layout() == "Cupped/b Approved/a"
+    expect reported("Copies") == "1" and reported("Ann") == "1 84.00 -0.50 0"
+  })
 }
