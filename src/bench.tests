@@ -5,7 +5,8 @@ import ./folders { Sighting }
 import ./ledger { Entry, FolderId, Ledger, Lot }
 import ./review { Evidence }
 import ./rules { Rules }
-import ./samples { sample_rules }
+import ./rules_language
+import ./samples { rules_of, sample_rules }
 import ./sheets { Sheet }
 import ./stages { Place }
 
@@ -18,6 +19,11 @@ pub type Pick = Int where 0 <= it <= 3
 pub fn Bench.new(shared_kinds: [Kind]) -> Bench {
   lab_rules = Rules { ..sample_rules(), shared_kinds: shared_kinds.map(kind => Text(kind.name)) }
   Bench { lab_rules, book: Ledger.new() }
+}
+
+pub fn Bench.ease_moisture_limit(edit self) {
+  text = rules_language.sample.utf8_lossy().replace("between 10 and 12", "between 10 and 13")
+  @lab_rules.approval = rules_of(text).approval
 }
 
 pub fn Bench.pick(self, pick: Pick) -> Int { pick % @folders.size }

@@ -3,7 +3,7 @@ import server/scenarios
 import ./bench { Bench, Kind, Pick }
 import ./fake_births { FakeBirths }
 import ./folders { Births }
-import ./samples { cupping, moisture, passing }
+import ./samples { cupping, moisture, passing, roast }
 import ./sheets { Sheet }
 import ./scene {
   add_roasted_lot, ask, copy_lot, grade, in_each_lab, layout, make, paste, path_of, put, replace_in,
@@ -128,4 +128,61 @@ test "the original is the lot that first had all the passing sheets, and not eac
     expect layout() == "Cupped/b Approved/a"
     expect reported("Copies") == "1" and reported("Ann") == "1 84.00 -0.50 0"
   })
+}
+
+fn wet_sheets() -> List<Sheet> {
+  [roast(), moisture("12.5"), cupping("ann", "84"), cupping("bo", "85")]
+}
+
+// One of four lots gets one of the four wet sheets, and the daemon may look before the next does.
+data Delivery { lot: Pick, sheet: Pick, is_settled: Bool }
+type Deliveries = List<Delivery> where it.size <= 20
+
+test "however lots come by the same sheets, only the first to have them all is approved" (
+  deliveries: Deliveries,
+  last_lots: [Pick; 3],
+  is_eased_first: Bool,
+  shared_kinds: [Kind; 2],
+) {
+  var lab = Bench.new(shared_kinds), first: Int? = none
+  for _ in 0..4 { _ = lab.add_folder() }
+  if is_eased_first { lab.ease_moisture_limit() }
+  rest = last_lots.flat_map(lot => List.filled_by(4, sheet => Delivery {
+    lot,
+    sheet,
+    is_settled: sheet == 3,
+  }))
+
+  for delivery in deliveries + rest {
+    lab.save(delivery.lot, [wet_sheets()[delivery.sheet]])
+    if not delivery.is_settled { continue }
+    lab.settle()
+    first = first
+      else lab.folders.find_where(folder => folder.sheets.count(sheet => sheet != roast()) == 3)
+  }
+
+  for at in 0..4 { lab.save(at, [Sheet.parse("roast.sheet", "sample: {at}")]) }
+  lab.settle()
+  lab.ease_moisture_limit()
+  lab.settle()
+  for at in 0..4 { expect (lab.lot(at).stage == :approved) == (at == first) }
+
+  for edit folder in lab.folders { folder.place.stage = :approved }
+  lab.settle()
+  for at in 0..4 { expect (lab.lot(at).stage == :approved) == (at == first) }
+}
+
+test "an approved lot is a copy if it goes back to another's sheets, which now pass" {
+  var lab = Bench.new([])
+  for _ in 0..2 { lab.save(lab.add_folder(), wet_sheets()) }
+  lab.settle()
+  lab.save(1, [moisture("11"), cupping("ann", "82"), cupping("bo", "82")])
+  lab.folders[1].place.stage = :approved
+  lab.ease_moisture_limit()
+  lab.settle()
+  expect lab.book.lots.all(lot => lot.stage == :approved)
+
+  lab.save(1, wet_sheets())
+  lab.settle()
+  expect lab.lot(0).stage == :approved and lab.lot(1).stage == :cupped
 }
