@@ -44,7 +44,7 @@ pub fn new_digests(book: Ledger, sighting: Sighting) -> Set<Text> {
 }
 
 // Catches a copy that was made without its tag. Returns a lot whose passing sheets this one has.
-pub fn lookalike(book: Ledger, lab_rules: Rules, lot: Lot, fresh: [Text]) -> LotId? {
+pub fn lookalike(book: Ledger, lab_rules: Rules, lot: Lot) -> LotId? {
   graded = sheets_for_approval(book, lab_rules, lot)
 
   // Such a lot has one of these that isn't shared, and one of each kind, so the rarest of these
@@ -55,8 +55,7 @@ pub fn lookalike(book: Ledger, lab_rules: Rules, lot: Lot, fresh: [Text]) -> Lot
   rarest = try groups.min_by(group => group.sum(sheet => book.lots_with(sheet.digest).size))
   for sheet in rarest {
     for id in book.lots_with(sheet.digest) {
-      if can_be_original(book, id, lot)
-          and is_copy_of(book, lab_rules, lot, graded, book.lot(id), fresh) {
+      if can_be_original(book, id, lot) and is_copy_of(book, lab_rules, lot, graded, book.lot(id)) {
         return id
       }
     }
@@ -73,23 +72,16 @@ fn sheets_for_approval(book: Ledger, lab_rules: Rules, lot: Lot) -> List<Sheet> 
 }
 
 // Whether `other` had enough of a lot's `graded` sheets for an approval before that lot did.
-fn is_copy_of(
-  book: Ledger,
-  lab_rules: Rules,
-  lot: Lot,
-  graded: [Sheet],
-  other: Lot,
-  fresh: [Text],
-) -> Bool {
+fn is_copy_of(book: Ledger, lab_rules: Rules, lot: Lot, graded: [Sheet], other: Lot) -> Bool {
   var same = graded.filter(sheet => other.digests.has(sheet.digest))
   if not is_likeness(lab_rules, same) { return false }
 
   // Otherwise one more sheet, given to both lots, could hand an approval to the one that was
   // copied.
-  gained = same.filter(sheet => had_first(book, other.id, lot.id, sheet.digest))
+  gained = same.filter(sheet => had_first(book, other.id, lot.id, sheet))
   if other.was_approved and is_likeness(lab_rules, gained) { return true }
   if lot.was_approved {
-    own = same.filter(sheet => not had_first(book, other.id, lot.id, sheet.digest))
+    own = same.filter(sheet => not had_first(book, other.id, lot.id, sheet))
     same = if is_likeness(lab_rules, own) {
       gained
     } else {
@@ -99,9 +91,7 @@ fn is_copy_of(
     }
   }
 
-  is_earlier = same.any(each => fresh.has(each.digest))
-    or same.all(each => each.is_shared or had_first(book, other.id, lot.id, each.digest))
-  is_earlier and is_likeness(lab_rules, same)
+  is_likeness(lab_rules, same) and had_all_first(book, other.id, lot.id, same)
 }
 
 // Whether these are too many sheets for two lots to have in common. A shared one has a known
@@ -112,8 +102,13 @@ fn is_likeness(lab_rules: Rules, same: [Sheet]) -> Bool {
     and rounds.could_meet(lab_rules.repeats, lab_rules.approval, same)
 }
 
-fn had_first(book: Ledger, id: LotId, other: LotId, digest: Str) -> Bool {
-  book.lots_with(digest).first_where(holder => holder == id or holder == other) == id
+fn had_first(book: Ledger, id: LotId, other: LotId, sheet: Sheet) -> Bool {
+  book.first_had(id, sheet) < book.first_had(other, sheet)
+}
+
+fn had_all_first(book: Ledger, id: LotId, other: LotId, same: [Sheet]) -> Bool {
+  last = same.map(sheet => book.first_had(id, sheet)).max() else return false
+  same.any(sheet => book.first_had(other, sheet) > last)
 }
 
 pub spec fn is_inherited(book: Ledger, lot: Lot, sheet: Sheet) -> Bool {

@@ -226,6 +226,8 @@ pub type Ledger {
   // Two lots share a place when one has replaced the other, until the other has been found.
   by_place: Map<Place, List<LotId>> = Map(),
   by_digest: Map<Text, List<LotId>> = Map(),
+  // Each digest that each lot has had, in the order in which they first went on record.
+  holdings: Set<(LotId, Text)> = Set(),
   pub readonly copies: Set<LotId> = Set(),
 }
   claim @histories.size == @lots.size
@@ -243,6 +245,12 @@ pub fn Ledger.lot_with(self, folder: FolderId) -> LotId? { try @by_folder.get(fo
 pub fn Ledger.lots_at(self, place: Place) -> List<LotId> { copy (@by_place.get(place) else []) }
 
 pub fn Ledger.lots_with(self, digest: Str) -> [LotId] { @by_digest.get(digest) else [] }
+
+// Returns when a lot first had a sheet on record, as a position among all the lots' sheets. One
+// that it doesn't have on record yet comes after all of those.
+pub fn Ledger.first_had(self, id: LotId, sheet: Sheet) -> Int {
+  @holdings.position((id, sheet.digest)) else @holdings.size
+}
 
 // Returns the last that a lot's sheet said while it had a usable round, through any renames.
 pub fn Ledger.last_usable(self, id: LotId, sheet_name: Str) -> Sheet? {
@@ -317,6 +325,7 @@ pub fn Ledger.apply(edit self, entry: Entry) {
       and sheet.flaw is none
       and not lot.digests.has(sheet.digest) {
     @by_digest.get_or_insert(sheet.digest, []).push(id)
+    @holdings.add((id, sheet.digest))
   }
 
   lot.apply(entry)

@@ -254,9 +254,10 @@ fn Review.record_contents(edit self, book: Ledger, lab_rules: Rules, evidence: E
     prove @lot.originals.has(copies.tagged_lots(book, evidence.sighting.tags)[0])
   }
 
-  earlier_digests = copy @lot.digests
+  (earlier_digests, earlier_entries) = (copy @lot.digests, @entries.size)
   @record_sheets(book, lab_rules, evidence)
-  @record_originals(book, lab_rules, evidence.sighting.tags, earlier_digests)
+  has_changed = @entries.size > earlier_entries
+  @record_originals(book, lab_rules, evidence.sighting.tags, earlier_digests, has_changed)
 }
 
 // A new name that takes a sheet out of a need's sight could hide a bad score, so it's a removal.
@@ -371,6 +372,7 @@ fn Review.record_originals(
   lab_rules: Rules,
   tags: [Text],
   earlier_digests: Set<Text>,
+  has_changed: Bool,
 ) {
   claim @stands_as(old self) and identical(@lot.sheets, old @lot.sheets)
   claim every id in copies.tagged_lots(book, tags) {
@@ -393,11 +395,10 @@ fn Review.record_originals(
   prove every digest in @lot.digests { earlier_digests.has(digest) or fresh.has(digest) }
 
   // With no new sheet, a rename, a removal or new rules may still have made its old ones pass.
-  if fresh.is_empty() and (@lot.stage == :approved or not lab_rules.approves(@lot.sheet_list())) {
-    return
-  }
+  is_settled = @lot.stage == :approved and not has_changed
+  if fresh.is_empty() and (is_settled or not lab_rules.approves(@lot.sheet_list())) { return }
 
-  while copies.lookalike(book, lab_rules, @lot, fresh) is some(id) {
+  while copies.lookalike(book, lab_rules, @lot) is some(id) {
     invariant identical(@lot.digests, old @lot.digests)
 
     @record(:copied_from(id), :likeness)
