@@ -6,8 +6,8 @@ import ./folders { Births }
 import ./samples { cupping, moisture, passing, roast }
 import ./sheets { Sheet }
 import ./scene {
-  add_roasted_lot, ask, copy_lot, grade, in_each_lab, layout, make, paste, path_of, put, replace_in,
-  reported, restart, settle,
+  add_roasted_lot, ask, copy_lot, drag, grade, in_each_lab, layout, make, paste, path_of, put,
+  replace_in, reported, restart, settle, start_daemon, stop,
 }
 
 with Births = FakeBirths {}
@@ -185,4 +185,77 @@ test "an approved lot is a copy if it goes back to another's sheets, which now p
   lab.save(1, wet_sheets())
   lab.settle()
   expect lab.lot(0).stage == :approved and lab.lot(1).stage == :cupped
+}
+
+// Leaves a and its copy b in Roasted, each with only a roast sheet.
+fn add_pair() {
+  add_roasted_lot("a")
+  copy_lot("Roasted/a", "Received/b")
+  settle()
+  if path_of("/b") == "Received/b" { put("Received/b/roast.sheet", "level: dark") }
+  settle()
+}
+
+fn approve(name: Str) {
+  drag(path_of("/{name}"), "Approved/{name}")
+  settle()
+}
+
+test "an original that gets its copy's passing sheets is a copy too" with scenarios {
+  in_each_lab(daemon => {
+    add_pair()
+    grade("Roasted/b")
+    approve("b")
+    is_at_once = each(true, false)
+    for names in sheet_names.chunks(if is_at_once { 4 } else { 1 }) {
+      paste(names, "Approved/b", path_of("/a"))
+    }
+
+    expected = if is_at_once { "Roasted/a Approved/b" } else { "Cupped/a Approved/b" }
+    expect layout() == expected
+    restart(daemon)
+    expect layout() == expected
+    expect ask("why", "a").contains("cupping-ann.sheet is a copy of another lot's sheet")
+    expect ask("why", "a").contains("It's a copy of L2")
+      and ask("why", "b").contains("It's a copy of L1")
+
+    grade(path_of("/a"))
+    expect layout() == "Cupped/a Approved/b"
+    approve("a")
+    expect layout() == "Approved/a Approved/b"
+  })
+}
+
+test "a copy's own sheet goes on counting when its original gets the same words" with scenarios {
+  in_each_lab(_ => {
+    add_pair()
+    grade("Roasted/b", "percent: 11")
+    approve("b")
+    grade("Roasted/a", "percent: 11")
+    expect layout() == "Approved/a Approved/b" and reported("Copies") == "1"
+  })
+}
+
+test "sheets that a lot and its copy both got during downtime are the older's" with scenarios {
+  in_each_lab(daemon => {
+    add_pair()
+    stop(daemon)
+    grade("Roasted/a")
+    paste(sheet_names, "Roasted/a", "Roasted/b")
+    _ = start_daemon()
+    settle()
+    expect layout() == "Roasted/b Approved/a"
+    approve("b")
+    expect layout() == "Roasted/b Approved/a"
+  })
+}
+
+test "an original isn't approved on sheets that its copy was first found with" with scenarios {
+  in_each_lab(_ => {
+    add_roasted_lot("a")
+    copy_lot("Roasted/a", "Received/b")
+    grade("Received/b")
+    paste(sheet_names, path_of("/b"), "Roasted/a")
+    expect path_of("/a") == "Roasted/a" and ask("why", "a").contains("It's a copy of L2")
+  })
 }
