@@ -5,6 +5,7 @@ import io
 import json { Json }
 import streams
 import system
+import ./copies { is_inherited }
 import ./ledger { Entry, Ledger }
 
 // This folder in the lab is the daemon's own.
@@ -103,6 +104,13 @@ fn Journal.mark_saved(edit self, size: Size) {
 
 // The ledger changes at once, and the file at the next `save`.
 pub fn Journal.record(edit self, entry: Entry) {
+  // Whatever happens to one lot, every other lot's sheets are as much its own as they were.
+  claim every lot in (old @book).lots {
+    lot.id == entry.lot or every _, sheet in lot.sheets {
+      sheet.flaw is not none or is_inherited(@book, lot, sheet) == is_inherited(old @book, lot, sheet)
+    }
+  }
+
   @book.apply(entry)
   @unsaved.entries.push(entry)
 }

@@ -141,11 +141,18 @@ type Deliveries = List<Delivery> where it.size <= 20
 test "however lots come by the same sheets, only the first to have them all is approved" (
   deliveries: Deliveries,
   last_lots: [Pick; 3],
+  parents: [Pick; 4],
   is_eased_first: Bool,
   shared_kinds: [Kind; 2],
 ) {
   var lab = Bench.new(shared_kinds), first: Int? = none
-  for _ in 0..4 { _ = lab.add_folder() }
+
+  // A lot begins as a copy of its parent, if that's older.
+  for at, parent in parents {
+    if parent < at { lab.add_copy(parent, has_tag: true) } else { _ = lab.add_folder() }
+    lab.settle()
+  }
+
   if is_eased_first { lab.ease_moisture_limit() }
   rest = last_lots.flat_map(lot => List.filled_by(4, sheet => Delivery {
     lot,
@@ -153,10 +160,20 @@ test "however lots come by the same sheets, only the first to have them all is a
     is_settled: sheet == 3,
   }))
 
+  // A copy is blocked by a sheet that its parent had first, unless that's shared or isn't read.
+  var blocked = Set<Int>(), found = Set<(Int, Text)>()
   for delivery in deliveries + rest {
     lab.save(delivery.lot, [wet_sheets()[delivery.sheet]])
     if not delivery.is_settled { continue }
     lab.settle()
+    for at, folder in lab.folders {
+      for sheet in folder.sheets {
+        is_copied = parents[at] < at and found.has((parents[at], sheet.name))
+        matters = sheet != roast() and not lab.lab_rules.shared_kinds.has(sheet.kind)
+        if found.add((at, sheet.name)) and is_copied and matters { blocked.add(at) }
+      }
+    }
+
     first = first
       else lab.folders.find_where(folder => folder.sheets.count(sheet => sheet != roast()) == 3)
   }
@@ -165,11 +182,15 @@ test "however lots come by the same sheets, only the first to have them all is a
   lab.settle()
   lab.ease_moisture_limit()
   lab.settle()
-  for at in 0..4 { expect (lab.lot(at).stage == :approved) == (at == first) }
+  for at in 0..4 {
+    expect (lab.lot(at).stage == :approved) == (at == first and parents[at] >= at)
+  }
 
   for edit folder in lab.folders { folder.place.stage = :approved }
   lab.settle()
-  for at in 0..4 { expect (lab.lot(at).stage == :approved) == (at == first) }
+  for at in 0..4 {
+    expect (lab.lot(at).stage == :approved) == (at == first and not blocked.has(at))
+  }
 }
 
 test "an approved lot is a copy if it goes back to another's sheets, which now pass" {
