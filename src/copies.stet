@@ -27,11 +27,19 @@ pub fn tagged_lots(book: Ledger, tags: [Text]) -> List<LotId> {
   })
 }
 
-// Copying files back from a copy doesn't turn its original into one.
+// Whether the candidate's tag makes this lot a copy of it. One that's copied back from a copy
+// doesn't.
 pub fn can_be_original(book: Ledger, candidate: LotId, lot: Lot) -> Bool {
   candidate != lot.id
     and not lot.originals.has(candidate)
     and not book.lot(candidate).originals.has(lot.id)
+}
+
+// Returns the lots that a folder's tags are about to make it a copy of.
+pub fn new_originals(book: Ledger, sighting: Sighting) -> List<LotId> {
+  tagged = tagged_lots(book, sighting.tags)
+  known = book.lot_with(sighting.folder) else return tagged
+  tagged.filter(id => can_be_original(book, id, book.lot(known)))
 }
 
 // Returns the digests of the sheets that a look found, and that their lot has never had on record.
@@ -43,7 +51,8 @@ pub fn new_digests(book: Ledger, sighting: Sighting) -> Set<Text> {
   }))
 }
 
-// Catches a copy that was made without its tag. Returns a lot whose passing sheets this one has.
+// Catches a copy that was made without its tag. Returns a lot whose passing sheets this one has,
+// and that isn't yet among its originals. That may be one of its own copies.
 pub fn lookalike(book: Ledger, lab_rules: Rules, lot: Lot) -> LotId? {
   graded = sheets_for_approval(book, lab_rules, lot)
 
@@ -55,13 +64,23 @@ pub fn lookalike(book: Ledger, lab_rules: Rules, lot: Lot) -> LotId? {
   rarest = try groups.min_by(group => group.sum(sheet => book.lots_with(sheet.digest).size))
   for sheet in rarest {
     for id in book.lots_with(sheet.digest) {
-      if can_be_original(book, id, lot) and is_copy_of(book, lab_rules, lot, graded, book.lot(id)) {
-        return id
-      }
+      if id == lot.id or lot.originals.has(id) { continue }
+      if is_copy_of(book, lab_rules, lot, graded, book.lot(id)) { return id }
     }
   }
 
   none
+}
+
+// A copy may have had some of an original's passing sheets first, and share the rest. Returns their
+// digests if it would pass on them, since both lots could then be approved on the same sheets.
+pub fn reused_digests(book: Ledger, lab_rules: Rules, lot: Lot) -> List<Text> {
+  graded = sheets_for_approval(book, lab_rules, lot)
+  if not graded.any(sheet => sheet.is_shared) or not lab_rules.approves(graded) { return [] }
+  sources = lot.originals.filter(id => is_copy_of(book, lab_rules, lot, graded, book.lot(id)))
+  graded
+    .filter(sheet => sources.any(id => book.lot(id).digests.has(sheet.digest)))
+    .map(sheet => sheet.digest)
 }
 
 // Returns the sheets that count for a lot, of the kinds that `approval` reads.
@@ -113,13 +132,15 @@ fn had_all_first(book: Ledger, id: LotId, other: LotId, same: [Sheet]) -> Bool {
 
 pub spec fn is_inherited(book: Ledger, lot: Lot, sheet: Sheet) -> Bool {
   lot.discounted.has(sheet.digest) or any id in lot.originals {
-    id <= book.lots.size and book.lots[id - 1].digests.has(sheet.digest)
+    id <= book.lots.size
+      and book.lots[id - 1].digests.has(sheet.digest)
+      and book.first_had(id, sheet) < book.first_had(lot.id, sheet)
   }
 }
 
 // Returns a lot's sheets as the rules see them. One that it came with as a copy, or that an
-// original has ever had, is marked as shared if its kind is. Otherwise it's flawed, and not just
-// left out, so that it can't sit in an approved lot with a bad score on it.
+// original had before it did, is marked as shared if its kind is. Otherwise it's flawed, and not
+// just left out, so that it can't sit in an approved lot with a bad score on it.
 pub fn judged_sheets(book: Ledger, lab_rules: Rules, lot: Lot) -> List<Sheet> {
   // A copied sheet of a kind that isn't shared never counts.
   claim every sheet in result {
@@ -155,7 +176,7 @@ pub fn judged_sheets(book: Ledger, lab_rules: Rules, lot: Lot) -> List<Sheet> {
 // Returns none for a sheet that's the lot's own, or can't be read.
 fn copy_flaw(book: Ledger, lot: Lot, sheet: Sheet) -> Flaw? {
   if sheet.flaw is not none { return none }
-  if lot.originals.any(id => book.lot(id).digests.has(sheet.digest)) { return :copied }
+  if lot.originals.any(id => had_first(book, id, lot.id, sheet)) { return :copied }
   if lot.discounted.has(sheet.digest) { :discounted } else { none }
 }
 

@@ -78,10 +78,10 @@ test "a copy can earn its own approval, which a copy of it doesn't inherit" with
     settle()
     expect layout() == "Received/third Approved/kenya Approved/second"
 
-    // One sheet can't serve both, and the original has the first claim on it.
+    // Its own sheet goes on counting when its original gets the same one.
     put("Approved/kenya/moisture.sheet", text_of("Approved/second/moisture.sheet"))
     settle()
-    expect layout() == "Received/third Cupped/second Approved/kenya"
+    expect layout() == "Received/third Approved/kenya Approved/second"
   })
 }
 

@@ -107,7 +107,8 @@ pub fn Journal.record(edit self, entry: Entry) {
   // Whatever happens to one lot, every other lot's sheets are as much its own as they were.
   claim every lot in (old @book).lots {
     lot.id == entry.lot or every _, sheet in lot.sheets {
-      sheet.flaw is not none or is_inherited(@book, lot, sheet) == is_inherited(old @book, lot, sheet)
+      sheet.flaw is not none
+        or is_inherited(@book, lot, sheet) == is_inherited(old @book, lot, sheet)
     }
   }
 

@@ -237,6 +237,12 @@ pub type Ledger {
   // A folder only ever leads to its own lot.
   claim every folder, id in @by_folder { id <= @lots.size and @lots[id - 1].folder == folder }
 
+  // The order of sheets has just those that the lots have had.
+  claim every lot in @lots {
+    every digest in lot.digests { @holdings.has((lot.id, digest)) }
+  }
+  claim every (id, digest) in @holdings { id <= @lots.size and @lots[id - 1].digests.has(digest) }
+
 pub fn Ledger.new() -> Ledger { Ledger {} }
 pub fn Ledger.lot(self, id: LotId) -> read Lot { @lots[id - 1] }
 pub fn Ledger.history(self, id: LotId) -> [Entry] { @histories[id - 1] }

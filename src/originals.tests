@@ -1,5 +1,5 @@
 // Which of two lots with the same sheets is the original.
-import server/scenarios
+import server/scenarios { wait }
 import ./bench { Bench, Kind, Pick }
 import ./fake_births { FakeBirths }
 import ./folders { Births }
@@ -138,6 +138,10 @@ fn wet_sheets() -> List<Sheet> {
 data Delivery { lot: Pick, sheet: Pick, is_settled: Bool }
 type Deliveries = List<Delivery> where it.size <= 20
 
+fn ancestors(parents: [Pick], at: Int) -> List<Int> {
+  if parents[at] < at { ancestors(parents, parents[at]) + [parents[at]] } else { [] }
+}
+
 test "however lots come by the same sheets, only the first to have them all is approved" (
   deliveries: Deliveries,
   last_lots: [Pick; 3],
@@ -160,17 +164,15 @@ test "however lots come by the same sheets, only the first to have them all is a
     is_settled: sheet == 3,
   }))
 
-  // A copy is blocked by a sheet that its parent had first, unless that's shared or isn't read.
-  var blocked = Set<Int>(), found = Set<(Int, Text)>()
+  var found = Set<(Int, Text)>(), copied = List.filled(4, List<Sheet>())
   for delivery in deliveries + rest {
     lab.save(delivery.lot, [wet_sheets()[delivery.sheet]])
     if not delivery.is_settled { continue }
     lab.settle()
     for at, folder in lab.folders {
       for sheet in folder.sheets {
-        is_copied = parents[at] < at and found.has((parents[at], sheet.name))
-        matters = sheet != roast() and not lab.lab_rules.shared_kinds.has(sheet.kind)
-        if found.add((at, sheet.name)) and is_copied and matters { blocked.add(at) }
+        is_copied = ancestors(parents, at).any(other => found.has((other, sheet.name)))
+        if found.add((at, sheet.name)) and is_copied and sheet != roast() { copied[at].push(sheet) }
       }
     }
 
@@ -186,10 +188,13 @@ test "however lots come by the same sheets, only the first to have them all is a
     expect (lab.lot(at).stage == :approved) == (at == first and parents[at] >= at)
   }
 
+  // A copy needs a sheet of its own, and none that's copied without being shared.
   for edit folder in lab.folders { folder.place.stage = :approved }
   lab.settle()
   for at in 0..4 {
-    expect (lab.lot(at).stage == :approved) == (at == first and not blocked.has(at))
+    qualifies =
+      copied[at].size < 3 and copied[at].all(sheet => lab.lab_rules.shared_kinds.has(sheet.kind))
+    expect (lab.lot(at).stage == :approved) == (at == first and qualifies)
   }
 }
 
@@ -278,5 +283,21 @@ test "an original isn't approved on sheets that its copy was first found with" w
     grade("Received/b")
     paste(sheet_names, path_of("/b"), "Roasted/a")
     expect path_of("/a") == "Roasted/a" and ask("why", "a").contains("It's a copy of L2")
+  })
+}
+
+test "a lot whose new sheets are pasted into an older one with its tag is still the original"
+    with scenarios {
+  scene.in_lab(daemon => {
+    for lot in ["a", "b"] { add_roasted_lot(lot) }
+    is_down = each(true, false)
+    if is_down { stop(daemon) }
+    scene.put_sheets("Roasted/b", "b")
+    copy_lot("Roasted/b", "Roasted/a")
+    wait(1s)
+    put("Roasted/b/notes.txt", "So the other is due first.")
+    if is_down { _ = start_daemon() }
+    settle()
+    expect layout() == "Roasted/a Approved/b"
   })
 }

@@ -406,6 +406,10 @@ fn Review.record_originals(
 
   // The original may have changed or gone before its own sheets were on record.
   if @lot.originals.size > known_originals and not fresh.is_empty() { @record(:discounted(fresh)) }
+
+  if @lot.originals.is_empty() { return }
+  reused = copies.reused_digests(book, lab_rules, @lot)
+  if not reused.is_empty() { @record(:discounted(reused)) }
 }
 
 // Records each move with its ruling. Returns why the lot has to be put back, if it does.

@@ -226,7 +226,7 @@ fn Tracker.date(edit self, place: Place) {
 }
 
 // Looks at the places that are due. If any has new sheets, it also looks at the older folders that
-// are still waiting, since those sheets may have been copied from one. Returns the oldest first.
+// are still waiting, since those sheets may have been copied from one. Returns them in turn.
 fn Tracker.look_at(edit self, due: [Place]) -> List<(Place, Sighting?)> {
   var looks = List<(Place, Sighting?)>(), youngest = 0
   for place in due {
@@ -250,8 +250,18 @@ fn Tracker.look_at(edit self, due: [Place]) -> List<(Place, Sighting?)> {
     looks.push((place, sighting))
   }
 
-  looks.sort_by(((_, sighting)) => sighting?.folder.born_nanos else 0)
+  looks.sort_by(((_, sighting)) => sighting.map(found => @turn_of(found)) else 0)
   looks
+}
+
+// The oldest folder is reviewed first, unless it has just been given a younger one's tag.
+fn Tracker.turn_of(self, sighting: Sighting) -> Int {
+  var turn = sighting.folder.born_nanos
+  for id in copies.new_originals(@log.book, sighting) {
+    turn = max(turn, @log.book.lot(id).folder.born_nanos + 1)
+  }
+
+  turn
 }
 
 // Returns the lots that were reviewed.
@@ -306,7 +316,7 @@ fn Tracker.review_place(
 
 // Whether this is a copy of a lot whose own latest sheets may not be on record yet.
 fn Tracker.is_ahead_of_original(self, sighting: Sighting) -> Bool {
-  copies.tagged_lots(@log.book, sighting.tags).any(id => {
+  copies.new_originals(@log.book, sighting).any(id => {
     original = @log.book.lot(id)
     is_waiting = @waiting.current_place(original.place) is some(place) and place != sighting.place
     not original.has_left and (is_waiting or @missing.has(id))
@@ -358,8 +368,7 @@ fn Tracker.review_lot(
     }
   }
 
-  (place, folder) = (sighting.place, sighting.folder)
-  known = @log.book.lot_with(folder)
+  place = sighting.place
   unfinished =
     saving.unfinished_sheets(@log.book, sighting, pending.unsettled_sheets(now, @timing()))
   is_early = not unfinished.is_empty()
@@ -370,7 +379,7 @@ fn Tracker.review_lot(
       Clock.now() - @timing().patience,
     )
     or has_rival
-    or (known is none and @is_ahead_of_original(sighting))
+    or @is_ahead_of_original(sighting)
   if is_early and pending.waits_for_sheets(unfinished, now, @timing()) {
     @waiting.postpone(place, now + @timing().settle)
     return none
@@ -479,16 +488,6 @@ fn Tracker.record(edit self, entry: Entry) {
 
   if line is some(text) { Log.line("L{entry.lot}: {system.unquoted_line(text)}") }
   @log.record(entry)
-
-  // A sheet that an original gains stops counting for its copies.
-  if entry.event is :sheet_saved(_) | :round_given(_) {
-    for id in @log.book.copies {
-      lot = @log.book.lot(id)
-      if lot.originals.has(entry.lot) and not lot.has_left {
-        @waiting.mark(lot.place, Clock.monotonic())
-      }
-    }
-  }
 }
 
 fn Tracker.record_event(edit self, lot: LotId, event: Event, basis: Basis = :seen) {
