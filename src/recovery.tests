@@ -247,6 +247,30 @@ test "a report that comes after downtime doesn't vouch for what happened during 
   })
 }
 
+test "a lot that's sent back just after a start stays there" with scenarios {
+  scene.in_each_lab(daemon => {
+    for name in ["a", "raw"] { scene.add_roasted_lot(name) }
+    scene.add_round("Roasted/a", 1, "84", "84.5")
+    stop(daemon)
+    put("Cupped/a/moisture.sheet", "sample: a\npercent: 11")
+    drag("Cupped/a", "Approved/a")
+    drag("Roasted/raw", "Approved/raw")
+    _ = scenarios.start_command("watch lab")
+    wait(1s)
+    for name in ["a", "raw"] { drag("Approved/{name}", "Cupped/{name}") }
+    settle()
+
+    expect layout() == "Roasted/raw Cupped/a"
+    expect text_of("Roasted/raw/RETURNED.txt").contains("needs 2 cupping sheets")
+    expect moves_of("a").last_items(4) == [
+      "[inferred after downtime] moved from Cupped/a to Approved/a",
+      "[inferred after downtime] accepted, as it could have gone Cupped -> Approved",
+      "moved from Approved/a to Cupped/a",
+      "accepted: Approved -> Cupped",
+    ]
+  })
+}
+
 test "once a lot has been checked after downtime, what happens to it is seen again" with scenarios {
   in_lab(daemon => {
     add_lot("peru", second_score: "80")
