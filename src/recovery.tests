@@ -3,6 +3,7 @@ import sim
 import server/scenarios { HostProcess, main_host, set_disk_fault, wait }
 import ./fake_births { FakeBirths }
 import ./folders { Births }
+import ./stages { Stage }
 import ./scene {
   add_lot, ask, delete, drag, in_lab, layout, make, moves_of, on_disk, put, put_sheets, settle,
   start_daemon, stop, text_of,
@@ -268,6 +269,49 @@ test "a lot that's sent back just after a start stays there" with scenarios {
       "moved from Approved/a to Cupped/a",
       "accepted: Approved -> Cupped",
     ]
+  })
+}
+
+type Drags = List<Stage> where it.size <= 4
+
+test "after a start, a history has the move that was missed and then every drag" (
+  found_in: Stage,
+  drags: Drags,
+) with scenarios {
+  set_time_limit(120s)
+  in_lab(daemon => {
+    add_lot("peru", second_score: "80")
+    stop(daemon)
+    var expected = List<Text>(), path = "{found_in.folder}/peru"
+    if found_in != :cupped {
+      drag("Cupped/peru", path)
+      expected.push("[inferred after downtime] moved from Cupped/peru to {path}")
+    }
+
+    _ = scenarios.start_command("watch lab")
+    for stage in drags {
+      wait(300ms)
+      to = "{stage.folder}/peru"
+      if to == path { continue }
+      drag(path, to)
+      expected.push("moved from {path} to {to}")
+      path = to
+    }
+
+    settle()
+    expect moves_of("peru").filter(line => line.contains("moved from")) == expected
+  })
+}
+
+test "an overflow at any point of a return doesn't get it taken for a drag" with scenarios {
+  set_time_limit(120s)
+  in_lab(_ => {
+    add_lot("peru", second_score: "80")
+    drag("Cupped/peru", "Approved/peru")
+    _ = sim.pause_at_file_operation(each(1..=120), 1m, () => wait(3s), _ => scene.overflow())
+    settle()
+    expect layout() == "Cupped/peru"
+    expect moves_of("peru").count(line => line.contains("moved from")) == 1
   })
 }
 

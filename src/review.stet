@@ -46,7 +46,9 @@ fn trace(last: Place?, trail: Trail, cause: Cause) -> List<Hop> {
     result == [Hop { place: to, basis: :seen }]
   }
 
-  // No move is left out: they end where the folder is.
+  // No move is left out: they end with each one that the watch saw, where the folder is.
+  claim result.last_items(trail.places.size - 1)
+    == trail.places[1..].map(place => Hop { place, basis: :seen })
   claim (result.last()?.place else last) == trail.places.last()
 
   if last is some(place) and trail.places.find(place) is some(at) {

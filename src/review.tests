@@ -9,6 +9,7 @@ fn Ledger.see(
   trail: [Stage],
   lot_sheets: [Sheet],
   lab_rules: Rules = sample_rules(),
+  cause: Cause = :unreported,
 ) -> Text {
   places = trail.map(stage => in_stage(stage))
   sighting = Sighting {
@@ -18,7 +19,7 @@ fn Ledger.see(
   }
 
   reported_sheets = Set.of(passing().map(sheet => sheet.name))
-  evidence = Evidence { sighting, trail: Trail { places }, reported_sheets }
+  evidence = Evidence { sighting, trail: Trail { places }, reported_sheets, cause }
   entries = review(self, lab_rules, evidence, Clock.now()).entries
   for entry in entries { @apply(entry) }
   entries
@@ -58,6 +59,11 @@ test "only the part of a journey that the watch missed is inferred" {
 test "a move that was interrupted isn't taken for a drag" {
   var book = with_lot_in(:received, [roast()])
   expect book.see([:roasted], [roast()]) == "carried_out*"
+}
+
+test "a drag that's seen after a start isn't taken for a move that was interrupted" {
+  var book = with_lot_in(:received, [roast()])
+  expect book.see([:received, :roasted], [roast()], cause: :downtime) == "moved accepted abandoned"
 }
 
 test "a spoiled sheet withdraws an approval, and a renamed one doesn't" {
