@@ -24,6 +24,8 @@ pub data Pending {
   last_change: MonotonicTime,
   // When a folder last came or went. A look that began earlier may have been at another folder.
   last_move: MonotonicTime? = none,
+  // Where the daemon has moved its folder, if the watch has yet to report that.
+  sent_to: Place? = none,
   not_before: MonotonicTime,
   is_reported: Bool = false,
   may_have_new_sheets: Bool = false,
@@ -148,6 +150,11 @@ pub fn Activity.start_over(edit self, place: Place, now: MonotonicTime) {
   @pending[place] = Pending { ..Pending.new(place, now), unclosed }
 }
 
+// Keeps the daemon's own move out of a folder's trail, since the ledger has it already.
+pub fn Activity.disown_move(edit self, from: Place, to: Place) {
+  if edit @pending.get(from) is some(waiting) { waiting.sent_to = to }
+}
+
 // Keeps a folder's trip to another place and back out of its trail, since no grader made it.
 pub fn Activity.disown_round_trip(edit self, place: Place, by_way_of: Place) {
   @disowned.extend([(place, by_way_of), (by_way_of, place)])
@@ -167,7 +174,8 @@ pub fn Activity.forget_reports(edit self, now: MonotonicTime) {
   claim @has_no_reports()
 
   for place in @pending.keys() {
-    @pending[place] = Pending { ..Pending.new(place, now), last_move: now }
+    sent_to = copy @pending[place].sent_to  // Its report may come after the gap.
+    @pending[place] = Pending { ..Pending.new(place, now), last_move: now, sent_to }
   }
 
   @departures.clear()
@@ -251,6 +259,8 @@ fn Activity.follow(edit self, change: unix.Change, place: Place, now: MonotonicT
     arriving.born_nanos = none  // It may have been looked up just after the folder had gone.
     if @disowned.swap_remove((from, place)) {
       arriving.trail.places[arriving.trail.places.size - 1] = place
+    } else if arriving.sent_to == place {
+      (arriving.trail, arriving.sent_to) = (Trail { places: [place] }, none)
     } else {
       arriving.trail.places.push(place)
     }

@@ -51,8 +51,8 @@ fn trace(last: Place?, trail: Trail, cause: Cause) -> List<Hop> {
     == trail.places[1..].map(place => Hop { place, basis: :seen })
   claim (result.last()?.place else last) == trail.places.last()
 
-  if last is some(place) and trail.places.find(place) is some(at) {
-    return trail.places[at + 1..].map(next => Hop { place: next, basis: :seen })
+  if last == trail.places[0] {
+    return trail.places[1..].map(next => Hop { place: next, basis: :seen })
   }
 
   var hops = trail.places.map(next => Hop { place: next, basis: :seen })
@@ -195,7 +195,7 @@ pub fn review(book: Ledger, lab_rules: Rules, evidence: Evidence, now: Moment) -
     current.record(:arrived(current.lot.folder, hops[0].place), hops[0].basis)
   }
 
-  if hops.first() is some(hop) and current.finish_plan(hop) { _ = hops.remove(0) }
+  if hops.first() is some(hop) and current.finish_plan(hop, evidence.cause) { _ = hops.remove(0) }
 
   current.record_contents(book, lab_rules, evidence)
   lot_sheets = copies.judged_sheets(book, lab_rules, current.lot)
@@ -233,7 +233,10 @@ pub fn lot_before(book: Ledger, evidence: Evidence) -> Lot {
 }
 
 // A lot that turns up where the daemon was about to move it was moved just before a failure.
-fn Review.finish_plan(edit self, hop: Hop) -> Bool {
+fn Review.finish_plan(edit self, hop: Hop, cause: Cause) -> Bool {
+  // The daemon hasn't moved this lot since it started, so a move that it saw was a grader's.
+  if cause == :downtime and hop.basis == :seen { return false }
+
   plan = copy (@lot.plan else return false)
   if @lot.has_left or hop.place.stage != plan.to or hop.place.is_nested() { return false }
   @record(:carried_out(plan, hop.place), :interrupted)

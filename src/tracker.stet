@@ -557,7 +557,10 @@ fn Tracker.tend(edit self, id: LotId) {
   (folder, from) = (@log.book.lot(id).folder, @log.book.lot(id).place)
   if @log.book.lot(id).plan is some(plan) {
     match folders.move(@top, folder, from, plan.to) {
-      :moved(to) => @record_event(id, :carried_out(plan, to))
+      :moved(to) => {
+        @waiting.disown_move(from, to)
+        @record_event(id, :carried_out(plan, to))
+      }
       :overtaken => return
       :mistaken(by_way_of) => return @waiting.disown_round_trip(from, by_way_of)
     }
