@@ -1,7 +1,11 @@
 // Whose correction it is when a copied sheet is removed or saved over.
 import server/scenarios
+import ./bench { Bench }
 import ./fake_births { FakeBirths }
 import ./folders { Births }
+import ./reports
+import ./sheets { Sheet }
+import ./wording
 import ./scene {
   add_roasted_lot, add_round, add_rule, ask, copy_lot, delete, grade, in_each_lab, in_lab, layout,
   make, path_of, put, replace_in, reported, restart, settle,
@@ -61,4 +65,75 @@ test "removing a shared number corrects the lot, but not its grader" with scenar
     expect reported("Corrections") == "1" and counts_of("Cy") == "1 0"
     expect ask("history", "b").contains("correction: roast.sheet removed")
   })
+}
+
+// What Cy's sheet may say in a copy. Only the first is the original's.
+table Version  | score: Int | line: Str {
+  copied       | 86         | ""
+  touched_up   | 86         | "checked"
+  rescored     | 70         | ""
+  second_round | 86         | "round: 2"
+}
+
+fn Version.sheet(self) -> Sheet {
+  Sheet.parse("cupping.sheet", "grader: Cy\nscore: {@score}\n{@line}")
+}
+
+type Edit = save(Version) | remove | spoil | share | stop_sharing
+type Edits = List<Edit> where it.size <= 8
+
+test "a lot is corrected just if a number that counted changes, and a grader just if it was the lot's own" (
+  edits: Edits,
+) {
+  var lab = Bench.new([])
+  lab.save(lab.add_folder(), [Version.copied.sheet()])
+  lab.settle()
+  lab.add_copy(0, has_tag: true)
+  lab.settle()
+
+  var current: Version? = :copied, of_lot = 0, of_grader = 0
+  for step in edits {
+    before = current
+    match step {
+      :save(version) => {
+        lab.save(1, [version.sheet()])
+        current = version
+      }
+      :remove => {
+        lab.remove(1, "cupping.sheet")
+        current = none
+      }
+      // The report loses track of a lot's own sheet while it's unreadable, as README.md says.
+      :spoil => if current == :copied { lab.save(1, [Sheet.flawed("cupping.sheet", :not_text)]) }
+      :share => lab.lab_rules.shared_kinds = ["cupping"]
+      :stop_sharing => lab.lab_rules.shared_kinds = []
+    }
+
+    lab.settle()
+    if before is some(had)
+        and current != had
+        and (current?.score != had.score or current == :second_round) {
+      if had != :copied or not lab.lab_rules.shared_kinds.is_empty() { of_lot += 1 }
+      if had != :copied { of_grader += 1 }
+    }
+  }
+
+  report = reports.report(lab.book, lab.lab_rules).words().list().join(" ")
+  expect report.contains("Corrections {of_lot} ") and report.ends_with(" {of_grader}")
+  expect wording.history(lab.book, 2).count("correction") == of_lot
+  expect lab.lot(1).is_corrected == (of_lot > 0)
+}
+
+test "mending the round on a sheet that replaced a copied one is no correction" {
+  var lab = Bench.new([])
+  lab.save(lab.add_folder(), [Version.copied.sheet()])
+  lab.settle()
+  lab.add_copy(0, has_tag: true)
+  lab.settle()
+  for round in ["two", "2"] {
+    lab.save(1, [Sheet.parse("cupping.sheet", "grader: Cy\nscore: 70\nround: {round}")])
+    lab.settle()
+  }
+
+  expect not lab.lot(1).is_corrected
 }

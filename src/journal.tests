@@ -2,6 +2,7 @@ import system { FakeDisk, FakeLog }
 import ./ledger { FolderId }
 import ./samples { cupping }
 import ./stages { Place }
+import ./wording
 
 with Fs, Disk, FileInfo, FileControl = FakeDisk.new(), Log = FakeLog.new()
 
@@ -104,4 +105,15 @@ test "a journal that's replaced under the daemon isn't added to" {
   var journal = with_lots(1)
   io.remove(file)
   expect journal.add_lot() fails Damage.changed
+}
+
+// An earlier version wrote this. A lot was copied, and the copy's sheet was removed.
+const old_journal: [u8] = embed "old_journal.txt"
+
+test "what an old journal called a correction still reads as one" {
+  _ = with_lots(0)
+  Fs.files[file] = old_journal
+  book = Journal.open(lab()).book
+  expect wording.history(book, 2).ends_with("  correction: cupping.sheet removed\n")
+  expect book.lot(2).is_corrected
 }
