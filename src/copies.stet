@@ -104,9 +104,7 @@ fn is_copy_of(book: Ledger, lab_rules: Rules, lot: Lot, graded: [Sheet], other: 
     same = if is_likeness(lab_rules, own) {
       gained
     } else {
-      gained + own.filter(
-        sheet => copy_flaw(book, other, sheet) is none or lab_rules.shared_kinds.has(sheet.kind)
-      )
+      gained + own.filter(sheet => not is_uncounted(book, lab_rules, other, sheet))
     }
   }
 
@@ -164,6 +162,7 @@ pub fn judged_sheets(book: Ledger, lab_rules: Rules, lot: Lot) -> List<Sheet> {
   claim if lot.originals.is_empty() and lot.discounted.is_empty() { result == lot.sheet_list() }
 
   lot.sheet_list().map(sheet => {
+    if sheet.flaw is not none { return sheet }
     flaw = copy_flaw(book, lot, sheet) else return sheet
     if lab_rules.shared_kinds.has(sheet.kind) {
       Sheet { ..sheet, is_shared: true }
@@ -173,9 +172,13 @@ pub fn judged_sheets(book: Ledger, lab_rules: Rules, lot: Lot) -> List<Sheet> {
   })
 }
 
-// Returns none for a sheet that's the lot's own, or can't be read.
-fn copy_flaw(book: Ledger, lot: Lot, sheet: Sheet) -> Flaw? {
-  if sheet.flaw is not none { return none }
+// Whether a sheet is copied, and of a kind that isn't shared.
+pub fn is_uncounted(book: Ledger, lab_rules: Rules, lot: Lot, sheet: Sheet) -> Bool {
+  copy_flaw(book, lot, sheet) is not none and not lab_rules.shared_kinds.has(sheet.kind)
+}
+
+// Returns none for a sheet that's the lot's own. One that can't be read goes by what it last said.
+pub fn copy_flaw(book: Ledger, lot: Lot, sheet: Sheet) -> Flaw? {
   if lot.originals.any(id => had_first(book, id, lot.id, sheet)) { return :copied }
   if lot.discounted.has(sheet.digest) { :discounted } else { none }
 }

@@ -112,7 +112,7 @@ test "a lot is corrected just if a number that counted changes, and a grader jus
     lab.settle()
     if before is some(had)
         and current != had
-        and (current?.score != had.score or current == :second_round) {
+        and (current?.score != had.score or current == :second_round or had == :second_round) {
       if had != :copied or not lab.lab_rules.shared_kinds.is_empty() { of_lot += 1 }
       if had != :copied { of_grader += 1 }
     }
@@ -136,4 +136,17 @@ test "mending the round on a sheet that replaced a copied one is no correction" 
   }
 
   expect not lab.lot(1).is_corrected
+}
+
+test "a grader isn't blamed for a pasted sheet that's saved over before the copy is recognized"
+    with scenarios {
+  in_lab(_ => {
+    scene.add_disputed_lot("a")
+    copy_lot("Cupped/a", "Received/b", with_hidden_files: false)
+    settle()
+    replace_in("Cupped/a/cupping-bo.sheet", "81", "84")
+    settle()
+    scene.paste(["cupping-bo.sheet"], "Cupped/a", "Cupped/b")
+    expect reported("Copies") == "1" and counts_of("Bo") == "1 1"
+  })
 }

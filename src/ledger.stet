@@ -51,6 +51,10 @@ pub type Event =
   // A save that's a correction for giving its sheet a later round. That depends on the rules at the
   // time, so a replay couldn't work it out.
   | round_given(Sheet)
+  // A save over a copied sheet that doesn't count, and the removal of one. Neither is a correction,
+  // and that too depends on the rules at the time.
+  | uncounted_replaced(Sheet)
+  | uncounted_removed(Text)
 
 pub data Entry { at: Moment, lot: LotId, basis: Basis, event: Event }
 
@@ -167,12 +171,12 @@ pub fn Lot.apply(edit self, entry: Entry) {
     }
     :refused(_) => {}
     :withdrawn(_) => @stage = :cupped
-    :sheet_saved(sheet) | :round_given(sheet) => @save_sheet(sheet)
+    :sheet_saved(sheet) | :round_given(sheet) | :uncounted_replaced(sheet) => @save_sheet(sheet)
     :sheet_renamed(from, to) => if @sheets.swap_remove(from) is some(had) {
       @sheets[to] = had.renamed(to)
       if @sheets[to].kind != had.kind { @is_held = false }
     }
-    :sheet_removed(name) => {
+    :sheet_removed(name) | :uncounted_removed(name) => {
       _ = @sheets.swap_remove(name)
       @is_held = false
     }
@@ -263,11 +267,11 @@ pub fn Ledger.last_usable(self, id: LotId, sheet_name: Str) -> Sheet? {
   var name = Text(sheet_name)
   for entry in reverse @history(id) {
     match entry.event {
-      :sheet_saved(sheet) | :round_given(sheet) => {
+      :sheet_saved(sheet) | :round_given(sheet) | :uncounted_replaced(sheet) => {
         if sheet.name == name and sheet.round() is not none { return sheet }
       }
       :sheet_renamed(from, to) => if to == name { name = from }
-      :sheet_removed(removed) => if removed == name { return none }
+      :sheet_removed(removed) | :uncounted_removed(removed) => if removed == name { return none }
       else => {}
     }
   }
@@ -327,7 +331,7 @@ pub fn Ledger.apply(edit self, entry: Entry) {
   }
 
   if entry.event is :copied_from(_) { @copies.add(id) }
-  if entry.event is :sheet_saved(sheet) | :round_given(sheet)
+  if entry.event is :sheet_saved(sheet) | :round_given(sheet) | :uncounted_replaced(sheet)
       and sheet.flaw is none
       and not lot.digests.has(sheet.digest) {
     @by_digest.get_or_insert(sheet.digest, []).push(id)

@@ -89,7 +89,7 @@ data Grader {
 pub fn report(book: Ledger, lab_rules: Rules) -> Text {
   var totals = Totals {}
   for lot in book.lots {
-    totals.add_history(lot, book.history(lot.id))
+    totals.add_history(book, lot)
     lot_sheets = copies.judged_sheets(book, lab_rules, lot)
     if not rounds.repeated(lab_rules.repeats, lot_sheets).is_empty() { totals.repeated_lots += 1 }
     for group in rounds.allowed_groups(lab_rules.repeats, lot_sheets) { totals.add_scores(group) }
@@ -122,7 +122,8 @@ pub fn report(book: Ledger, lab_rules: Rules) -> Text {
   "{text}\n{unicode.format_table(rows, [:left, :right, :right, :right, :right])}"
 }
 
-fn Totals.add_history(edit self, lot: Lot, history: [Entry]) {
+fn Totals.add_history(edit self, book: Ledger, lot: Lot) {
+  history = book.history(lot.id)
   var replayed = lot.at_start(), decided_at: Moment? = none
   for entry in history {
     if entry.basis != :seen { @inferences += 1 }
@@ -130,7 +131,10 @@ fn Totals.add_history(edit self, lot: Lot, history: [Entry]) {
     if entry.event is :carried_out(plan, _) and plan.is_return() { @returns += 1 }
     if replayed.corrected_sheet(entry.event) is some(sheet) {
       @corrections += 1
-      if sheet.value("grader") is some(name) { @grader(name).corrections += 1 }
+
+      // A copied sheet's grader wrote it for another lot, even if that only came out later.
+      is_own = copies.copy_flaw(book, lot, sheet) is none
+      if is_own and sheet.value("grader") is some(name) { @grader(name).corrections += 1 }
     }
 
     replayed.apply(entry)

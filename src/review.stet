@@ -67,8 +67,9 @@ pub spec fn Evidence.shows(self, event: Event) -> Bool {
     :moved(place) => @trail.saw_move_to(place)
     // A route by way of other stages is always a guess.
     :accepted(route) => route.size == 2
-    :sheet_saved(sheet) | :round_given(sheet) => @reported_sheets.has(sheet.name)
-    :sheet_removed(name) => @reported_sheets.has(name)
+    :sheet_saved(sheet) | :round_given(sheet) | :uncounted_replaced(sheet) =>
+      @reported_sheets.has(sheet.name)
+    :sheet_removed(name) | :uncounted_removed(name) => @reported_sheets.has(name)
     :sheet_renamed(from, to) => @reported_sheets.has(from) and @reported_sheets.has(to)
     // These are the review's own decisions.
     :refused(_) | :withdrawn(_) | :planned(_) | :abandoned | :discounted(_) => true
@@ -272,10 +273,11 @@ fn is_rename(lab_rules: Rules, had: Sheet, sheet: Sheet) -> Bool {
 
 // Whether saving this sheet takes a number that a need reads out of the first round. An unusable
 // round in between doesn't hide that.
-fn is_round_given(book: Ledger, lab_rules: Rules, id: LotId, sheet: Sheet) -> Bool {
+fn is_round_given(book: Ledger, lab_rules: Rules, lot: Lot, sheet: Sheet) -> Bool {
   is_later = sheet.round() is some(round) and round > 1
   if not is_later or not rounds.is_repeated(lab_rules.repeats, sheet.kind) { return false }
-  had = book.last_usable(id, sheet.name) else return false
+  had = book.last_usable(lot.id, sheet.name) else return false
+  if copies.is_uncounted(book, lab_rules, lot, had) { return false }
   had.value("round") is none and had.fields.any(field => {
     sheets.parse_number(field.value) is not none
       and lab_rules.reads_column(Column { kind: sheet.kind, field: field.name })
@@ -309,8 +311,7 @@ fn Review.record_sheets(edit self, book: Ledger, lab_rules: Rules, evidence: Evi
     if is_new_name and missing.find_where(had => is_rename(lab_rules, had, sheet)) is some(at) {
       @record_rename(missing.remove(at), sheet, evidence)
     } else {
-      gives_round = not is_new_name and is_round_given(book, lab_rules, @lot.id, sheet)
-      @record_save(sheet, gives_round, evidence)
+      @record_save(book, lab_rules, sheet, evidence)
     }
   }
 
@@ -324,7 +325,7 @@ fn Review.record_sheets(edit self, book: Ledger, lab_rules: Rules, evidence: Evi
       every sheet in found { @lot.has_sheet(sheet) }
     }
 
-    @record_removal(had.name, evidence)
+    @record_removal(book, lab_rules, had, evidence)
   }
 }
 
@@ -335,11 +336,16 @@ spec fn Review.changed_only(self, earlier: Review, first: Str, second: Str) -> B
   }
 }
 
-fn Review.record_save(edit self, sheet: Sheet, gives_round: Bool, evidence: Evidence) {
+fn Review.record_save(edit self, book: Ledger, lab_rules: Rules, sheet: Sheet, evidence: Evidence) {
   proved require identical(@evidence, evidence)
   claim @changed_only(old self, sheet.name, sheet.name) and @lot.has_sheet(sheet)
 
-  event: Event = if gives_round { :round_given(sheet) } else { :sheet_saved(sheet) }
+  event: Event = match @lot.sheets.get(sheet.name) {
+    some(had) if copies.is_uncounted(book, lab_rules, @lot, had) => :uncounted_replaced(sheet)
+    some(_) if is_round_given(book, lab_rules, @lot, sheet) => :round_given(sheet)
+    else => :sheet_saved(sheet)
+  }
+
   @record(event, evidence.basis_for(sheet.name))
 }
 
@@ -358,11 +364,23 @@ fn Review.record_rename(edit self, had: Sheet, sheet: Sheet, evidence: Evidence)
   )
 }
 
-fn Review.record_removal(edit self, name: Str, evidence: Evidence) {
+fn Review.record_removal(
+  edit self,
+  book: Ledger,
+  lab_rules: Rules,
+  had: Sheet,
+  evidence: Evidence,
+) {
   proved require identical(@evidence, evidence)
-  claim @changed_only(old self, name, name) and not @lot.sheets.has(name)
+  claim @changed_only(old self, had.name, had.name) and not @lot.sheets.has(had.name)
 
-  @record(:sheet_removed(name), evidence.basis_for(name))
+  event: Event = if copies.is_uncounted(book, lab_rules, @lot, had) {
+    :uncounted_removed(had.name)
+  } else {
+    :sheet_removed(had.name)
+  }
+
+  @record(event, evidence.basis_for(had.name))
 }
 
 fn Evidence.basis_for(self, sheet_name: Str) -> Basis {

@@ -50,10 +50,10 @@ fn describe(before: Lot, entry: Entry) -> Text? {
     }
     :refused(reasons) => "refused: {reasons.join("; ")}"
     :withdrawn(reasons) => "approval withdrawn: {reasons.join("; ")}"
-    :sheet_saved(sheet) | :round_given(sheet) =>
+    :sheet_saved(sheet) | :round_given(sheet) | :uncounted_replaced(sheet) =>
       "{correction}{sheet.name} {describe_save(before, sheet)}"
     :sheet_renamed(from, to) => "{from} renamed to {to}"
-    :sheet_removed(name) => "{correction}{name} removed"
+    :sheet_removed(name) | :uncounted_removed(name) => "{correction}{name} removed"
     :carried_out(plan, place) =>
       "{if plan.is_return() { "returned" } else { "advanced automatically" }} to {place.in_lab()}"
     :copied_from(original) => "a copy of L{original}, whose sheets don't count for it"
