@@ -138,6 +138,17 @@ fn wet_sheets() -> List<Sheet> {
 data Delivery { lot: Pick, sheet: Pick, is_settled: Bool }
 type Deliveries = List<Delivery> where it.size <= 20
 
+// Returns a lab of empty lots. Each begins as a copy of its parent, if that's older.
+fn family(parents: [Pick], shared_kinds: [Kind]) -> Bench {
+  var lab = Bench.new(shared_kinds)
+  for at, parent in parents {
+    if parent < at { lab.add_copy(parent, has_tag: true) } else { _ = lab.add_folder() }
+    lab.settle()
+  }
+
+  lab
+}
+
 fn ancestors(parents: [Pick], at: Int) -> List<Int> {
   if parents[at] < at { ancestors(parents, parents[at]) + [parents[at]] } else { [] }
 }
@@ -149,14 +160,7 @@ test "however lots come by the same sheets, only the first to have them all is a
   is_eased_first: Bool,
   shared_kinds: [Kind; 2],
 ) {
-  var lab = Bench.new(shared_kinds), first: Int? = none
-
-  // A lot begins as a copy of its parent, if that's older.
-  for at, parent in parents {
-    if parent < at { lab.add_copy(parent, has_tag: true) } else { _ = lab.add_folder() }
-    lab.settle()
-  }
-
+  var lab = family(parents, shared_kinds), first: Int? = none
   if is_eased_first { lab.ease_moisture_limit() }
   rest = last_lots.flat_map(lot => List.filled_by(4, sheet => Delivery {
     lot,
@@ -300,4 +304,50 @@ test "a lot whose new sheets are pasted into an older one with its tag is still 
     settle()
     expect layout() == "Roasted/a Approved/b"
   })
+}
+
+// What a grader may do to one lot, before trying a drag to Approved.
+type Act = grade(is_wet: Bool) | recup | add(Extra) | paste(from: Pick, only: Kind?) | clear(Kind)
+type Acts = List<(Pick, Act)> where it.size <= 16
+
+fn Act.perform(self, edit lab: Bench, at: Int, sample: Int) {
+  match self {
+    :grade(is_wet) => lab.save(at, [
+      moisture("{if is_wet { 12.5 } else { 11.0 }}\nsample: {sample}"),
+      cupping("ann", "84\nsample: {sample}"),
+      cupping("bo", "85\nsample: {sample}"),
+    ])
+    :recup =>
+      lab.save(at, ["di", "ed"].map(name => cupping(name, "83\nround: 2\nsample: {sample}")))
+    :add(extra) => lab.save(at, [extra.sheet()])
+    :paste(from, only) => lab.save(
+      at,
+      lab.folders[from].sheets.filter(sheet => only is none or only?.name == sheet.kind),
+    )
+    :clear(kind) => lab.folders[at].sheets.retain(sheet => sheet.kind != kind.name)
+  }
+}
+
+test "no approval is lost to another lot, and no two are on the same sheets" (
+  acts: Acts,
+  parents: [Pick; 4],
+  shared_kind: Kind,
+) {
+  var lab = family(parents, [shared_kind])
+  lab.lab_rules.repeats[0].needs = []
+  for sample, (at, act) in acts {
+    if sample == acts.size / 2 { lab.ease_moisture_limit() }
+    approved =
+      lab.book.lots.filter_map(lot => if lot.stage == :approved { lot.id - 1 } else { none })
+    act.perform(edit lab, at, sample)
+    lab.save(at, [Sheet.parse("roast.sheet", "sample: {sample}")])
+    lab.folders[at].place.stage = :approved
+    lab.settle()
+    for other in approved { expect other == at or lab.lot(other).stage == :approved }
+
+    grounds = lab.book.lots
+      .filter(lot => lot.stage == :approved)
+      .map(lot => lot.sheet_list().filter(sheet => sheet.kind is "moisture" | "cupping"))
+    for ground in grounds { expect grounds.count(other => other == ground) == 1 }
+  }
 }
