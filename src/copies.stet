@@ -95,10 +95,13 @@ fn is_copy_of(book: Ledger, lab_rules: Rules, lot: Lot, graded: [Sheet], other: 
   var same = graded.filter(sheet => other.digests.has(sheet.digest))
   if not is_likeness(lab_rules, same) { return false }
 
-  // Otherwise one more sheet, given to both lots, could hand an approval to the one that was
-  // copied.
+  // An approval settles whose sheets they are, or one more sheet that both lots got could reverse
+  // it.
   gained = same.filter(sheet => had_first(book, other.id, lot.id, sheet))
   if other.was_approved and is_likeness(lab_rules, gained) { return true }
+
+  // So those that an approved lot had first aren't held against it, if they pass by themselves or
+  // don't count for the other lot.
   if lot.was_approved {
     own = same.filter(sheet => not had_first(book, other.id, lot.id, sheet))
     same = if is_likeness(lab_rules, own) {
