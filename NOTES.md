@@ -1,9 +1,10 @@
 # Notes
 
 ## Open questions about the spec
-The owner has decided the earlier ones, which come first among the other rules below. These only arise if a lab shares a kind that `approval` reads. There sharing can clash with rule 2, which is kept.
-- **May a copy be approved on shared sheets alone?** No, not even by a grader's drag, since that would be its original's approval. At least one sheet that `approval` reads, in the round that counts, has to be its own. Its other moves go on.
-- **Is a copy also a copy of a second lot, if it only has that lot's passing sheets when its shared ones are counted?** Yes, as long as one of the sheets that they have in common is read by `approval` and would otherwise be taken for its own. Or else, with moisture shared, one copy of a lot could be approved on another copy's cupping sheets.
+The owner has decided the earlier ones, which come first among the other rules below.
+- **Is the original still the lot that first had all the sheets, if the other was approved before that?** Not where that would break rule 14. Say that an approved lot is copied, and the copy and then the original get the same new moisture or cupping sheet. The copy had them all first, but the original stays approved. Once a lot has been approved, the sheets that it had first aren't held against it if they don't count for the other lot, and if they pass by themselves, it's the original.
+- **May a copy be approved on all of its original's passing sheets, if it had some first and shares the rest?** No, by rule 14. The ones that it had first then stop counting. This only arises if a lab shares a kind that `approval` reads.
+- **Should an old lab's wrong verdicts be undone?** Only in part. What a history calls a correction is still one for the lot and in the report's total, but leaves its grader's row if the sheet was copied. A lot that was wrongly approved stays so until one of its sheets changes or it's sent back. One that wrongly lost its approval has its own sheets back, and a grader can drag it there.
 
 ## Rules that must always hold
 1. A lot stays in Approved only if its sheets satisfy the rules.
@@ -16,12 +17,17 @@ The owner has decided the earlier ones, which come first among the other rules b
 8. A known copy never advances into Approved by itself.
 9. A save of rules.txt that doesn't stall for `patience` never puts half of it in place of the last good rules.
 10. Where a kind has a `repeat` rule, no need is ever met on sheets from two rounds, or on a round that the rules don't allow.
-11. A lab with no `repeat` rule keeps its lots' stages and histories, and judges them as before.
+11. A lab with no `repeat` rule keeps its lots' stages and histories, and judges them as if there were no rounds.
 12. A copied sheet of a kind that isn't shared never counts.
-13. A lab with no `share` line keeps its lots' stages and histories, and judges them as before.
+13. A lab with no `share` line keeps its lots' stages and histories, and judges them as if there were no sharing.
+14. A lot never loses its approval because another lot later gets its sheets, and a lot that gets all of another's passing sheets is never approved on those.
+15. A drag that the daemon sees is judged and recorded, however soon after a start it comes.
+16. Removing or saving over a copied sheet never adds to a grader's corrections.
 
 ## Other rules that a user would notice
-- **Decided:** Two lots with the same passing sheets are a copy, and one sheet in common doesn't make one. The older folder is the original, unless the other had those sheets on record first.
+- **Decided:** Two lots with the same passing sheets are a copy, and one sheet in common doesn't make one. The original is the one that first had all of those on record, or the older folder if neither had. Sheets that `approval` doesn't read play no part.
+- **Decided:** A sheet that counts as a lot's own goes on counting when another lot gets the same words later, even its original.
+- **Decided:** Removing or saving over a copied sheet that doesn't count is no correction. Changing or removing a shared sheet's number corrects the lot, but goes in no grader's row.
 - **Decided:** The sheets that are new in the look that finds a lot to be a copy don't count, even if they were filled in after the copy was made.
 - **Decided:** A lab that's restored from a backup, or moved to another disk, counts as copies.
 - **Decided:** A shortcut that nobody saw stands if legal moves explain it. So does one that hadn't settled when the daemon stopped.
@@ -29,6 +35,8 @@ The owner has decided the earlier ones, which come first among the other rules b
 - **Decided:** A lot is a copy once the sheets that it has in common with another would pass `approval` in any one round of each repeated kind, whether or not the rules allow that round.
 - **Decided:** No later round counts while a sheet blocks its kind, so `why` doesn't say that one does, and the lot isn't among `Repeated lots`. The table of graders still keeps the rounds that the usable sheets allow.
 - **Decided:** Mending `round: two` to `round: 2` is only a correction if the sheet named no round before that, and had a number that a need reads.
+- **Decided:** A copy isn't approved on shared sheets alone, even by a grader's drag. At least one sheet that `approval` reads, in the round that counts, has to be its own. Its other moves go on.
+- **Decided:** A copy is also a copy of a second lot if it only has that lot's passing sheets when its shared ones are counted, as long as one of the sheets that they have in common is read by `approval` and would otherwise be taken for its own.
 - Every folder directly in a stage is a lot. A file or a link there isn't, and is left alone and shown on the board.
 - A new folder in a later stage is treated as if it had been dragged there from Received.
 - A lot that's dropped into another folder in a stage is taken out again, even if it had left the stages.
@@ -48,7 +56,8 @@ The owner has decided the earlier ones, which come first among the other rules b
 - Giving a sheet a later round is only a correction if its kind has a `repeat` rule when the change is found. New rules never make or unmake a past correction. Any need counts as reading a number in the field that it names, even a `different` or one under `repeat`.
 - A sheet is UTF-8, of up to 1 MiB. A number has a decimal point, up to 3 places and perhaps a %, and is within a billion of zero.
 - A changed sheet that's still open `patience` after it was first written to counts as unreadable, until it's closed. Each save gets that long, but overlapping saves put off a lot's verdict for no more than five times `patience` in all.
-- An untagged copy may only be recognized once its sheets would pass, as after a rename or under new rules. The lot that had them on record first is the original. If neither has yet, it's the older folder, even if the sheets were pasted into that one, and the younger waits for it for up to `patience`.
+- An untagged copy may only be recognized once its sheets would pass, as after a rename or under new rules. If neither lot has them all on record yet, the younger folder waits for the older for up to `patience`. A folder that has just been given another lot's tag waits for that lot, even a younger one. A copy's tag doesn't make its original a copy.
+- Whether a copied sheet counted, so that changing it is a correction, goes by the rules and the known copies when the change is found. A correction leaves its grader's row if the sheet turns out to have been copied.
 - A correction is forever: `unless corrected` doesn't apply the move again to that lot. Filling in a blank isn't one. Nor is renaming a sheet, unless the rules read its old kind and the new name has another, or its words changed at the same time.
 - New rules apply to lots that are already approved. A rules.txt that's broken, missing or open for writing leaves the last good rules in force. If there are none, the daemon doesn't start.
 - Once the watch has seen a write to rules.txt, it waits for the close however long that takes, unless there's a gap first. A date in the future on rules.txt counts as the time of its last change of any kind, or the end of the gap if that's earlier.

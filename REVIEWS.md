@@ -1,4 +1,5 @@
 # Reviews
+Bugs 1, 2, 3, 5 and 6 have since been fixed, and questions 1 and 11 settled. README.md gives the rest as limits.
 
 ## 2027-01-06, at 9ccf6dd
 There are three bugs, all about which lot is a copy of which. Each was seen in the built program on ext4, with a new lab's rules and `share roast sheets`, and again without that line. Run the commands in the lab, and let each step settle. `cp -r` copies a lot's tag, and `cp lot/*` doesn't.
