@@ -285,7 +285,7 @@ pub fn Ledger.accepts(self, entry: Entry) -> Bool {
   if entry.event is :arrived(_, _) { entry.lot == @next_id() } else { entry.lot <= @lots.size }
 }
 
-spec fn subject_of(book: Ledger, entry: Entry) -> Lot {
+pub spec fn subject_of(book: Ledger, entry: Entry) -> Lot {
   if entry.event is :arrived(folder, place) {
     Lot.new(entry.lot, folder, place)
   } else {
