@@ -4,8 +4,9 @@ import server/scenarios { start_command, wait }
 import ./fake_births { FakeBirths }
 import ./folders { Births }
 import ./scene {
-  add_disputed_lot, add_lot, add_round, ask, copy_lot, delete, drag, in_lab, layout, make, moves_of,
-  paste, path_of, put, put_sheets, replace_in, settle, start_daemon, stop, text_of,
+  add_copy, add_disputed_lot, add_lot, add_round, ask, copy_lot, cup, delete, drag, in_lab, layout,
+  make, moves_of, on_disk, paste, path_of, put, put_sheets, replace_in, settle, start_daemon, stop,
+  text_of,
 }
 
 with Births = FakeBirths {}
@@ -45,7 +46,7 @@ test "a copy doesn't get the sheets that its original gained during downtime" wi
     make("Received/kenya")
     settle()
     stop(daemon)
-    put_sheets("Received/kenya", "kenya")
+    put_sheets("Received/kenya")
     drag("Received/kenya", "Approved/kenya")
     copy_lot("Approved/kenya", "Approved/copy")
     _ = start_daemon()
@@ -58,8 +59,7 @@ test "sheets that are copied into an existing lot don't count either" with scena
   in_lab(_ => {
     make("Received/older")
     add_lot("kenya")
-    copy_lot("Approved/kenya", "Received/older", with_hidden_files: false)
-    settle()
+    add_copy("Approved/kenya", "Received/older", with_hidden_files: false)
     expect layout() == "Received/older Approved/kenya"
   })
 }
@@ -67,15 +67,13 @@ test "sheets that are copied into an existing lot don't count either" with scena
 test "a copy can earn its own approval, which a copy of it doesn't inherit" with scenarios {
   in_lab(_ => {
     add_lot("kenya")
-    copy_lot("Approved/kenya", "Received/second")
-    settle()
+    add_copy("Approved/kenya", "Received/second")
     expect ask("why", "second").contains("roast.sheet is a copy of another lot's sheet")
-    put_sheets("Received/second", "second")
+    put_sheets("Received/second")
     settle()
     drag("Cupped/second", "Approved/second")
     settle()
-    copy_lot("Approved/second", "Approved/third")
-    settle()
+    add_copy("Approved/second", "Approved/third")
     expect layout() == "Received/third Approved/kenya Approved/second"
 
     // Its own sheet goes on counting when its original gets the same one.
@@ -87,13 +85,6 @@ test "a copy can earn its own approval, which a copy of it doesn't inherit" with
 
 const sheet_names = ["roast.sheet", "moisture.sheet", "cupping-ann.sheet", "cupping-bo.sheet"]
 
-// Leaves a in Approved, and its copy b in Received.
-fn add_copy_of_a() {
-  add_lot("a", second_score: "84.5")
-  copy_lot("Approved/a", "Received/b")
-  settle()
-}
-
 fn add_line(path: Str, line: Str) { put(path, "{text_of(path)}\n{line}") }
 
 test "a copy whose sheets are touched up stops short of Approved" with scenarios {
@@ -102,7 +93,8 @@ test "a copy whose sheets are touched up stops short of Approved" with scenarios
       replace_in("rules.txt", "Approved automatically unless corrected", "Approved automatically")
     }
 
-    add_copy_of_a()
+    add_lot("a")
+    add_copy("Approved/a", "Received/b")
     is_recoded = each(true, false)
     for name in sheet_names {
       path = "Received/b/{name}"
@@ -141,8 +133,9 @@ table Hitch   | is_copy_reason: Bool | words: Str {
 
 test "being a copy is given as the reason just where a rule would advance the lot" with scenarios {
   in_lab(_ => {
-    add_copy_of_a()
-    put_sheets("Received/b", "b", second_score: "84.5")
+    add_lot("a")
+    add_copy("Approved/a", "Received/b")
+    put_sheets("Received/b")
     settle()
     hitch = each(Hitch.all)
     match hitch {
@@ -171,7 +164,8 @@ test "being a copy is given as the reason just where a rule would advance the lo
 
 test "a copy is told to get sheets of its own only while it has a copied one" with scenarios {
   in_lab(_ => {
-    add_copy_of_a()
+    add_lot("a")
+    add_copy("Approved/a", "Received/b")
     is_removed = each(false, true)
     for name in sheet_names {
       expect ask("why", "b").contains("It's a copy of L1 \"a\", so it needs sheets of its own.")
@@ -186,8 +180,9 @@ test "a copy is told to get sheets of its own only while it has a copied one" wi
 
 test "a copy is left to a grader for good, and then stays in Approved like any lot" with scenarios {
   in_lab(daemon => {
-    add_copy_of_a()
-    put_sheets("Received/b", "b", second_score: "84.5")
+    add_lot("a")
+    add_copy("Approved/a", "Received/b")
+    put_sheets("Received/b")
     settle()
     delete("Approved/a")
     drag("Cupped/b", "Cupped/c")
@@ -210,7 +205,8 @@ test "a copy is left to a grader for good, and then stays in Approved like any l
 test "a copy still makes its other automatic moves" with scenarios {
   in_lab(_ => {
     replace_in("rules.txt", "Rejected automatically unless corrected", "Rejected automatically")
-    add_copy_of_a()
+    add_lot("a")
+    add_copy("Approved/a", "Received/b")
     for kind in ["roast", "moisture"] { add_line("Received/b/{kind}.sheet", "checked") }
     settle()
     expect layout() == "Roasted/b Approved/a"
@@ -225,9 +221,10 @@ test "a copy still makes its other automatic moves" with scenarios {
 
 test "a copy that qualifies for Approved and for another move makes neither" with scenarios {
   in_lab(_ => {
-    add_copy_of_a()
+    add_lot("a")
+    add_copy("Approved/a", "Received/b")
     add_line("rules.txt", "move Cupped -> Rejected automatically")
-    put_sheets("Received/b", "b", second_score: "84.5")
+    put_sheets("Received/b")
     settle()
     expect layout() == "Cupped/b Approved/a"
   })
@@ -235,7 +232,7 @@ test "a copy that qualifies for Approved and for another move makes neither" wit
 
 test "a lot that's filled in from blanks kept outside the stages isn't a copy" with scenarios {
   in_lab(_ => {
-    add_lot("a", second_score: "84.5")
+    add_lot("a")
     make("blanks")
     put("blanks/roast.sheet", "sample:")
     put("blanks/moisture.sheet", "sample:\npercent:")
@@ -245,7 +242,7 @@ test "a lot that's filled in from blanks kept outside the stages isn't a copy" w
 
     copy_lot("blanks", "Received/d")
     if each(false, true) { settle() }
-    put_sheets(path_of("/d"), "d", second_score: "84.5")
+    put_sheets(path_of("/d"))
     settle()
     expect layout() == "Approved/a Approved/d" and not ask("why", "d").contains("copy")
   })
@@ -255,7 +252,7 @@ test "two lots may happen to have the same moisture sheet" with scenarios {
   in_lab(_ => {
     add_lot("kenya")
     make("Received/peru")
-    put_sheets("Received/peru", "peru")
+    put_sheets("Received/peru")
     put("Received/peru/moisture.sheet", text_of("Approved/kenya/moisture.sheet"))
     settle()
     expect layout() == "Approved/kenya Approved/peru"
@@ -268,9 +265,14 @@ test "a copy's sheets don't count, even if its original's were never on record" 
     settle()
     is_down = each(true, false)
     if is_down { stop(daemon) }
-    put_sheets("Received/kenya", "kenya")
+    put_sheets("Received/kenya")
     copy_lot("Received/kenya", "{each("Received", "Approved")}/copy")
-    if each(true, false) { delete("Received/kenya") } else { put_sheets("Received/kenya", "nyeri") }
+    if each(true, false) {
+      delete("Received/kenya")
+    } else {
+      for name in sheet_names { replace_in("Received/kenya/{name}", "kenya", "nyeri") }
+    }
+
     if is_down { _ = start_daemon() }
     settle()
     expect layout().starts_with("Received/copy")
@@ -285,7 +287,7 @@ test "a copy's sheets don't count, even if its original's were never on record" 
       expect layout().starts_with("Received/copy")
     }
 
-    put_sheets("Received/copy", "fresh")
+    put_sheets("Received/copy")
     settle()
     drag("Cupped/copy", "Approved/copy")
     settle()
@@ -325,10 +327,9 @@ test "an untagged copy is caught once a rename or a removal would let it pass" w
 test "an untagged copy is caught once new rules would let it pass" with scenarios {
   in_lab(_ => {
     make("Received/older")
-    add_lot("peru", second_score: "80")
-    copy_lot("Cupped/peru", "Received/older", with_hidden_files: false)
-    settle()
-    put("rules.txt", text_of("rules.txt").replace("at most 1.5", "at most 4"))
+    add_disputed_lot("peru")
+    add_copy("Cupped/peru", "Received/older", with_hidden_files: false)
+    put("rules.txt", text_of("rules.txt").replace("at most 1.5", "at most 3"))
     settle()
     expect layout() == "Cupped/older Approved/peru"
   })
@@ -339,7 +340,7 @@ test "of two new folders with the same sheets, the younger is the copy" with sce
     stop(daemon)
     (original, duplicate) = each(("a", "b"), ("b", "a"))
     make("Approved/{original}")
-    put_sheets("Approved/{original}", "kenya")
+    put_sheets("Approved/{original}")
     copy_lot("Approved/{original}", "Approved/{duplicate}")
     _ = start_daemon()
     settle()
@@ -350,7 +351,7 @@ test "of two new folders with the same sheets, the younger is the copy" with sce
 test "a copy isn't taken for the original because the original is busy" with scenarios {
   in_lab(_ => {
     make("Received/kenya")
-    put_sheets("Received/kenya", "kenya")
+    put_sheets("Received/kenya")
     copy_lot("Received/kenya", "Received/copy")
     wait(1s)
     put("Received/kenya/notes.txt", "blackcurrant")
@@ -363,7 +364,7 @@ test "a copy isn't taken for the original because many lots are waiting" with sc
   in_lab(daemon => {
     stop(daemon)
     make("Approved/kenya")
-    put_sheets("Approved/kenya", "kenya")
+    put_sheets("Approved/kenya")
     for number in 0..70 { make("Received/{number}") }
     copy_lot("Approved/kenya", "Received/-copy")
     _ = start_daemon()
@@ -376,7 +377,7 @@ test "a copy isn't taken for the original because that's renamed during the look
   set_time_limit(120s)
   in_lab(_ => {
     make("Received/kenya")
-    put_sheets("Received/kenya", "kenya")
+    put_sheets("Received/kenya")
     copy_lot("Received/kenya", "Received/copy")
     wait(1s)
     put("Received/kenya/notes.txt", "So the copy is due first.")
@@ -397,7 +398,7 @@ test "another lab's tag doesn't make a lot a copy" with scenarios {
     add_lot("kenya")
     make("Received/peru")
     put("Received/peru/.lot-1-987654321", "")
-    put_sheets("Received/peru", "peru")
+    put_sheets("Received/peru")
     settle()
     expect layout() == "Approved/kenya Approved/peru"
   })
@@ -433,8 +434,7 @@ test "a later round doesn't hide that a lot has another's passing round" with sc
   in_lab(_ => {
     add_recupped_lot()
     add_round("Approved/a", 3, "70", "71")
-    copy_lot("Cupped/a", "Received/b", with_hidden_files: false)
-    settle()
+    add_copy("Cupped/a", "Received/b", with_hidden_files: false)
     expect ask("why", "b").contains("It's a copy of L1 \"a\"")
   })
 }
@@ -451,8 +451,7 @@ test "sheets that only pass if their rounds are mixed don't make a lot a copy" w
 test "a copied sheet in an earlier round blocks a copy's own later one" with scenarios {
   in_lab(_ => {
     add_recupped_lot()
-    copy_lot("Approved/a", "Received/c")
-    settle()
+    add_copy("Approved/a", "Received/c")
     for name in second_round + ["moisture.sheet", "roast.sheet"] {
       replace_in("Received/c/{name}", "sample: a", "sample: c")
     }
@@ -466,7 +465,7 @@ test "a copied sheet in an earlier round blocks a copy's own later one" with sce
 test "a copy is recognized by sheets that were given their round afterward" with scenarios {
   in_lab(_ => {
     add_disputed_lot("a")
-    for grader in ["Cy", "Di"] { scene.cup("Cupped/a", grader, "84") }
+    for grader in ["Cy", "Di"] { cup("Cupped/a", grader, "84") }
     settle()
     moved: List<Text> = ["cupping-cy.sheet", "cupping-di.sheet"]
     for name in moved {
@@ -487,7 +486,7 @@ type Upsets = List<Upset> where it.size <= 5
 fn handle(name: Str, act: fn(io.Folder, Str) fails io.Error) {
   loop {
     path = path_of(name)
-    was_there = scene.on_disk(top => {
+    was_there = on_disk(top => {
       act(top, path) catch io.Error { reason: :missing, .. } { return false }
       true
     })
@@ -498,7 +497,7 @@ fn handle(name: Str, act: fn(io.Folder, Str) fails io.Error) {
 
 // More folders than the daemon looks at in one round.
 fn add_crowd() {
-  scene.on_disk(top => {
+  on_disk(top => {
     for number in 0..70 { top.make_folders("Received/f{number}", durable: false) }
   })
 }
@@ -518,7 +517,7 @@ test "whatever order the daemon comes to them in, the original is approved and i
     if is_pasted_later { make("Received/copy") }
     if is_pasted_later and is_on_record { settle() }
     if is_down { stop(daemon) }
-    put_sheets("Received/kenya", "kenya")
+    put_sheets("Received/kenya")
     copy_lot("Received/kenya", "Received/copy", has_hidden_files)
     if is_down { daemon = start_command("watch lab") }
 

@@ -7,8 +7,8 @@ import ./reports
 import ./sheets { Sheet }
 import ./wording
 import ./scene {
-  add_roasted_lot, add_round, add_rule, ask, copy_lot, delete, grade, in_each_lab, in_lab, layout,
-  make, path_of, put, replace_in, reported, restart, settle,
+  add_copy, add_disputed_lot, add_lot, add_round, add_rule, ask, delete, in_each_lab, in_lab,
+  layout, make, paste, path_of, plain_roast, put, replace_in, reported, restart, settle,
 }
 
 with Births = FakeBirths {}
@@ -21,11 +21,9 @@ fn counts_of(grader: Str) -> Text {
 
 test "clearing out a copy's sheets, or saving over them, is no correction" with scenarios {
   in_each_lab(daemon => {
-    add_roasted_lot("a")
-    grade("Roasted/a")
+    add_lot("a", plain_roast)
     for name in ["/b", "/c"] {
-      copy_lot("Approved/a", "Received{name}")
-      settle()
+      add_copy("Approved/a", "Received{name}")
       if path_of(name) == "Received{name}" { put("Received{name}/roast.sheet", "level: dark") }
       settle()
     }
@@ -53,8 +51,7 @@ test "removing a shared number corrects the lot, but not its grader" with scenar
     make("Received/a")
     put("Received/a/roast.sheet", "grader: Cy\nscore: 86")
     settle()
-    copy_lot("Roasted/a", "Received/b")
-    settle()
+    add_copy("Roasted/a", "Received/b")
     delete("Roasted/b/roast.sheet")
     settle()
     expect reported("Corrections") == "1" and counts_of("Cy") == "1 0"
@@ -141,12 +138,11 @@ test "mending the round on a sheet that replaced a copied one is no correction" 
 test "a grader isn't blamed for a pasted sheet that's saved over before the copy is recognized"
     with scenarios {
   in_lab(_ => {
-    scene.add_disputed_lot("a")
-    copy_lot("Cupped/a", "Received/b", with_hidden_files: false)
-    settle()
+    add_disputed_lot("a")
+    add_copy("Cupped/a", "Received/b", with_hidden_files: false)
     replace_in("Cupped/a/cupping-bo.sheet", "81", "84")
     settle()
-    scene.paste(["cupping-bo.sheet"], "Cupped/a", "Cupped/b")
+    paste(["cupping-bo.sheet"], "Cupped/a", "Cupped/b")
     expect reported("Copies") == "1" and counts_of("Bo") == "1 1"
   })
 }

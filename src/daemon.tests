@@ -3,7 +3,8 @@ import server/scenarios { run_command, wait }
 import ./fake_births { FakeBirths }
 import ./folders { Births }
 import ./scene {
-  add_lot, delete, drag, in_lab, layout, make, on_disk, put, settle, start_daemon, stop, text_of,
+  add_disputed_lot, add_lot, ask, delete, drag, in_lab, layout, make, on_disk, put, put_sheets,
+  settle, start_daemon, stop, text_of,
 }
 
 with Births = FakeBirths {}
@@ -11,7 +12,7 @@ with Births = FakeBirths {}
 test "lots advance as far as their sheets take them" with scenarios {
   in_lab(_ => {
     add_lot("kenya")
-    add_lot("peru", second_score: "80")
+    add_disputed_lot("peru")
     make("Received/java")
     settle()
     expect layout() == "Received/java Cupped/peru Approved/kenya"
@@ -20,11 +21,11 @@ test "lots advance as far as their sheets take them" with scenarios {
 
 test "an illegal drag is undone with a note, and a legal one stands" with scenarios {
   in_lab(_ => {
-    add_lot("peru", second_score: "80")
+    add_disputed_lot("peru")
     drag("Cupped/peru", "Approved/peru")
     settle()
     expect layout() == "Cupped/peru"
-    expect text_of("Cupped/peru/RETURNED.txt").contains("at most 1.5, but the spread is 4 (84 in")
+    expect text_of("Cupped/peru/RETURNED.txt").contains("at most 1.5, but the spread is 3 (84 in")
 
     drag("Cupped/peru", "Rejected/peru")
     settle()
@@ -47,7 +48,7 @@ test "a lot whose place has been taken comes back under another name" with scena
 test "a lot that's dropped into another is taken out again" with scenarios {
   in_lab(_ => {
     add_lot("kenya")
-    add_lot("peru", second_score: "80")
+    add_disputed_lot("peru")
     drag("Cupped/peru", "Approved/kenya/peru")
     settle()
     expect layout() == "Cupped/peru Approved/kenya"
@@ -57,7 +58,7 @@ test "a lot that's dropped into another is taken out again" with scenarios {
 test "a lot that comes back to the lab inside another is taken out again" with scenarios {
   in_lab(_ => {
     add_lot("kenya")
-    add_lot("peru", second_score: "80")
+    add_disputed_lot("peru")
     drag("Cupped/peru", "peru")
     settle()
     drag("peru", "Approved/kenya/peru")
@@ -84,7 +85,7 @@ test "an approval goes when a sheet does, and then it takes a person" with scena
 test "mending a sheet's misspelled name isn't a correction" with scenarios {
   in_lab(_ => {
     make("Received/kenya")
-    scene.put_sheets("Received/kenya", "kenya")
+    put_sheets("Received/kenya")
     drag("Received/kenya/moisture.sheet", "Received/kenya/moisure.sheet")
     settle()
     drag("Cupped/kenya/moisure.sheet", "Cupped/kenya/moisture.sheet")
@@ -118,7 +119,7 @@ test "a rename is a correction only if it hides a number from a need that counte
     if is_down { _ = start_daemon() }
     settle()
 
-    history = scene.ask("history", "kenya")
+    history = ask("history", "kenya")
     is_hidden = counted_as != "" and counts_as != counted_as
     expect history.contains("correction") == is_hidden
     expect history.contains("{from}.sheet renamed to {to}.sheet") != is_hidden
@@ -193,7 +194,7 @@ test "a lab has one daemon, and a daemon needs a lab" with scenarios {
 test "touching a stage's folder doesn't excuse a shortcut" with scenarios {
   in_lab(_ => {
     make("Received/kenya")
-    scene.put_sheets("Received/kenya", "kenya")
+    put_sheets("Received/kenya")
     drag("Received/kenya", "Approved/kenya")
     on_disk(top => file_details.set_metadata(top, "Approved", mode: 0o775))
     settle()

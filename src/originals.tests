@@ -6,8 +6,9 @@ import ./folders { Births }
 import ./samples { cupping, moisture, passing, roast }
 import ./sheets { Sheet }
 import ./scene {
-  add_roasted_lot, ask, copy_lot, drag, grade, in_each_lab, layout, make, paste, path_of, put,
-  replace_in, reported, restart, settle, start_daemon, stop,
+  add_copy, add_lot, add_roasted_lot, ask, copy_lot, drag, grade, in_each_lab, in_lab, layout, make,
+  paste, path_of, plain_roast, put, put_sheets, replace_in, reported, restart, settle, start_daemon,
+  stop,
 }
 
 with Births = FakeBirths {}
@@ -15,12 +16,9 @@ with Births = FakeBirths {}
 test "an approved lot doesn't become a copy by getting the same new sheet as its copy's copy"
     with scenarios {
   in_each_lab(daemon => {
-    add_roasted_lot("a")
-    grade("Roasted/a")
-    copy_lot("Approved/a", "Received/b", with_hidden_files: false)
-    settle()
-    copy_lot(path_of("/b"), "Received/c")
-    settle()
+    add_lot("a", plain_roast)
+    add_copy("Approved/a", "Received/b", with_hidden_files: false)
+    add_copy(path_of("/b"), "Received/c")
     (name, text) = each(
       ("roast.sheet", "level: medium"),
       ("moisture.sheet", "percent: 11.5"),
@@ -122,6 +120,7 @@ test "the original is the lot that first had all the passing sheets, and not eac
     }
 
     grade("Roasted/a", if is_bare { "percent: 12.5" } else { "sample: a\npercent: 12.5" })
+    settle()
     paste(sheet_names, "Cupped/a", "Roasted/b")
     replace_in("rules.txt", "between 10 and 12", "between 10 and 13")
     settle()
@@ -220,8 +219,7 @@ test "an approved lot is a copy if it goes back to another's sheets, which now p
 // Leaves a and its copy b in Roasted, each with only a roast sheet.
 fn add_pair() {
   add_roasted_lot("a")
-  copy_lot("Roasted/a", "Received/b")
-  settle()
+  add_copy("Roasted/a", "Received/b")
   if path_of("/b") == "Received/b" { put("Received/b/roast.sheet", "level: dark") }
   settle()
 }
@@ -235,6 +233,7 @@ test "an original that gets its copy's passing sheets is a copy too" with scenar
   in_each_lab(daemon => {
     add_pair()
     grade("Roasted/b")
+    settle()
     approve("b")
     is_at_once = each(true, false)
     for names in sheet_names.chunks(if is_at_once { 4 } else { 1 }) {
@@ -250,6 +249,7 @@ test "an original that gets its copy's passing sheets is a copy too" with scenar
       and ask("why", "b").contains("It's a copy of L1")
 
     grade(path_of("/a"))
+    settle()
     expect layout() == "Cupped/a Approved/b"
     approve("a")
     expect layout() == "Approved/a Approved/b"
@@ -260,8 +260,10 @@ test "a copy's own sheet goes on counting when its original gets the same words"
   in_each_lab(_ => {
     add_pair()
     grade("Roasted/b", "percent: 11")
+    settle()
     approve("b")
     grade("Roasted/a", "percent: 11")
+    settle()
     expect layout() == "Approved/a Approved/b" and reported("Copies") == "1"
   })
 }
@@ -271,6 +273,7 @@ test "sheets that a lot and its copy both got during downtime are the older's" w
     add_pair()
     stop(daemon)
     grade("Roasted/a")
+    settle()
     paste(sheet_names, "Roasted/a", "Roasted/b")
     _ = start_daemon()
     settle()
@@ -285,6 +288,7 @@ test "an original isn't approved on sheets that its copy was first found with" w
     add_roasted_lot("a")
     copy_lot("Roasted/a", "Received/b")
     grade("Received/b")
+    settle()
     paste(sheet_names, path_of("/b"), "Roasted/a")
     expect path_of("/a") == "Roasted/a" and ask("why", "a").contains("It's a copy of L2")
   })
@@ -292,11 +296,11 @@ test "an original isn't approved on sheets that its copy was first found with" w
 
 test "a lot whose new sheets are pasted into an older one with its tag is still the original"
     with scenarios {
-  scene.in_lab(daemon => {
+  in_lab(daemon => {
     for lot in ["a", "b"] { add_roasted_lot(lot) }
     is_down = each(true, false)
     if is_down { stop(daemon) }
-    scene.put_sheets("Roasted/b", "b")
+    put_sheets("Roasted/b")
     copy_lot("Roasted/b", "Roasted/a")
     wait(1s)
     put("Roasted/b/notes.txt", "So the other is due first.")

@@ -3,13 +3,15 @@ import tasks
 import server/scenarios { main_host, run_command }
 import ./fake_births { FakeBirths }
 import ./folders { Births }
-import ./scene { add_lot, ask, delete, drag, in_lab, make, moves_of, put, settle, stop }
+import ./scene {
+  add_disputed_lot, add_lot, ask, delete, drag, in_lab, make, moves_of, put, settle, stop,
+}
 
 with Births = FakeBirths {}
 
 test "a history follows a lot through renames, refusals and corrections" with scenarios {
   in_lab(_ => {
-    add_lot("peru", second_score: "80")
+    add_disputed_lot("peru")
     drag("Cupped/peru", "Cupped/cusco")
     drag("Cupped/cusco", "Received/cusco")
     settle()
@@ -25,7 +27,7 @@ test "a history follows a lot through renames, refusals and corrections" with sc
       "moved from Cupped/cusco to Received/cusco",
       "refused: a lot can't go from Cupped to Received, only to Roasted or Approved or Rejected",
       "returned to Cupped/cusco",
-      "correction: cupping-bo.sheet changed: score 80 -> score 83",
+      "correction: cupping-bo.sheet changed: score 81 -> score 83",
       "moved from Cupped/cusco to Approved/cusco",
       "accepted: Cupped -> Approved",
     ]
@@ -34,12 +36,12 @@ test "a history follows a lot through renames, refusals and corrections" with sc
 
 test "why says what's holding a lot up" with scenarios {
   in_lab(_ => {
-    add_lot("peru", second_score: "80")
+    add_disputed_lot("peru")
     expect ask("why", "peru") == """
       L1 "peru" is in Cupped.
       It may have round 2 of cupping.
       To Approved, it:
-        - needs spread cupping.score at most 1.5, but the spread is 4 (84 in cupping-ann.sheet, 80 in cupping-bo.sheet)
+        - needs spread cupping.score at most 1.5, but the spread is 3 (84 in cupping-ann.sheet, 81 in cupping-bo.sheet)
       To Rejected: a grader may drag it there.
 
       """

@@ -5,8 +5,8 @@ import ./fake_births { FakeBirths }
 import ./folders { Births }
 import ./stages { Stage }
 import ./scene {
-  add_lot, ask, delete, drag, in_lab, layout, make, moves_of, on_disk, put, put_sheets, settle,
-  start_daemon, stop, text_of,
+  add_disputed_lot, add_lot, add_roasted_lot, add_round, ask, delete, drag, in_each_lab, in_lab,
+  layout, make, moves_of, on_disk, overflow, put, put_sheets, settle, start_daemon, stop, text_of,
 }
 
 with Births = FakeBirths {}
@@ -18,7 +18,7 @@ test "what happened during downtime is reconstructed, judged and marked as infer
     settle()
     daemon.signal(each(:term, :kill))
     _ = daemon.wait_for_exit(10s)
-    put_sheets("Received/a", "a")
+    put_sheets("Received/a")
     drag("Received/a", "Approved/kenya")
     drag("Received/b", "Approved/b")
     delete("Received/c")
@@ -39,7 +39,7 @@ test "what happened during downtime is reconstructed, judged and marked as infer
 test "two lots that swapped names during downtime keep their own histories" with scenarios {
   in_lab(daemon => {
     add_lot("kenya")
-    add_lot("peru", second_score: "80")
+    add_disputed_lot("peru")
     stop(daemon)
     drag("Approved/kenya", "spare")
     drag("Cupped/peru", "Approved/kenya")
@@ -104,7 +104,7 @@ test "a stage's folder may be renamed away and brought back" with scenarios {
 
 test "with a full disk, nothing is moved until it can be recorded" with scenarios {
   in_lab(_ => {
-    add_lot("peru", second_score: "80")
+    add_disputed_lot("peru")
     drag("Cupped/peru", "Approved/peru")
     set_disk_fault(:full)
     settle()
@@ -117,7 +117,7 @@ test "with a full disk, nothing is moved until it can be recorded" with scenario
 
 // Leaves a lot in Approved that doesn't belong there, with another lot in its old place.
 fn drag_illegally() {
-  add_lot("peru", second_score: "80")
+  add_disputed_lot("peru")
   put("Cupped/peru/notes.txt", "first")
   drag("Cupped/peru", "Approved/peru")
   make("Cupped/peru")
@@ -151,7 +151,7 @@ test "whatever fails, a lot that qualifies is advanced once" with scenarios {
   set_time_limit(120s)
   in_lab(daemon => {
     make("Received/kenya")
-    put_sheets("Received/kenya", "kenya")
+    put_sheets("Received/kenya")
     simulate(() => wait(8s))
     restart_if_dead(daemon)
     expect layout() == "Approved/kenya"
@@ -164,7 +164,7 @@ test "a drag at any point of a return loses nothing, and moves no other lot" wit
   set_time_limit(120s)
   in_lab(_ => {
     add_lot("kenya")
-    add_lot("peru", second_score: "80")
+    add_disputed_lot("peru")
     drag("Cupped/peru", "Approved/peru")
     operation = each(1..=120)
     (_, dragged) = sim.pause_at_file_operation(
@@ -218,7 +218,7 @@ fn Deed.perform(self) {
 test "each kind of change is marked as inferred exactly when the daemon was down for it"
     with scenarios {
   in_lab(daemon => {
-    add_lot("peru", second_score: "80")
+    add_disputed_lot("peru")
     earlier = ask("history", "L1").lines().size
     (deed, is_down) = (each(Deed.all), each(false, true))
     if is_down { stop(daemon) }
@@ -236,7 +236,7 @@ test "each kind of change is marked as inferred exactly when the daemon was down
 
 test "a report that comes after downtime doesn't vouch for what happened during it" with scenarios {
   in_lab(daemon => {
-    add_lot("peru", second_score: "80")
+    add_disputed_lot("peru")
     stop(daemon)
     Deed.correct_sheet.perform()
     _ = scenarios.start_command("watch lab")
@@ -249,9 +249,9 @@ test "a report that comes after downtime doesn't vouch for what happened during 
 }
 
 test "a lot that's sent back just after a start stays there" with scenarios {
-  scene.in_each_lab(daemon => {
-    for name in ["a", "raw"] { scene.add_roasted_lot(name) }
-    scene.add_round("Roasted/a", 1, "84", "84.5")
+  in_each_lab(daemon => {
+    for name in ["a", "raw"] { add_roasted_lot(name) }
+    add_round("Roasted/a", 1, "84", "84.5")
     stop(daemon)
     put("Cupped/a/moisture.sheet", "sample: a\npercent: 11")
     drag("Cupped/a", "Approved/a")
@@ -280,7 +280,7 @@ test "after a start, a history has the move that was missed and then every drag"
 ) with scenarios {
   set_time_limit(120s)
   in_lab(daemon => {
-    add_lot("peru", second_score: "80")
+    add_disputed_lot("peru")
     stop(daemon)
     var expected = List<Text>(), path = "{found_in.folder}/peru"
     if found_in != :cupped {
@@ -306,9 +306,9 @@ test "after a start, a history has the move that was missed and then every drag"
 test "an overflow at any point of a return doesn't get it taken for a drag" with scenarios {
   set_time_limit(120s)
   in_lab(_ => {
-    add_lot("peru", second_score: "80")
+    add_disputed_lot("peru")
     drag("Cupped/peru", "Approved/peru")
-    _ = sim.pause_at_file_operation(each(1..=120), 1m, () => wait(3s), _ => scene.overflow())
+    _ = sim.pause_at_file_operation(each(1..=120), 1m, () => wait(3s), _ => overflow())
     settle()
     expect layout() == "Cupped/peru"
     expect moves_of("peru").count(line => line.contains("moved from")) == 1
@@ -317,7 +317,7 @@ test "an overflow at any point of a return doesn't get it taken for a drag" with
 
 test "once a lot has been checked after downtime, what happens to it is seen again" with scenarios {
   in_lab(daemon => {
-    add_lot("peru", second_score: "80")
+    add_disputed_lot("peru")
     stop(daemon)
     _ = start_daemon()
     settle()
@@ -362,7 +362,7 @@ test "wherever a lot is carried, it ends up where it belongs or outside the stag
   in_lab(first_daemon => {
     var daemon = first_daemon
     add_lot("kenya")
-    add_lot("peru", second_score: "80")
+    add_disputed_lot("peru")
     for at, trip in trips {
       if trip.is_down { stop(daemon) }
       folder: Text = match trip.to {
@@ -390,8 +390,8 @@ test "wherever a lot is carried, it ends up where it belongs or outside the stag
 test "a lot isn't said to have left because it was carried past a search" with scenarios {
   set_time_limit(120s)
   in_lab(_ => {
-    add_lot("kenya", second_score: "80")
-    add_lot("peru", second_score: "80")
+    add_disputed_lot("kenya")
+    add_disputed_lot("peru")
     make("Received/java")
     settle()
     drag("Cupped/peru", "Cupped/kenya/peru")

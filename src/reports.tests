@@ -5,8 +5,8 @@ import ./ledger { Event, FolderId }
 import ./samples { sample_rules }
 import ./stages { Place }
 import ./scene {
-  add_disputed_lot, add_lot, add_round, ask, copy_lot, delete, drag, in_lab, make, put, repeat_rule,
-  replace_in, settle,
+  add_disputed_lot, add_lot, add_round, ask, copy_lot, cup, delete, drag, in_lab, make, put,
+  repeat_rule, replace_in, settle,
 }
 
 with Births = FakeBirths {}
@@ -65,8 +65,8 @@ test "the report sums up the histories, and compares the graders" with scenarios
       Inferred entries         1
 
       Grader  Scores  Average  Against others  Corrections
-      Ann          2    84.00            1.50            0
-      Bo           2    82.50           -1.50            1
+      Ann          2    84.00            1.75            0
+      Bo           2    82.25           -1.75            1
 
       """
   })
@@ -103,7 +103,7 @@ test "an unfinished round is compared with nothing, and a sheet with no round is
     with scenarios {
   in_lab(_ => {
     add_disputed_lot("a")
-    scene.cup("Cupped/a", "Ann", "70", round: 2)
+    cup("Cupped/a", "Ann", "70", round: 2)
     settle()
     expect round_rows()
       == ["Corrections 0", "Repeated lots 1", "Ann 2 77.00 3.00 0", "Bo 1 81.00 -3.00 0"]

@@ -4,8 +4,8 @@ import ./folders { Births }
 import ./rules
 import ./samples { rules_of }
 import ./scene {
-  add_disputed_lot, add_lot, add_round, add_rule, ask, cup, drag, in_lab, layout, make, moves_of,
-  put, put_sheets, repeat_rule, replace_in, settle, start_daemon, stop, text_of,
+  add_disputed_lot, add_lot, add_round, add_rule, ask, cup, delete, drag, in_lab, layout, make,
+  moves_of, on_disk, put, put_sheets, repeat_rule, replace_in, settle, start_daemon, stop, text_of,
 }
 
 with Births = FakeBirths {}
@@ -63,7 +63,7 @@ const stray_round = "cupping-ann-2.sheet is of round 2, which the rules don't al
 test "a round that isn't allowed doesn't count, until another rule allows it" with scenarios {
   in_lab(_ => {
     make("Received/low")
-    put_sheets("Received/low", "low")
+    put_sheets("Received/low")
     add_round("Received/low", 1, "78", "79")
     expect round_lines("low").is_empty()
     add_round("Cupped/low", 2, "84", "84.5")
@@ -81,7 +81,7 @@ test "a round that isn't allowed doesn't count, until another rule allows it" wi
 
 test "a stray round withdraws an approval" with scenarios {
   in_lab(_ => {
-    add_lot("good", second_score: "84.5")
+    add_lot("good")
     cup("Approved/good", "Ann", "70", round: 2)
     settle()
     expect layout() == "Cupped/good" and text_of("Cupped/good/RETURNED.txt").contains(stray_round)
@@ -149,7 +149,7 @@ test "each kind has its own rounds" with scenarios {
   in_lab(_ => {
     add_rule("repeat moisture up to 2 rounds\n  need some moisture.percent above 12")
     make("Received/damp")
-    put_sheets("Received/damp", "damp", second_score: "84.5")
+    put_sheets("Received/damp")
     put("Received/damp/moisture.sheet", "sample: damp\npercent: 12.5")
     settle()
     expect layout() == "Cupped/damp" and round_lines("damp") == ["It may have round 2 of moisture."]
@@ -167,7 +167,7 @@ test "a round isn't offered to a lot that's decided, or that a sheet blocks" wit
     if each(true, false) {
       drag("Cupped/a", "Rejected/a")
     } else {
-      scene.on_disk(top => top.save("Cupped/a/cupping-cy.sheet", [0xff]))
+      on_disk(top => top.save("Cupped/a/cupping-cy.sheet", [0xff]))
     }
 
     settle()
@@ -271,8 +271,8 @@ test "a sheet's round makes one correction at most, by whatever steps it's chang
     for step in steps {
       match step {
         "rename" => drag(replace(edit path, "Received/a/cupping-cy.sheet"), path)
-        "remove" => scene.delete(path)
-        "spoil" => scene.on_disk(top => top.save(path, [0xff]))
+        "remove" => delete(path)
+        "spoil" => on_disk(top => top.save(path, [0xff]))
         else => put(path, step)
       }
 

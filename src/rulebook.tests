@@ -10,8 +10,8 @@ import ./fake_births { FakeBirths }
 import ./folders { Births }
 import ./main as program
 import ./scene {
-  add_lot, ask, begin_save, in_lab, layout, on_disk, overflow, put, replace_in, settle,
-  start_daemon, stop, text_of,
+  add_lot, ask, begin_save, delete, drag, in_lab, layout, make, on_disk, overflow, put, put_sheets,
+  replace_in, settle, start_daemon, stop, text_of,
 }
 
 with Births = FakeBirths {}
@@ -25,7 +25,7 @@ const reaction = 500ms
 fn in_quick_lab(scene: fn(HostProcess)) {
   in_lab(daemon => {
     replace_in("rules.txt", "settle 2s\npatience 1m", "settle 100ms\npatience {patience}")
-    add_lot("a", second_score: "84.5")
+    add_lot("a")
     scene(daemon)
   })
 }
@@ -131,7 +131,7 @@ test "a rules.txt that says the same, or whose close was seen, isn't waited for"
 test "a lab's first rules aren't waited for" with scenarios {
   in_quick_lab(daemon => {
     stop(daemon)
-    scene.drag(".lots", "old")
+    drag(".lots", "old")
     save_rules(stricter_rules())
     _ = start_command("watch lab")
     wait(reaction)
@@ -142,7 +142,7 @@ test "a lab's first rules aren't waited for" with scenarios {
 test "a lab with no earlier rules doesn't start on broken ones" with scenarios {
   in_lab(daemon => {
     stop(daemon)
-    scene.drag(".lots", "old")
+    drag(".lots", "old")
     put("rules.txt", "")
     expect run_command("watch lab") == scenarios.CommandResult {
       exit_code: 1,
@@ -157,11 +157,11 @@ test "a change to a stage's folder doesn't make the daemon forget a save" with s
     on_disk(top => {
       file = begin_save(top, "rules.txt", is_another_user: true)
       file.add(stricter)
-      scene.delete("Rejected")
+      delete("Rejected")
       wait(patience * 2)
       expect layout() == "Approved/a"
       file.close()
-      scene.delete("Rejected")
+      delete("Rejected")
     })
 
     expect_stricter_rules_after(0s)
@@ -170,10 +170,10 @@ test "a change to a stage's folder doesn't make the daemon forget a save" with s
 
 // Adds a lot in Cupped that only its moisture keeps out of Approved.
 fn add_wet_lot() {
-  scene.make("wet")
-  scene.put_sheets("wet", "wet")
+  make("wet")
+  put_sheets("wet")
   put("wet/moisture.sheet", "sample: wet\npercent: 14")
-  scene.drag("wet", "Received/wet")
+  drag("wet", "Received/wet")
   settle()
 }
 
@@ -345,7 +345,7 @@ test "a save that fits inside the read at a start isn't taken half done" with sc
 test "whichever read a save fits inside, only the whole of it is ever in force" with scenarios {
   with_hasty_editor(after_check: each(1..=4), ending: moisture_need, () => {
     has_earlier_rules = each(true, false)
-    if not has_earlier_rules { scene.drag(".lots", "old") }
+    if not has_earlier_rules { drag(".lots", "old") }
     _ = start_command("watch lab", program: "hasty")
     settle()
     journal = text_of(".lots/journal")

@@ -6,7 +6,8 @@ import server/scenarios { wait }
 import ./fake_births { FakeBirths }
 import ./folders { Births }
 import ./scene {
-  add_lot, ask, begin_save, drag, in_lab, layout, on_disk, put, settle, start_daemon, stop, text_of,
+  add_disputed_lot, add_lot, ask, begin_save, drag, in_lab, layout, on_disk, put, settle,
+  start_daemon, stop, text_of,
 }
 
 with Births = FakeBirths {}
@@ -37,7 +38,7 @@ test "a save isn't given up on because another one began before it" with scenari
       first.add("percent: 11\n")
       first.close()
       wait(25s)
-      second.add("grader: Bo\nscore: 85\n")
+      second.add("grader: Bo\nscore: 84.5\n")
     })
 
     settle()
@@ -86,7 +87,7 @@ test "saves that each end in time never cost an approval, however they overlap" 
 
 test "saves that never stop can't keep a failing lot in Approved" with scenarios {
   in_lab(_ => {
-    add_lot("peru", second_score: "80")
+    add_disputed_lot("peru")
     drag("Cupped/peru", "Approved/peru")
     (is_new_each_time, seconds) = each((false, 70), (true, 310))
     on_disk(top => {
@@ -189,14 +190,14 @@ const half_of_rules = "move Cupped -> Approved automatically\napproval\nneed 1 r
 
 test "half of rules.txt is never in force, whoever is saving it" with scenarios {
   in_lab(_ => {
-    add_lot("peru", second_score: "80")
+    add_disputed_lot("peru")
     rules_text = text_of("rules.txt")
     on_disk(top => {
       file = begin_save(top, "rules.txt", each(false, true))
       file.add(half_of_rules)
       wait(6m)
       expect layout() == "Cupped/peru" and ask("board").contains("still open for writing")
-      file.add(rules_text.replace("at most 1.5", "at most 4"))
+      file.add(rules_text.replace("at most 1.5", "at most 3"))
     })
 
     settle()
@@ -206,7 +207,7 @@ test "half of rules.txt is never in force, whoever is saving it" with scenarios 
 
 test "rules.txt isn't taken half done if a save begins just as it's read" with scenarios {
   in_lab(_ => {
-    add_lot("peru", second_score: "80")
+    add_disputed_lot("peru")
     put("rules.txt", text_of("rules.txt"))
     (_, begun) = sim.pause_at_file_operation(
       1,
@@ -227,7 +228,7 @@ test "rules.txt isn't taken half done if a save begins just as it's read" with s
 test "whenever a save of rules.txt begins, the last good rules stay until it ends" with scenarios {
   set_time_limit(120s)
   in_lab(daemon => {
-    add_lot("peru", second_score: "80")
+    add_disputed_lot("peru")
     rules_text = text_of("rules.txt")
 
     (is_restart, is_another_user) = (each(false, true), each(false, true))
@@ -251,7 +252,7 @@ test "whenever a save of rules.txt begins, the last good rules stay until it end
     expect layout() == "Cupped/peru" and not ask("history", "peru").contains("Approved")
     on_disk(_ => {
       file = saving.take() else panic("the save has begun")
-      file.add(rules_text.replace("at most 1.5", "at most 4"))
+      file.add(rules_text.replace("at most 1.5", "at most 3"))
     })
 
     settle()

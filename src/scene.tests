@@ -1,4 +1,5 @@
-// Helpers for tests that run the real main on a simulated machine, and play the graders.
+// Helpers for tests that run the real main on a simulated machine, and play the graders. Those
+// named `add_…`, and `paste` and `restart`, wait for the daemon to act on what they did.
 import file_details
 import io
 import unix { FakeWatch }
@@ -79,18 +80,71 @@ pub fn overflow() {
   main_host().run_function(() => FakeWatch.new().emit(-1, :events_lost, false, 0, []))
 }
 
-// Every sheet names its sample, so that no two lots look like copies.
-pub fn put_sheets(lot: Str, sample: Str, second_score: Str = "85") {
-  put("{lot}/roast.sheet", "sample: {sample}")
-  put("{lot}/moisture.sheet", "sample: {sample}\npercent: 11")
-  put("{lot}/cupping-ann.sheet", "sample: {sample}\ngrader: Ann\nscore: 84")
-  put("{lot}/cupping-bo.sheet", "sample: {sample}\ngrader: Bo\nscore: {second_score}")
+// Saves a grader's cupping sheet for the lot at this path. One of round 1 names no round.
+pub fn cup(lot: Str, grader: Str, score: Str, round: Int = 1) {
+  (suffix, line): (Text, Text) = if round == 1 {
+    ("", "")
+  } else {
+    ("-{round}", "round: {round}\n")
+  }
+
+  put(
+    "{lot}/cupping-{grader.lower_ascii()}{suffix}.sheet",
+    "{sample_line(lot)}\n{line}grader: {grader}\nscore: {score}",
+  )
 }
 
-// Makes a lot that goes by itself to Approved, or with a low score as far as Cupped.
-pub fn add_lot(name: Str, second_score: Str = "85") {
+// Sheets name their lot unless a test says otherwise, so that no two lots look like copies.
+fn sample_line(lot: Str) -> Text { "sample: {lot.cut('/').1 else lot}" }
+
+// Saves the sheets that `approval` reads: a moisture sheet that by default passes, Ann's 84 and
+// Bo's 84.5.
+pub fn grade(lot: Str, moisture: Str? = none) {
+  put("{lot}/moisture.sheet", moisture else "{sample_line(lot)}\npercent: 11")
+  cup(lot, "Ann", "84")
+  cup(lot, "Bo", "84.5")
+}
+
+// A roast sheet that doesn't name its lot.
+pub const plain_roast = "level: light"
+
+// Saves all that a lot needs to go from Received to Approved.
+pub fn put_sheets(lot: Str, roast: Str? = none) {
+  put("{lot}/roast.sheet", roast else sample_line(lot))
+  grade(lot)
+}
+
+// Leaves a new lot in Approved, where it has gone by itself.
+pub fn add_lot(name: Str, roast: Str? = none) {
   make("Received/{name}")
-  put_sheets("Received/{name}", name, second_score)
+  put_sheets("Received/{name}", roast)
+  settle()
+}
+
+// Leaves a new lot in Cupped, since its graders disagree, with 84 from Ann and 81 from Bo.
+pub fn add_disputed_lot(name: Str) {
+  make("Received/{name}")
+  put_sheets("Received/{name}")
+  cup("Received/{name}", "Bo", "81")
+  settle()
+}
+
+// Leaves a new lot in Roasted, with only a plain roast sheet.
+pub fn add_roasted_lot(name: Str) {
+  make("Received/{name}")
+  put("Received/{name}/roast.sheet", plain_roast)
+  settle()
+}
+
+pub fn add_copy(from: Str, to: Str, with_hidden_files: Bool = true) {
+  copy_lot(from, to, with_hidden_files)
+  settle()
+}
+
+// Has Ann and Bo both cup a lot.
+pub fn add_round(lot: Str, round: Int, ann: Str, bo: Str) {
+  cup(lot, "Ann", ann, round)
+  cup(lot, "Bo", bo, round)
   settle()
 }
 
@@ -132,30 +186,6 @@ pub fn moves_of(lot: Str) -> List<Text> {
     .filter(line => not line.contains(".sheet added"))
 }
 
-// Saves a grader's cupping sheet for the lot at this path. One of round 1 names no round.
-pub fn cup(lot: Str, grader: Str, score: Str, round: Int = 1) {
-  (suffix, line): (Text, Text) = if round == 1 {
-    ("", "")
-  } else {
-    ("-{round}", "round: {round}\n")
-  }
-
-  put(
-    "{lot}/cupping-{grader.lower_ascii()}{suffix}.sheet",
-    "sample: {lot.cut('/').1 else lot}\n{line}grader: {grader}\nscore: {score}",
-  )
-}
-
-// Has Ann and Bo both cup a lot, and lets that settle.
-pub fn add_round(lot: Str, round: Int, ann: Str, bo: Str) {
-  cup(lot, "Ann", ann, round)
-  cup(lot, "Bo", bo, round)
-  settle()
-}
-
-// Makes a lot in Cupped whose graders disagree, with 84 from Ann and 81 from Bo.
-pub fn add_disputed_lot(name: Str) { add_lot(name, second_score: "81") }
-
 pub fn add_rule(lines: Str) {
   put("rules.txt", "{text_of("rules.txt")}{lines}\n")
   settle()
@@ -175,19 +205,6 @@ pub fn in_each_lab(scene: fn(HostProcess)) {
     add_rule(each("share roast sheets", ""))
     scene(daemon)
   })
-}
-
-// Leaves a lot in Roasted, with only a roast sheet that doesn't name it.
-pub fn add_roasted_lot(name: Str) {
-  make("Received/{name}")
-  put("Received/{name}/roast.sheet", "level: light")
-  settle()
-}
-
-// Gives a lot passing scores and a moisture sheet, which by default names it and passes.
-pub fn grade(lot: Str, moisture: Str? = none) {
-  put("{lot}/moisture.sheet", moisture else "sample: {lot.cut('/').1 else lot}\npercent: 11")
-  add_round(lot, 1, "84", "84.5")
 }
 
 pub fn restart(daemon: HostProcess) {

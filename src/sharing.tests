@@ -3,8 +3,9 @@ import server/scenarios
 import ./fake_births { FakeBirths }
 import ./folders { Births }
 import ./scene {
-  add_disputed_lot, add_round, add_rule, ask, copy_lot, delete, drag, in_lab, layout, make,
-  moves_of, put, put_sheets, replace_in, reported, settle, start_daemon, stop, text_of,
+  add_copy, add_disputed_lot, add_lot, add_round, add_rule, ask, copy_lot, delete, drag, in_lab,
+  layout, make, moves_of, on_disk, plain_roast, put, replace_in, reported, settle, start_daemon,
+  stop, text_of,
 }
 
 with Births = FakeBirths {}
@@ -18,19 +19,6 @@ fn stop_sharing(kind: Str) {
   settle()
 }
 
-// Leaves a in Approved, with a roast sheet that doesn't name it.
-fn add_a() {
-  make("Received/a")
-  put_sheets("Received/a", "a", second_score: "84.5")
-  put("Received/a/roast.sheet", "level: light")
-  settle()
-}
-
-fn copy_a(to: Str, has_tag: Bool = true) {
-  copy_lot("Approved/a", to, has_tag)
-  settle()
-}
-
 fn add_need_for_roasted(need: Str) {
   replace_in("rules.txt", "need 1 roast sheet", "need 1 roast sheet\n  need {need}")
   settle()
@@ -39,9 +27,9 @@ fn add_need_for_roasted(need: Str) {
 test "a copy advances on a shared sheet, and no further" with scenarios {
   in_lab(_ => {
     share("roast")
-    add_a()
+    add_lot("a", plain_roast)
     has_tag = each(true, false)
-    copy_a("Received/b", has_tag)
+    add_copy("Approved/a", "Received/b", has_tag)
     expect layout() == "Roasted/b Approved/a" and reported("Copies") == "1"
     expect ask("why", "b").lines()[1..3]
       == ["It's a copy of L1 \"a\", so it needs sheets of its own.", "roast.sheet is shared."]
@@ -56,8 +44,8 @@ test "a copy advances on a shared sheet, and no further" with scenarios {
 test "a copy that shares its roast sheet can earn its own approval" with scenarios {
   in_lab(_ => {
     share("roast")
-    add_a()
-    copy_a("Received/b")
+    add_lot("a", plain_roast)
+    add_copy("Approved/a", "Received/b")
     put("Roasted/b/moisture.sheet", "sample: b\npercent: 10.5")
     add_round("Roasted/b", 1, "82", "82.5")
     expect layout() == "Cupped/b Approved/a"
@@ -71,15 +59,15 @@ test "a copy that shares its roast sheet can earn its own approval" with scenari
 
 test "sharing goes by the rules as they are now" with scenarios {
   in_lab(_ => {
-    add_a()
-    copy_a("Received/b")
+    add_lot("a", plain_roast)
+    add_copy("Approved/a", "Received/b")
     expect layout() == "Received/b Approved/a"
 
     share("roast")
     expect layout() == "Roasted/b Approved/a"
 
     stop_sharing("roast")
-    copy_a("Received/c")
+    add_copy("Approved/a", "Received/c")
     expect layout() == "Received/c Roasted/b Approved/a"
     expect not ask("why", "b").contains("shared")
     expect not text_of(".lots/journal").contains("is_shared")
@@ -89,7 +77,7 @@ test "sharing goes by the rules as they are now" with scenarios {
 test "a shared sheet explains a route after downtime, as far as it goes" with scenarios {
   in_lab(daemon => {
     share("roast")
-    add_a()
+    add_lot("a", plain_roast)
     stop(daemon)
     copy_lot("Approved/a", "Roasted/b")
     copy_lot("Approved/a", "Cupped/c")
@@ -111,13 +99,12 @@ test "a shared sheet still has to meet the needs, and be readable" with scenario
     make("Received/dark")
     put("Received/dark/roast.sheet", "agtron: 40")
     settle()
-    copy_lot("Received/dark", "Received/d")
-    settle()
+    add_copy("Received/dark", "Received/d")
     expect layout() == "Received/d Received/dark"
     expect ask("why", "d").contains("it has 40 in roast.sheet")
     expect ask("why", "d").contains("roast.sheet is shared.")
 
-    scene.on_disk(top => top.save("Received/d/roast.sheet", [0xff, 0xfe]))
+    on_disk(top => top.save("Received/d/roast.sheet", [0xff, 0xfe]))
     settle()
     expect ask("why", "d").contains("roast.sheet isn't UTF-8 text")
     expect not ask("why", "d").contains("shared")
@@ -128,10 +115,10 @@ test "each kind is shared by its own line, and a shared score is only reported o
     with scenarios {
   in_lab(_ => {
     share("roast")
-    add_a()
+    add_lot("a", plain_roast)
     put("Approved/a/origin.sheet", "grader: Cy\nscore: 86")
     add_need_for_roasted("1 origin sheet")
-    copy_a("Received/b")
+    add_copy("Approved/a", "Received/b")
     expect layout() == "Received/b Approved/a"
 
     share("origin")
@@ -143,8 +130,8 @@ test "each kind is shared by its own line, and a shared score is only reported o
 test "a sheet is no longer shared once it's edited, or renamed to another kind" with scenarios {
   in_lab(_ => {
     share("roast")
-    add_a()
-    copy_a("Received/b")
+    add_lot("a", plain_roast)
+    add_copy("Approved/a", "Received/b")
     is_edited = each(true, false)
     if is_edited {
       put("Roasted/b/roast.sheet", "level: dark")
@@ -188,8 +175,8 @@ test "a shared sheet counts even if the original never had it on record" with sc
 test "an approval that rests partly on a shared sheet lasts as long as the rule" with scenarios {
   in_lab(_ => {
     share("roast moisture")
-    add_a()
-    copy_a("Received/b")
+    add_lot("a", plain_roast)
+    add_copy("Approved/a", "Received/b")
     add_round("Roasted/b", 1, "82", "82.5")
     drag("Cupped/b", "Approved/b")
     settle()
@@ -205,7 +192,7 @@ test "an approval that rests partly on a shared sheet lasts as long as the rule"
 test "a copy doesn't inherit an approval even if every kind is shared" with scenarios {
   in_lab(daemon => {
     share("roast moisture cupping")
-    add_a()
+    add_lot("a", plain_roast)
     is_down = each(true, false)
     if is_down { stop(daemon) }
     copy_lot("Approved/a", "Approved/b", each(true, false))
@@ -224,7 +211,7 @@ test "a copy doesn't inherit an approval even if every kind is shared" with scen
     expect layout() == "Approved/a Approved/b"
 
     delete("Approved/b/RETURNED.txt")
-    copy_a("Approved/b")
+    add_copy("Approved/a", "Approved/b")
     expect text_of("Cupped/b/RETURNED.txt").contains("needs a sheet of its own to be approved on")
   })
 }
@@ -233,8 +220,7 @@ test "a shared round allows a copy's own next one, whose scores are reported" wi
   in_lab(_ => {
     share("roast cupping")
     add_disputed_lot("a")
-    copy_lot("Cupped/a", "Received/b")
-    settle()
+    add_copy("Cupped/a", "Received/b")
     add_round("Cupped/b", 2, "83", "83")
     expect reported("Repeated lots") == "1" and reported("Ann") == "2 83.50 1.50 0"
   })
@@ -243,9 +229,9 @@ test "a shared round allows a copy's own next one, whose scores are reported" wi
 test "two copies aren't copies of each other for the sheets that they share" with scenarios {
   in_lab(_ => {
     share(each("roast", "roast moisture cupping"))
-    add_a()
+    add_lot("a", plain_roast)
     has_tag = each(true, false)
-    for name in ["b", "c"] { copy_a("Received/{name}", has_tag) }
+    for name in ["b", "c"] { add_copy("Approved/a", "Received/{name}", has_tag) }
     for name in ["b", "c"] { expect ask("why", name).count("It's a copy of") == 1 }
   })
 }
@@ -253,8 +239,8 @@ test "two copies aren't copies of each other for the sheets that they share" wit
 test "a shared sheet doesn't let one copy inherit the approval of another" with scenarios {
   in_lab(_ => {
     share("roast moisture")
-    add_a()
-    for name in each(["b", "c"], ["c", "b"]) { copy_a("Received/{name}") }
+    add_lot("a", plain_roast)
+    for name in each(["b", "c"], ["c", "b"]) { add_copy("Approved/a", "Received/{name}") }
     add_round("Roasted/b", 1, "82", "82.5")
     drag("Cupped/b", "Approved/b")
     settle()
