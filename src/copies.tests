@@ -4,9 +4,9 @@ import server/scenarios { start_command, wait }
 import ./fake_births { FakeBirths }
 import ./folders { Births }
 import ./scene {
-  add_copy, add_disputed_lot, add_lot, add_round, ask, copy_lot, cup, delete, drag, in_lab, layout,
-  make, moves_of, on_disk, paste, path_of, put, put_sheets, replace_in, settle, start_daemon, stop,
-  text_of,
+  add_copy, add_disputed_lot, add_lot, add_round, add_rule, append_line, ask, copy_lot, cup, delete,
+  drag, in_lab, layout, make, moves_of, on_disk, paste, path_of, put, put_sheets, replace_in,
+  restart, settle, sheet_names, start_daemon, stop, text_of,
 }
 
 with Births = FakeBirths {}
@@ -83,10 +83,6 @@ test "a copy can earn its own approval, which a copy of it doesn't inherit" with
   })
 }
 
-const sheet_names = ["roast.sheet", "moisture.sheet", "cupping-ann.sheet", "cupping-bo.sheet"]
-
-fn add_line(path: Str, line: Str) { put(path, "{text_of(path)}\n{line}") }
-
 test "a copy whose sheets are touched up stops short of Approved" with scenarios {
   in_lab(_ => {
     if each(false, true) {
@@ -101,7 +97,7 @@ test "a copy whose sheets are touched up stops short of Approved" with scenarios
       if is_recoded {
         replace_in(path, "sample: a", "sample: b")
       } else {
-        add_line(path, "checked")
+        append_line(path, "checked")
       }
     }
 
@@ -150,7 +146,7 @@ test "being a copy is given as the reason just where a rule would advance the lo
         drag("Cupped/b", "Roasted/b")
       }
       :manual_rule => replace_in("rules.txt", "Approved automatically unless corrected", "Approved")
-      :two_moves => add_line("rules.txt", "move Cupped -> Rejected automatically")
+      :two_moves => add_rule("move Cupped -> Rejected automatically")
       :low_score => put("Cupped/b/cupping-cy.sheet", "grader: Cy\nscore: 80")
     }
 
@@ -170,7 +166,7 @@ test "a copy is told to get sheets of its own only while it has a copied one" wi
     for name in sheet_names {
       expect ask("why", "b").contains("It's a copy of L1 \"a\", so it needs sheets of its own.")
       path = "{path_of("/b")}/{name}"
-      if is_removed { delete(path) } else { add_line(path, "checked") }
+      if is_removed { delete(path) } else { append_line(path, "checked") }
       settle()
     }
 
@@ -186,9 +182,7 @@ test "a copy is left to a grader for good, and then stays in Approved like any l
     settle()
     delete("Approved/a")
     drag("Cupped/b", "Cupped/c")
-    stop(daemon)
-    _ = start_daemon()
-    settle()
+    restart(daemon)
     expect layout() == "Cupped/c"
 
     drag("Cupped/c", "Approved/c")
@@ -207,7 +201,7 @@ test "a copy still makes its other automatic moves" with scenarios {
     replace_in("rules.txt", "Rejected automatically unless corrected", "Rejected automatically")
     add_lot("a")
     add_copy("Approved/a", "Received/b")
-    for kind in ["roast", "moisture"] { add_line("Received/b/{kind}.sheet", "checked") }
+    for kind in ["roast", "moisture"] { append_line("Received/b/{kind}.sheet", "checked") }
     settle()
     expect layout() == "Roasted/b Approved/a"
 
@@ -223,7 +217,7 @@ test "a copy that qualifies for Approved and for another move makes neither" wit
   in_lab(_ => {
     add_lot("a")
     add_copy("Approved/a", "Received/b")
-    add_line("rules.txt", "move Cupped -> Rejected automatically")
+    add_rule("move Cupped -> Rejected automatically")
     put_sheets("Received/b")
     settle()
     expect layout() == "Cupped/b Approved/a"
@@ -281,9 +275,7 @@ test "a copy's sheets don't count, even if its original's were never on record" 
 
     // The journal remembers them.
     if not is_down {
-      stop(daemon)
-      _ = start_daemon()
-      settle()
+      restart(daemon)
       expect layout().starts_with("Received/copy")
     }
 

@@ -4,7 +4,7 @@ import ./fake_births { FakeBirths }
 import ./folders { Births }
 import ./scene {
   add_disputed_lot, add_lot, ask, delete, drag, in_lab, layout, make, on_disk, put, put_sheets,
-  settle, start_daemon, stop, text_of,
+  restart, settle, start_daemon, stop, text_of,
 }
 
 with Births = FakeBirths {}
@@ -173,8 +173,7 @@ test "new rules apply to approved lots, and broken ones never do" with scenarios
     good = text_of("rules.txt")
     put("rules.txt", "need luck")
     settle()
-    stop(daemon)
-    _ = start_daemon()
+    restart(daemon)
     add_lot("peru")
     expect layout() == "Approved/kenya Approved/peru"
 

@@ -7,8 +7,8 @@ import ./samples { cupping, moisture, passing, roast }
 import ./sheets { Sheet }
 import ./scene {
   add_copy, add_lot, add_roasted_lot, ask, copy_lot, drag, grade, in_each_lab, in_lab, layout, make,
-  paste, path_of, plain_roast, put, put_sheets, replace_in, reported, restart, settle, start_daemon,
-  stop,
+  paste, path_of, plain_roast, put, put_sheets, replace_in, reported, restart, settle, sheet_names,
+  start_daemon, stop,
 }
 
 with Births = FakeBirths {}
@@ -99,10 +99,6 @@ test "an approved lot stays the original even while a misnamed sheet hides its c
   lab.settle()
   expect lab.lot(1).stage == :cupped and lab.lot(1).originals == [1]
 }
-
-const sheet_names: List<Text> = [
-  "roast.sheet", "cupping-ann.sheet", "cupping-bo.sheet", "moisture.sheet",
-]
 
 test "the original is the lot that first had all the passing sheets, and not each of them"
     with scenarios {
@@ -235,8 +231,12 @@ test "an original that gets its copy's passing sheets is a copy too" with scenar
     grade("Roasted/b")
     settle()
     approve("b")
+
+    // The moisture sheet comes last, and completes the likeness. So if they come one by one, the
+    // cupping sheets have already taken a to Cupped when it's found to be a copy.
     is_at_once = each(true, false)
-    for names in sheet_names.chunks(if is_at_once { 4 } else { 1 }) {
+    in_order = sheet_names.sorted_by(name => name == "moisture.sheet")
+    for names in in_order.chunks(if is_at_once { 4 } else { 1 }) {
       paste(names, "Approved/b", path_of("/a"))
     }
 
@@ -273,7 +273,6 @@ test "sheets that a lot and its copy both got during downtime are the older's" w
     add_pair()
     stop(daemon)
     grade("Roasted/a")
-    settle()
     paste(sheet_names, "Roasted/a", "Roasted/b")
     _ = start_daemon()
     settle()

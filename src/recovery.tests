@@ -6,7 +6,8 @@ import ./folders { Births }
 import ./stages { Stage }
 import ./scene {
   add_disputed_lot, add_lot, add_roasted_lot, add_round, ask, delete, drag, in_each_lab, in_lab,
-  layout, make, moves_of, on_disk, overflow, put, put_sheets, settle, start_daemon, stop, text_of,
+  layout, make, moves_of, on_disk, overflow, put, put_sheets, restart, settle, start_daemon, stop,
+  text_of,
 }
 
 with Births = FakeBirths {}
@@ -54,8 +55,7 @@ test "a restart with nothing changed adds nothing to a history" with scenarios {
   in_lab(daemon => {
     add_lot("kenya")
     before = ask("history", "kenya")
-    stop(daemon)
-    _ = start_daemon()
+    restart(daemon)
     wait(6m)
     expect ask("history", "kenya") == before
   })
@@ -318,9 +318,7 @@ test "an overflow at any point of a return doesn't get it taken for a drag" with
 test "once a lot has been checked after downtime, what happens to it is seen again" with scenarios {
   in_lab(daemon => {
     add_disputed_lot("peru")
-    stop(daemon)
-    _ = start_daemon()
-    settle()
+    restart(daemon)
     each(Deed.all).perform()
     settle()
     expect not ask("history", "L1").contains("[inferred")

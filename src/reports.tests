@@ -6,7 +6,7 @@ import ./samples { sample_rules }
 import ./stages { Place }
 import ./scene {
   add_disputed_lot, add_lot, add_round, ask, copy_lot, cup, delete, drag, in_lab, make, put,
-  repeat_rule, replace_in, settle,
+  repeat_rule, replace_in, reported, settle,
 }
 
 with Births = FakeBirths {}
@@ -72,30 +72,22 @@ test "the report sums up the histories, and compares the graders" with scenarios
   })
 }
 
-// Returns the report's rows on corrections, repeated lots and graders, with single spaces.
-fn round_rows() -> List<Text> {
-  ask("report")
-    .lines()
-    .filter(line => ["Corrections", "Repeated", "Ann", "Bo"].any(start => line.starts_with(start)))
-    .map(line => line.words().list().join(" "))
-}
-
 test "the report counts repeated lots, and compares each score with its own round" with scenarios {
   in_lab(_ => {
     add_disputed_lot("a")
     add_round("Cupped/a", 2, "83.5", "83")
-    expect round_rows()
-      == ["Corrections 0", "Repeated lots 1", "Ann 2 83.75 1.75 0", "Bo 2 82.00 -1.75 0"]
+    expect reported("Corrections") == "0" and reported("Repeated lots") == "1"
+    expect reported("Ann") == "2 83.75 1.75 0" and reported("Bo") == "2 82.00 -1.75 0"
 
     // A round that isn't allowed is left out, and no longer lets round 2 count.
     add_round("Approved/a", 3, "90", "70")
-    expect round_rows()
-      == ["Corrections 0", "Repeated lots 0", "Ann 2 83.75 1.75 0", "Bo 2 82.00 -1.75 0"]
+    expect reported("Corrections") == "0" and reported("Repeated lots") == "0"
+    expect reported("Ann") == "2 83.75 1.75 0" and reported("Bo") == "2 82.00 -1.75 0"
 
     replace_in("rules.txt", repeat_rule, "")
     settle()
-    expect round_rows()
-      == ["Corrections 0", "Repeated lots 0", "Ann 3 85.83 7.83 0", "Bo 3 78.00 -7.83 0"]
+    expect reported("Corrections") == "0" and reported("Repeated lots") == "0"
+    expect reported("Ann") == "3 85.83 7.83 0" and reported("Bo") == "3 78.00 -7.83 0"
   })
 }
 
@@ -105,13 +97,13 @@ test "an unfinished round is compared with nothing, and a sheet with no round is
     add_disputed_lot("a")
     cup("Cupped/a", "Ann", "70", round: 2)
     settle()
-    expect round_rows()
-      == ["Corrections 0", "Repeated lots 1", "Ann 2 77.00 3.00 0", "Bo 1 81.00 -3.00 0"]
+    expect reported("Corrections") == "0" and reported("Repeated lots") == "1"
+    expect reported("Ann") == "2 77.00 3.00 0" and reported("Bo") == "1 81.00 -3.00 0"
 
     put("Cupped/a/cupping-bo-2.sheet", "round: two\ngrader: Bo\nscore: 71")
     settle()
-    expect round_rows()
-      == ["Corrections 0", "Repeated lots 0", "Ann 2 77.00 3.00 0", "Bo 1 81.00 -3.00 0"]
+    expect reported("Corrections") == "0" and reported("Repeated lots") == "0"
+    expect reported("Ann") == "2 77.00 3.00 0" and reported("Bo") == "1 81.00 -3.00 0"
   })
 }
 
@@ -120,7 +112,8 @@ test "giving a sheet a later round is counted among its grader's corrections" wi
     add_disputed_lot("a")
     replace_in("Cupped/a/cupping-bo.sheet", "grader:", "round: 2\ngrader:")
     settle()
-    expect round_rows() == ["Corrections 1", "Repeated lots 0", "Ann 1 84.00 - 0", "Bo 0 - - 1"]
+    expect reported("Corrections") == "1" and reported("Repeated lots") == "0"
+    expect reported("Ann") == "1 84.00 - 0" and reported("Bo") == "0 - - 1"
   })
 }
 

@@ -5,7 +5,8 @@ import ./rules
 import ./samples { rules_of }
 import ./scene {
   add_disputed_lot, add_lot, add_round, add_rule, ask, cup, delete, drag, in_lab, layout, make,
-  moves_of, on_disk, put, put_sheets, repeat_rule, replace_in, settle, start_daemon, stop, text_of,
+  moves_of, on_disk, put, put_sheets, repeat_rule, replace_in, restart, settle, start_daemon, stop,
+  text_of,
 }
 
 with Births = FakeBirths {}
@@ -209,9 +210,7 @@ test "moving scores into a later round is a correction" with scenarios {
     }
 
     settle()
-    stop(daemon)
-    _ = start_daemon()
-    settle()
+    restart(daemon)
     expect layout() == "Cupped/four"
       and corrections_of("four") == [
         "correction: cupping-cy.sheet changed: nothing -> round 2",
@@ -335,7 +334,7 @@ table Terms | lines: Str {
 
 type Drawn = List<(Terms, Int)>
 
-// The ticket's words, for rules that approve two close scores with an average of 80.
+// A plain model of rounds, for rules that approve two close scores with an average of 80.
 fn model_approves(drawn: Drawn, sessions: [Session]) -> Bool {
   last = sessions.find_last_where(session => session != :nobody) else return false
   if drawn.is_empty() {
@@ -381,7 +380,7 @@ fn sheets_at(sessions: [Session]) -> List<Sheet> {
   found.sorted_by(sheet => sheet.name[..])
 }
 
-test "every lot of up to four rounds is judged as the ticket says, under up to two rules" {
+test "every lot of up to four rounds is judged as the model says, under up to two rules" {
   choices: Drawn = Terms.all.flat_map(terms => [2, 3, 4].map(limit => (terms, limit)))
   drawn: Drawn = [each(-1..9), each(-1..9)].filter_map(at => try choices.get(at))
   lab_rules = drawn_rules(drawn)

@@ -1,8 +1,10 @@
-// Saves of rules.txt that the watch missed some of. The system can't say whether another user has a
-// file open, so to the daemon, one that stays open is just like one whose close was lost.
+// A rules.txt that's half saved, or whose save the watch missed some of. The system can't say
+// whether another user has a file open, so to the daemon, one that stays open is just like one
+// whose close was lost.
 import file_details
 import io
 import json
+import sim
 import system { FileTime, OpenFile }
 import unix { FileInfo }
 import server/scenarios { HostProcess, move_clock, run_command, start_command, wait }
@@ -10,11 +12,86 @@ import ./fake_births { FakeBirths }
 import ./folders { Births }
 import ./main as program
 import ./scene {
-  add_lot, ask, begin_save, delete, drag, in_lab, layout, make, on_disk, overflow, put, put_sheets,
-  replace_in, settle, start_daemon, stop, text_of,
+  add_disputed_lot, add_lot, ask, begin_save, delete, drag, in_lab, layout, make, on_disk, overflow,
+  put, put_sheets, replace_in, settle, start_daemon, stop, text_of,
 }
 
 with Births = FakeBirths {}
+
+// The start of a rules.txt, which makes sense by itself and would approve any lot.
+const half_of_rules = "move Cupped -> Approved automatically\napproval\nneed 1 roast sheet\n"
+
+test "half of rules.txt is never in force, whoever is saving it" with scenarios {
+  in_lab(_ => {
+    add_disputed_lot("peru")
+    rules_text = text_of("rules.txt")
+    on_disk(top => {
+      file = begin_save(top, "rules.txt", each(false, true))
+      file.add(half_of_rules)
+      wait(6m)
+      expect layout() == "Cupped/peru" and ask("board").contains("still open for writing")
+      file.add(rules_text.replace("at most 1.5", "at most 3"))
+    })
+
+    settle()
+    expect layout() == "Approved/peru"
+  })
+}
+
+test "rules.txt isn't taken half done if a save begins just as it's read" with scenarios {
+  in_lab(_ => {
+    add_disputed_lot("peru")
+    put("rules.txt", text_of("rules.txt"))
+    (_, begun) = sim.pause_at_file_operation(
+      1,
+      1m,
+      () => wait(3s),
+      _ => on_disk(top => {
+        file = begin_save(top, "rules.txt", is_another_user: true)
+        file.add(half_of_rules)
+        file
+      }),
+    )
+
+    wait(30s)
+    expect begun is not none and layout() == "Cupped/peru"
+  })
+}
+
+test "whenever a save of rules.txt begins, the last good rules stay until it ends" with scenarios {
+  set_time_limit(120s)
+  in_lab(daemon => {
+    add_disputed_lot("peru")
+    rules_text = text_of("rules.txt")
+
+    (is_restart, is_another_user) = (each(false, true), each(false, true))
+    if is_restart { stop(daemon) } else { put("rules.txt", rules_text) }
+    operation = each(1..=160)
+    (_, begun) = sim.pause_at_file_operation(
+      operation,
+      1m,
+      () => if is_restart { _ = start_daemon() } else { wait(3s) },
+      _ => on_disk(top => {
+        file = begin_save(top, "rules.txt", is_another_user)
+        file.add(half_of_rules)
+        file
+      }),
+    )
+
+    if operation == 160 { expect begun is none }  // So no operation was left out.
+    var saving = take begun
+    if saving is none { return }
+    wait(30s)
+    expect layout() == "Cupped/peru" and not ask("history", "peru").contains("Approved")
+    on_disk(_ => {
+      file = saving.take() else panic("the save has begun")
+      file.add(rules_text.replace("at most 1.5", "at most 3"))
+    })
+
+    settle()
+    expect layout() == "Approved/peru"
+  })
+}
 
 const patience = 4s
 
@@ -268,9 +345,6 @@ test "whatever the watch misses of a save, its rules come into force whole or no
 // simulated machine can't pause the daemon at both ends of a read.
 shared type HastyEditor { after_check: Int, ending: Text, checks: Int = 0, file: io.File? = none }
 
-// These make sense by themselves, and would approve any lot.
-const lax_rules = "move Cupped -> Approved automatically\napproval\nneed 1 roast sheet\n"
-
 HastyEditor is FileInfo {
   forward stat,
     stat_of,
@@ -305,7 +379,7 @@ HastyEditor is FileInfo {
       {
         file = io.Folder.open_to_edit("lab").open_to_write("rules.txt", create: false)
         file.resize(0)
-        file.add(lax_rules)
+        file.add(half_of_rules)
         @file = file
       } catch e {
         panic("{e}")
@@ -349,8 +423,8 @@ test "whichever read a save fits inside, only the whole of it is ever in force" 
     _ = start_command("watch lab", program: "hasty")
     settle()
     journal = text_of(".lots/journal")
-    expect journal.contains(json.encode(lax_rules + moisture_need))
-    expect not journal.contains(json.encode(Text(lax_rules)))
+    expect journal.contains(json.encode(half_of_rules + moisture_need))
+    expect not journal.contains(json.encode(Text(half_of_rules)))
     expect not ask("history", "wet").contains("Approved")
   })
 }

@@ -1,4 +1,4 @@
-// Files that are half saved. The system says whether the daemon's own user has a file open, but
+// Sheets that are half saved. The system says whether the daemon's own user has a file open, but
 // not whether another does, so these tests try both.
 import io
 import sim
@@ -182,81 +182,6 @@ test "another user's finished save is judged, and promptly unless it may be open
     if downtime > 0s { _ = start_daemon() }
     wait(delay)
     expect layout() == "Cupped/kenya" and ask("why", "kenya").contains("it has 14 in")
-  })
-}
-
-// The start of a rules.txt, which makes sense by itself and would approve any lot.
-const half_of_rules = "move Cupped -> Approved automatically\napproval\nneed 1 roast sheet\n"
-
-test "half of rules.txt is never in force, whoever is saving it" with scenarios {
-  in_lab(_ => {
-    add_disputed_lot("peru")
-    rules_text = text_of("rules.txt")
-    on_disk(top => {
-      file = begin_save(top, "rules.txt", each(false, true))
-      file.add(half_of_rules)
-      wait(6m)
-      expect layout() == "Cupped/peru" and ask("board").contains("still open for writing")
-      file.add(rules_text.replace("at most 1.5", "at most 3"))
-    })
-
-    settle()
-    expect layout() == "Approved/peru"
-  })
-}
-
-test "rules.txt isn't taken half done if a save begins just as it's read" with scenarios {
-  in_lab(_ => {
-    add_disputed_lot("peru")
-    put("rules.txt", text_of("rules.txt"))
-    (_, begun) = sim.pause_at_file_operation(
-      1,
-      1m,
-      () => wait(3s),
-      _ => on_disk(top => {
-        file = begin_save(top, "rules.txt", is_another_user: true)
-        file.add(half_of_rules)
-        file
-      }),
-    )
-
-    wait(30s)
-    expect begun is not none and layout() == "Cupped/peru"
-  })
-}
-
-test "whenever a save of rules.txt begins, the last good rules stay until it ends" with scenarios {
-  set_time_limit(120s)
-  in_lab(daemon => {
-    add_disputed_lot("peru")
-    rules_text = text_of("rules.txt")
-
-    (is_restart, is_another_user) = (each(false, true), each(false, true))
-    if is_restart { stop(daemon) } else { put("rules.txt", rules_text) }
-    operation = each(1..=160)
-    (_, begun) = sim.pause_at_file_operation(
-      operation,
-      1m,
-      () => if is_restart { _ = start_daemon() } else { wait(3s) },
-      _ => on_disk(top => {
-        file = begin_save(top, "rules.txt", is_another_user)
-        file.add(half_of_rules)
-        file
-      }),
-    )
-
-    if operation == 160 { expect begun is none }  // So no operation was left out.
-    var saving = take begun
-    if saving is none { return }
-    wait(30s)
-    expect layout() == "Cupped/peru" and not ask("history", "peru").contains("Approved")
-    on_disk(_ => {
-      file = saving.take() else panic("the save has begun")
-      file.add(rules_text.replace("at most 1.5", "at most 3"))
-    })
-
-    settle()
-    expect layout() == "Approved/peru"
   })
 }
 

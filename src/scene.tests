@@ -55,6 +55,8 @@ pub fn replace_in(path: Str, from: Str, to: Str) {
   put(path, text_of(path).replace(from, to))
 }
 
+pub fn append_line(path: Str, line: Str) { put(path, "{text_of(path)}\n{line}") }
+
 pub fn paste(names: [Text], from: Str, to: Str) {
   for name in names { put("{to}/{name}", text_of("{from}/{name}")) }
   settle()
@@ -113,6 +115,11 @@ pub fn put_sheets(lot: Str, roast: Str? = none) {
   put("{lot}/roast.sheet", roast else sample_line(lot))
   grade(lot)
 }
+
+// The sheets that `put_sheets` saves.
+pub const sheet_names: List<Text> = [
+  "roast.sheet", "moisture.sheet", "cupping-ann.sheet", "cupping-bo.sheet",
+]
 
 // Leaves a new lot in Approved, where it has gone by itself.
 pub fn add_lot(name: Str, roast: Str? = none) {
