@@ -7,7 +7,7 @@ import ./reports
 import ./sheets { Sheet }
 import ./wording
 import ./scene {
-  add_copy, add_disputed_lot, add_lot, add_round, add_rule, ask, delete, in_each_lab, in_lab,
+  add_copy, add_disputed_lot, add_lot, add_round, add_rule, ask, delete, drag, in_each_lab, in_lab,
   layout, make, paste, path_of, plain_roast, put, replace_in, reported, restart, settle,
 }
 
@@ -42,6 +42,33 @@ test "clearing out a copy's sheets, or saving over them, is no correction" with 
     replace_in("Cupped/b/cupping-bo.sheet", "82.5", "83")
     settle()
     expect reported("Corrections") == "1" and counts_of("Ann") == "3 0" and counts_of("Bo") == "3 1"
+  })
+}
+
+test "renaming a copy's sheet doesn't make its removal a correction" with scenarios {
+  in_lab(daemon => {
+    add_lot("a", plain_roast)
+    add_copy("Approved/a", "Received/b")
+    drag("Received/b/cupping-ann.sheet", "Received/b/cupping-old.sheet")
+    settle()
+    delete("Received/b/cupping-old.sheet")
+    settle()
+    drag("Received/b/cupping-bo.sheet", "Received/b/draft.sheet")
+    settle()
+    if each(false, true) { restart(daemon) }
+
+    history = ask("history", "b")
+    for line in [
+      "cupping-ann.sheet renamed to cupping-old.sheet",
+      "cupping-old.sheet removed",
+      "draft.sheet added",
+      "cupping-bo.sheet removed",
+    ] {
+      expect history.contains(line)
+    }
+
+    expect not history.contains("correction")
+    expect reported("Corrections") == "0" and counts_of("Bo") == "1 0"
   })
 }
 

@@ -36,6 +36,30 @@ test "an approved lot doesn't become a copy by getting the same new sheet as its
   })
 }
 
+test "an approved lot is still the original if it comes back with a sheet that its copy had first"
+    with scenarios {
+  in_lab(daemon => {
+    add_lot("a", plain_roast)
+    drag("Approved/a", "a")
+    settle()
+    expect ask("why", "a").contains("If its folder comes back, it will go on from Approved.")
+
+    add_copy("a", "Approved/b", with_hidden_files: false)
+    expect layout() == "Received/b"
+    expect ask("why", "b").contains("It's a copy of L1 \"a\"")
+
+    put("Received/b/cupping-cy.sheet", "grader: Cy\nscore: 84")
+    settle()
+    paste(["cupping-cy.sheet"], "Received/b", "a")
+    drag("a", "Approved/a")
+    settle()
+    if each(false, true) { restart(daemon) }
+    expect layout() == "Received/b Approved/a" and reported("Copies") == "1"
+    expect ask("why", "b").contains("It's a copy of L1 \"a\"")
+    expect not ask("why", "a").contains("copy")
+  })
+}
+
 // Sheets that name no lot, and that spoil no approval.
 type Extra = roast | origin | moisture | third_score
 

@@ -3,9 +3,9 @@ import server/scenarios
 import ./fake_births { FakeBirths }
 import ./folders { Births }
 import ./scene {
-  add_copy, add_disputed_lot, add_lot, add_round, add_rule, ask, copy_lot, delete, drag, in_lab,
-  layout, make, moves_of, on_disk, plain_roast, put, replace_in, reported, settle, start_daemon,
-  stop, text_of,
+  add_copy, add_disputed_lot, add_lot, add_roasted_lot, add_round, add_rule, ask, copy_lot, delete,
+  drag, in_lab, layout, make, moves_of, on_disk, paste, plain_roast, put, replace_in, reported,
+  settle, start_daemon, stop, text_of,
 }
 
 with Births = FakeBirths {}
@@ -251,5 +251,36 @@ test "a shared sheet doesn't let one copy inherit the approval of another" with 
     settle()
     expect layout() == "Roasted/c Approved/a Approved/b"
     expect ask("why", "c").contains("cupping-ann.sheet is a copy of another lot's sheet")
+  })
+}
+
+test "a copy isn't approved on its original's passing sheets, even if it had one of them first"
+    with scenarios {
+  in_lab(_ => {
+    share("roast cupping")
+    add_roasted_lot("a")
+    add_copy("Roasted/a", "Received/b")
+    for lot in ["b", "a"] {
+      put("Roasted/{lot}/moisture.sheet", "percent: 11")
+      settle()
+    }
+
+    add_round("Roasted/a", 1, "84", "84.5")
+    expect layout() == "Roasted/b Approved/a"
+
+    paste(["cupping-ann.sheet", "cupping-bo.sheet"], "Approved/a", "Roasted/b")
+    expect layout() == "Cupped/b Approved/a"
+    expect ask("why", "b")
+      .contains("moisture.sheet was already there when the lot was found to be a copy")
+    drag("Cupped/b", "Approved/b")
+    settle()
+    expect layout() == "Cupped/b Approved/a"
+
+    put("Cupped/b/moisture.sheet", "sample: b\npercent: 10.5")
+    settle()
+    drag("Cupped/b", "Approved/b")
+    settle()
+    expect layout() == "Approved/a Approved/b"
+    expect reported("Copies") == "1" and reported("Corrections") == "0"
   })
 }
