@@ -1,6 +1,5 @@
 // A lab with no daemon and no disk, in which reviews are quick enough to try many histories.
 import ./activity { Trail }
-import ./copies
 import ./folders { Sighting }
 import ./ledger { Entry, FolderId, Ledger, Lot }
 import ./review { Evidence }
@@ -9,6 +8,7 @@ import ./rules_language
 import ./samples { rules_of, sample_rules }
 import ./sheets { Sheet }
 import ./stages { Place }
+import ./tags
 
 // A lot is named by its index in `folders`, which has the oldest first.
 pub data Bench { lab_rules: Rules, book: Ledger, folders: List<Sighting> = [] }
@@ -67,7 +67,7 @@ fn Bench.tend(edit self, at: Int) {
   evidence = Evidence { sighting: folder, trail: Trail { places: [folder.place] } }
   reviewed = review.review(@book, @lab_rules, evidence, Clock.now())
   for entry in reviewed.entries { @book.apply(entry) }
-  folder.tags.push_unique(copies.tag_of(reviewed.lot))
+  folder.tags.push_unique(tags.tag_of(reviewed.lot))
 
   plan = reviewed.lot.plan else return
   folder.place.stage = plan.to

@@ -3,10 +3,10 @@
 import error
 import io
 import unix
-import ./copies
 import ./ledger { FolderId }
 import ./sheets { Sheet }
 import ./stages { Place, Stage }
+import ./tags
 
 // A port, because the disk that tests use has no birth times.
 pub port Births {
@@ -106,7 +106,7 @@ pub fn look(top: io.Folder, place: Place, unclosed: Set<Text>) -> Sighting? {
   folder = try open(top, place)
   var sighting = Sighting { place, folder: identify(folder) }
   for name in folder.list_names() {
-    if copies.is_tag(name) { sighting.tags.push(name) }
+    if tags.is_tag(name) { sighting.tags.push(name) }
     if not sheets.is_sheet_name(name) { continue }
     sheet = read_sheet(folder, name) else continue
     if sheet.flaw is none or sheet.flaw is some(:not_text) {

@@ -4,8 +4,8 @@
 import io
 import random
 import tasks
-import ./copies
 import ./stages { Stage }
+import ./tags
 
 const first_names: [Str; 6] = ["Ann", "Bo", "Chidi", "Dee", "Emre", "Fen"]
 const origins: [Str; 6] = ["Huila", "Nyeri", "Sidama", "Cusco", "Gayo", "Antigua"]
@@ -131,7 +131,7 @@ fn Grader.correct_score(edit self, lot: io.Folder) {
 fn Grader.copy_lot(edit self, top: io.Folder, path: Str) {
   original = top.subfolder(path)
   names = original.list_names().filter(name => not name.ends_with("~"))
-  if not names.any(name => copies.is_tag(name)) { return }
+  if not names.any(name => tags.is_tag(name)) { return }
 
   new_path = "Approved/Copy {@new_serial()}"
   top.make_folders(new_path, durable: false)

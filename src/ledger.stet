@@ -79,7 +79,9 @@ pub type Lot {
   pub readonly digests: Set<Text> = Set(),
   // The lots that it's a copy of.
   pub readonly originals: List<LotId> = [],
-  // The digests of the sheets that it came with as a copy, which no original need have on record.
+  // The digests of sheets that are copied, whether or not an original had them on record first:
+  // those that were new in a look that found it to be a copy, and those of a likeness to an
+  // original that it would otherwise have been approved on.
   pub readonly discounted: List<Text> = [],
   pub readonly is_corrected: Bool = false,
   // A grader moved it back, so it doesn't advance by itself until one of its sheets changes.
@@ -229,8 +231,12 @@ pub type Ledger {
   by_folder: Map<FolderId, LotId> = Map(),
   // Two lots share a place when one has replaced the other, until the other has been found.
   by_place: Map<Place, List<LotId>> = Map(),
+  // Who has had a sheet is kept three ways, since each answers a different question at once:
+  // - `Lot.digests`: which sheets has this lot had? Only this one is in a review's working copy of
+  //   a lot, which is ahead of the ledger.
+  // - `by_digest`: which lots have had this sheet? It spares a search of the lab for an original.
+  // - `holdings`: which came first, of any two lots' getting any two sheets? It's in that order.
   by_digest: Map<Text, List<LotId>> = Map(),
-  // Each digest that each lot has had, in the order in which they first went on record.
   holdings: Set<(LotId, Text)> = Set(),
   pub readonly copies: Set<LotId> = Set(),
 }
@@ -260,6 +266,11 @@ pub fn Ledger.lots_with(self, digest: Str) -> [LotId] { @by_digest.get(digest) e
 // that it doesn't have on record yet comes after all of those.
 pub fn Ledger.first_had(self, id: LotId, sheet: Sheet) -> Int {
   @holdings.position((id, sheet.digest)) else @holdings.size
+}
+
+// Whether `earlier` had a sheet on record before `later` did.
+pub fn Ledger.had_first(self, earlier: LotId, later: LotId, sheet: Sheet) -> Bool {
+  @first_had(earlier, sheet) < @first_had(later, sheet)
 }
 
 // Returns the last that a lot's sheet said while it had a usable round, through any renames.

@@ -6,10 +6,12 @@ import ./folders { Sighting }
 import ./judge { Stop, kept_stage }
 import ./ledger { Basis, Cause, Entry, Event, Ledger, Lot, LotId, Plan, replayed }
 import ./needs { Column }
+import ./originals
 import ./rounds
 import ./rules { Rules, is_permitted }
 import ./sheets { Sheet, have_different_names }
 import ./stages { Place, Stage }
+import ./tags
 
 pub data Evidence {
   sighting: Sighting,
@@ -128,7 +130,7 @@ pub spec fn is_being_returned(lab_rules: Rules, lot: Lot) -> Bool {
 }
 
 pub spec fn is_tagged_copy(book: Ledger, sighting: Sighting) -> Bool {
-  book.lot_with(sighting.folder) is none and copies.tagged_lots(book, sighting.tags).size > 0
+  book.lot_with(sighting.folder) is none and tags.tagged_lots(book, sighting.tags).size > 0
 }
 
 // Returns the entries to add to the ledger, and the lot as they leave it.
@@ -147,7 +149,7 @@ pub fn review(book: Ledger, lab_rules: Rules, evidence: Evidence, now: Moment) -
 
   // No sheet that's in a new folder with another lot's tag is taken for that folder's own.
   claim if is_tagged_copy(book, evidence.sighting) { copies.is_wholly_discounted(result.lot) }
-  claim copies.discounts_gains(result.lot, lot_before(book, evidence))
+  claim copies.discounts_new_sheets(result.lot, lot_before(book, evidence))
 
   // A copy never advances into Approved by itself, whatever the rules and its sheets say.
   claim result.lot.originals.is_empty() or not result.lot.is_advancing_to(:approved)
@@ -246,7 +248,7 @@ fn Review.finish_plan(edit self, hop: Hop, cause: Cause) -> Bool {
 
 fn Review.record_contents(edit self, book: Ledger, lab_rules: Rules, evidence: Evidence) {
   proved require identical(@evidence, evidence)
-  claim @stands_as(old self) and copies.discounts_gains(@lot, old @lot)
+  claim @stands_as(old self) and copies.discounts_new_sheets(@lot, old @lot)
   claim if have_different_names(evidence.sighting.sheets) {
     @lot.has_just(evidence.sighting.sheets)
   }
@@ -257,13 +259,16 @@ fn Review.record_contents(edit self, book: Ledger, lab_rules: Rules, evidence: E
       and is_tagged_copy(book, evidence.sighting) {
     copies.is_wholly_discounted(@lot)
   } by {
-    prove @lot.originals.has(copies.tagged_lots(book, evidence.sighting.tags)[0])
+    prove @lot.originals.has(tags.tagged_lots(book, evidence.sighting.tags)[0])
   }
 
   (earlier_digests, earlier_entries) = (copy @lot.digests, @entries.size)
   @record_sheets(book, lab_rules, evidence)
+  new_digests = @lot.digests.difference(earlier_digests).keys()
+  prove every digest in @lot.digests { earlier_digests.has(digest) or new_digests.has(digest) }
+
   has_changed = @entries.size > earlier_entries
-  @record_originals(book, lab_rules, evidence.sighting.tags, earlier_digests, has_changed)
+  @record_originals(book, lab_rules, evidence.sighting.tags, new_digests, has_changed)
 }
 
 // A new name that takes a sheet out of a need's sight could hide a bad score, so it's a removal.
@@ -389,50 +394,62 @@ fn Evidence.basis_for(self, sheet_name: Str) -> Basis {
   if @reported_sheets.has(sheet_name) { :seen } else { @cause }
 }
 
+// Records the lots that this one turns out to be a copy of, and discounts the copied sheets that
+// the order of the records wouldn't give away.
 fn Review.record_originals(
   edit self,
   book: Ledger,
   lab_rules: Rules,
-  tags: [Text],
-  earlier_digests: Set<Text>,
+  found_tags: [Text],
+  new_digests: [Text],
   has_changed: Bool,
 ) {
   claim @stands_as(old self) and identical(@lot.sheets, old @lot.sheets)
-  claim every id in copies.tagged_lots(book, tags) {
-    @lot.originals.has(id) or not copies.can_be_original(book, id, old @lot)
+  claim identical(@lot.digests, old @lot.digests)
+  claim every id in tags.tagged_lots(book, found_tags) {
+    @lot.originals.has(id) or not tags.reveals_original(book, id, old @lot)
   }
 
   // However a copy is recognized, every sheet that's new to it is discounted.
   claim if @lot.originals != old @lot.originals {
-    every digest in @lot.digests { earlier_digests.has(digest) or @lot.discounted.has(digest) }
+    every digest in new_digests { @lot.discounted.has(digest) }
   }
 
   known_originals = @lot.originals.size
-  for id in copies.tagged_lots(book, tags) {
+  @record_tags(book, found_tags)
+  if new_digests.is_empty() and not may_newly_pass(lab_rules, @lot, has_changed) { return }
+  @record_likenesses(book, lab_rules)
+
+  // The original may have changed or gone before its own sheets were on record.
+  if @lot.originals.size > known_originals { @discount(new_digests) }
+
+  // Otherwise two lots could be approved on the same sheets.
+  @discount(originals.passing_likeness(book, lab_rules, @lot))
+}
+
+// With no new sheet, a rename, a removal or new rules may still have made a lot's old ones pass.
+fn may_newly_pass(lab_rules: Rules, lot: Lot, has_changed: Bool) -> Bool {
+  (has_changed or lot.stage != :approved) and lab_rules.approves(lot.sheet_list())
+}
+
+fn Review.record_tags(edit self, book: Ledger, found_tags: [Text]) {
+  for id in tags.tagged_lots(book, found_tags) {
     invariant identical(@lot.digests, old @lot.digests)
 
-    if copies.can_be_original(book, id, @lot) { @record(:copied_from(id), :tag) }
+    if tags.reveals_original(book, id, @lot) { @record(:copied_from(id), :tag) }
   }
+}
 
-  fresh = @lot.digests.difference(earlier_digests).keys()
-  prove every digest in @lot.digests { earlier_digests.has(digest) or fresh.has(digest) }
-
-  // With no new sheet, a rename, a removal or new rules may still have made its old ones pass.
-  is_settled = @lot.stage == :approved and not has_changed
-  if fresh.is_empty() and (is_settled or not lab_rules.approves(@lot.sheet_list())) { return }
-
-  while copies.lookalike(book, lab_rules, @lot) is some(id) {
+fn Review.record_likenesses(edit self, book: Ledger, lab_rules: Rules) {
+  while originals.lookalike(book, lab_rules, @lot) is some(id) {
     invariant identical(@lot.digests, old @lot.digests)
 
     @record(:copied_from(id), :likeness)
   }
+}
 
-  // The original may have changed or gone before its own sheets were on record.
-  if @lot.originals.size > known_originals and not fresh.is_empty() { @record(:discounted(fresh)) }
-
-  if @lot.originals.is_empty() { return }
-  reused = copies.reused_digests(book, lab_rules, @lot)
-  if not reused.is_empty() { @record(:discounted(reused)) }
+fn Review.discount(edit self, digests: [Text]) {
+  if not digests.is_empty() { @record(:discounted(copy digests)) }
 }
 
 // Records each move with its ruling. Returns why the lot has to be put back, if it does.

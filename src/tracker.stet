@@ -9,11 +9,13 @@ import ./copies
 import ./folders { Sighting }
 import ./journal { Journal }
 import ./ledger { Basis, Cause, Entry, Event, FolderId, Lot, LotId, replayed }
+import ./originals
 import ./review { Evidence, Review }
 import ./rulebook { Rulebook }
 import ./rules { Timing }
 import ./sheets { have_different_names }
 import ./stages { Place, Stage }
+import ./tags
 import ./watcher { Watcher }
 import ./wording
 import ./saving
@@ -235,7 +237,7 @@ fn Tracker.look_at(edit self, due: [Place]) -> List<(Place, Sighting?)> {
       continue
     }
 
-    if sighting is some(found) and not copies.new_digests(@log.book, found).is_empty() {
+    if sighting is some(found) and not originals.new_digests(@log.book, found).is_empty() {
       youngest = max(youngest, found.folder.born_nanos)
     }
 
@@ -257,7 +259,7 @@ fn Tracker.look_at(edit self, due: [Place]) -> List<(Place, Sighting?)> {
 // The oldest folder is reviewed first, unless it has just been given a younger one's tag.
 fn Tracker.turn_of(self, sighting: Sighting) -> Int {
   var turn = sighting.folder.born_nanos
-  for id in copies.new_originals(@log.book, sighting) {
+  for id in tags.new_originals(@log.book, sighting) {
     turn = max(turn, @log.book.lot(id).folder.born_nanos + 1)
   }
 
@@ -281,7 +283,7 @@ fn Tracker.review_places(edit self, due: [Place], started: MonotonicTime) -> Lis
   is_any_unseen = @waiting.has_new_sheets_in_transit(started)
   var reviewed = List<LotId>(), unrecorded = Set<Text>()
   for (place, sighting) in looks {
-    digests = sighting.map(found => copies.new_digests(@log.book, found)) else Set()
+    digests = sighting.map(found => originals.new_digests(@log.book, found)) else Set()
     has_rival = unrecorded.has_any(digests) or (is_any_unseen and not digests.is_empty())
     match @review_place(place, sighting, has_rival, started) {
       some(id) => reviewed.push(id)
@@ -316,7 +318,7 @@ fn Tracker.review_place(
 
 // Whether this is a copy of a lot whose own latest sheets may not be on record yet.
 fn Tracker.is_ahead_of_original(self, sighting: Sighting) -> Bool {
-  copies.new_originals(@log.book, sighting).any(id => {
+  tags.new_originals(@log.book, sighting).any(id => {
     original = @log.book.lot(id)
     is_waiting = @waiting.current_place(original.place) is some(place) and place != sighting.place
     not original.has_left and (is_waiting or @missing.has(id))
@@ -577,5 +579,5 @@ fn Tracker.tend(edit self, id: LotId) {
     @record_event(id, :note_written)
   }
 
-  folders.leave_tag(@top, folder, @log.book.lot(id).place, copies.tag_of(@log.book.lot(id)))
+  folders.leave_tag(@top, folder, @log.book.lot(id).place, tags.tag_of(@log.book.lot(id)))
 }
