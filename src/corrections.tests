@@ -1,4 +1,3 @@
-// Whose correction it is when a copied sheet is removed or saved over.
 import server/scenarios
 import ./bench { Bench }
 import ./fake_births { FakeBirths }
@@ -12,6 +11,18 @@ import ./scene {
 }
 
 with Births = FakeBirths {}
+
+test "only changing or dropping a number is a correction" {
+  sheet = Sheet.parse("cupping.sheet", "grader: An\nscore: 84\nbody:")
+  (text, is_correction) = each(
+    ("score: 85", true),
+    ("score: high", true),
+    ("", true),
+    ("grader: Ann\nscore: 84.0\nbody: 7", false),
+  )
+
+  expect loses_number(sheet, Sheet.parse(sheet.name, text)) == is_correction
+}
 
 // Returns a grader's scores and corrections, from the report.
 fn counts_of(grader: Str) -> Text {

@@ -1,6 +1,7 @@
 // All that's known about the lots. It changes only by `Ledger.apply`, so replaying the journal
 // rebuilds it exactly.
 import json { Json }
+import ./corrections
 import ./sheets { Sheet }
 import ./stages { Place, Stage }
 
@@ -48,13 +49,22 @@ pub type Event =
   | note_written
   | copied_from(LotId)
   | discounted(digests: List<Text>)
-  // A save that's a correction for giving its sheet a later round. That depends on the rules at the
-  // time, so a replay couldn't work it out.
+  // These are saves and a removal too. corrections.stet says when a review records them.
   | round_given(Sheet)
-  // A save over a copied sheet that doesn't count, and the removal of one. Neither is a correction,
-  // and that too depends on the rules at the time.
   | uncounted_replaced(Sheet)
   | uncounted_removed(Text)
+
+// What an event does to a lot's sheets, whether or not that's a correction.
+pub type SheetChange = saved(read Sheet) | renamed(from: Str, to: Str) | removed(Str)
+
+pub fn Event.sheet_change(self) -> SheetChange? {
+  match self {
+    :sheet_saved(sheet) | :round_given(sheet) | :uncounted_replaced(sheet) => :saved(sheet)
+    :sheet_renamed(from, to) => :renamed(from, to)
+    :sheet_removed(name) | :uncounted_removed(name) => :removed(name)
+    else => none
+  }
+}
 
 pub data Entry { at: Moment, lot: LotId, basis: Basis, event: Event }
 
@@ -139,20 +149,6 @@ pub spec fn Lot.has_just(self, found: [Sheet]) -> Bool {
     and every name, _ in @sheets { found.any(sheet => sheet.name == name) }
 }
 
-// If the event changes or takes away a number that's on record, or moves it to a later round,
-// returns the sheet that had it.
-pub fn Lot.corrected_sheet(self, event: Event) -> read Sheet? {
-  newer = match event {
-    :sheet_saved(sheet) if sheet.flaw is none => copy sheet
-    :sheet_removed(name) => Sheet.parse(name, "")
-    :round_given(sheet) => return @sheets.get(sheet.name)
-    else => return none
-  }
-
-  had = try @sheets.get(newer.name)
-  if had.is_corrected_by(newer) { had } else { none }
-}
-
 // Returns the lot with none of its history applied, for replaying that.
 pub fn Lot.at_start(self) -> Lot { Lot { id: @id, folder: @folder, place: @place } }
 
@@ -163,7 +159,7 @@ pub fn Lot.apply(edit self, entry: Entry) {
   claim (old @originals).is_prefix_of(@originals) and (old @discounted).is_prefix_of(@discounted)
   claim every digest in old @digests { @digests.has(digest) }
 
-  if @corrected_sheet(entry.event) is not none { @is_corrected = true }
+  if corrections.corrected_sheet(self, entry.event) is not none { @is_corrected = true }
   match entry.event {
     :arrived(_, place) | :moved(place) => (@place, @has_left) = (place, false)
     :left => @has_left = true
@@ -173,15 +169,6 @@ pub fn Lot.apply(edit self, entry: Entry) {
     }
     :refused(_) => {}
     :withdrawn(_) => @stage = :cupped
-    :sheet_saved(sheet) | :round_given(sheet) | :uncounted_replaced(sheet) => @save_sheet(sheet)
-    :sheet_renamed(from, to) => if @sheets.swap_remove(from) is some(had) {
-      @sheets[to] = had.renamed(to)
-      if @sheets[to].kind != had.kind { @is_held = false }
-    }
-    :sheet_removed(name) | :uncounted_removed(name) => {
-      _ = @sheets.swap_remove(name)
-      @is_held = false
-    }
     :planned(plan) => (@plan, @planned_at) = (plan, entry.at)
     :abandoned => @plan = none
     :carried_out(plan, place) => {
@@ -194,6 +181,7 @@ pub fn Lot.apply(edit self, entry: Entry) {
     :note_written => @owed_note = none
     :copied_from(original) => @originals.push(original)
     :discounted(digests) => @discounted.extend(digests)
+    else => if entry.event.sheet_change() is some(change) { @change_sheets(change) }
   }
 
   if @stage == :approved { @was_approved = true }
@@ -211,6 +199,20 @@ pub spec fn replayed(lot: Lot, entries: [Entry]) -> Lot? {
   last = entries.last() else return lot
   before = replayed(lot, entries[..entries.size - 1]) else return none
   before.after(last)
+}
+
+fn Lot.change_sheets(edit self, change: SheetChange) {
+  match change {
+    :saved(sheet) => @save_sheet(sheet)
+    :renamed(from, to) => if @sheets.swap_remove(from) is some(had) {
+      @sheets[to] = had.renamed(to)
+      if @sheets[to].kind != had.kind { @is_held = false }
+    }
+    :removed(name) => {
+      _ = @sheets.swap_remove(name)
+      @is_held = false
+    }
+  }
 }
 
 fn Lot.save_sheet(edit self, sheet: Sheet) {
@@ -273,23 +275,6 @@ pub fn Ledger.had_first(self, earlier: LotId, later: LotId, sheet: Sheet) -> Boo
   @first_had(earlier, sheet) < @first_had(later, sheet)
 }
 
-// Returns the last that a lot's sheet said while it had a usable round, through any renames.
-pub fn Ledger.last_usable(self, id: LotId, sheet_name: Str) -> Sheet? {
-  var name = Text(sheet_name)
-  for entry in reverse @history(id) {
-    match entry.event {
-      :sheet_saved(sheet) | :round_given(sheet) | :uncounted_replaced(sheet) => {
-        if sheet.name == name and sheet.round() is not none { return sheet }
-      }
-      :sheet_renamed(from, to) => if to == name { name = from }
-      :sheet_removed(removed) | :uncounted_removed(removed) => if removed == name { return none }
-      else => {}
-    }
-  }
-
-  none
-}
-
 // An entry has to be about known lots, or else be the arrival of the next one.
 pub fn Ledger.accepts(self, entry: Entry) -> Bool {
   if entry.event is :copied_from(original) and original > @lots.size { return false }
@@ -342,7 +327,7 @@ pub fn Ledger.apply(edit self, entry: Entry) {
   }
 
   if entry.event is :copied_from(_) { @copies.add(id) }
-  if entry.event is :sheet_saved(sheet) | :round_given(sheet) | :uncounted_replaced(sheet)
+  if entry.event.sheet_change() is some(:saved(sheet))
       and sheet.flaw is none
       and not lot.digests.has(sheet.digest) {
     @by_digest.get_or_insert(sheet.digest, []).push(id)

@@ -1,6 +1,7 @@
 // Reports on the whole lab.
 import unicode
 import ./copies
+import ./corrections
 import ./ledger { Entry, Ledger, Lot }
 import ./review
 import ./rounds
@@ -129,12 +130,11 @@ fn Totals.add_history(edit self, book: Ledger, lot: Lot) {
     if entry.basis != :seen { @inferences += 1 }
     if entry.event is :withdrawn(_) { @withdrawals += 1 }
     if entry.event is :carried_out(plan, _) and plan.is_return() { @returns += 1 }
-    if replayed.corrected_sheet(entry.event) is some(sheet) {
+    if corrections.corrected_sheet(replayed, entry.event) is some(sheet) {
       @corrections += 1
-
-      // A copied sheet's grader wrote it for another lot, even if that only came out later.
-      is_own = copies.copy_flaw(book, lot, sheet) is none
-      if is_own and sheet.value("grader") is some(name) { @grader(name).corrections += 1 }
+      if corrections.grader_to_blame(book, lot, sheet) is some(name) {
+        @grader(name).corrections += 1
+      }
     }
 
     replayed.apply(entry)

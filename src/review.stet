@@ -2,12 +2,11 @@
 // that, and any move that the daemon should now make.
 import ./activity { Trail }
 import ./copies
+import ./corrections
 import ./folders { Sighting }
 import ./judge { Stop, kept_stage }
 import ./ledger { Basis, Cause, Entry, Event, Ledger, Lot, LotId, Plan, replayed }
-import ./needs { Column }
 import ./originals
-import ./rounds
 import ./rules { Rules, is_permitted }
 import ./sheets { Sheet, have_different_names }
 import ./stages { Place, Stage }
@@ -69,14 +68,16 @@ pub spec fn Evidence.shows(self, event: Event) -> Bool {
     :moved(place) => @trail.saw_move_to(place)
     // A route by way of other stages is always a guess.
     :accepted(route) => route.size == 2
-    :sheet_saved(sheet) | :round_given(sheet) | :uncounted_replaced(sheet) =>
-      @reported_sheets.has(sheet.name)
-    :sheet_removed(name) | :uncounted_removed(name) => @reported_sheets.has(name)
-    :sheet_renamed(from, to) => @reported_sheets.has(from) and @reported_sheets.has(to)
     // These are the review's own decisions.
     :refused(_) | :withdrawn(_) | :planned(_) | :abandoned | :discounted(_) => true
     // A review can only learn of these by inference.
     :left | :carried_out(_, _) | :note_written | :copied_from(_) => false
+    else => match event.sheet_change() {
+      some(:saved(sheet)) => @reported_sheets.has(sheet.name)
+      some(:renamed(from, to)) => @reported_sheets.has(from) and @reported_sheets.has(to)
+      some(:removed(name)) => @reported_sheets.has(name)
+      none => false
+    }
   }
 }
 
@@ -276,19 +277,6 @@ fn is_rename(lab_rules: Rules, had: Sheet, sheet: Sheet) -> Bool {
   had.renamed(sheet.name) == sheet and (had.kind == sheet.kind or not lab_rules.reads(had.kind))
 }
 
-// Whether saving this sheet takes a number that a need reads out of the first round. An unusable
-// round in between doesn't hide that.
-fn is_round_given(book: Ledger, lab_rules: Rules, lot: Lot, sheet: Sheet) -> Bool {
-  is_later = sheet.round() is some(round) and round > 1
-  if not is_later or not rounds.is_repeated(lab_rules.repeats, sheet.kind) { return false }
-  had = book.last_usable(lot.id, sheet.name) else return false
-  if copies.is_uncounted(book, lab_rules, lot, had) { return false }
-  had.value("round") is none and had.fields.any(field => {
-    sheets.parse_number(field.value) is not none
-      and lab_rules.reads_column(Column { kind: sheet.kind, field: field.name })
-  })
-}
-
 fn Review.record_sheets(edit self, book: Ledger, lab_rules: Rules, evidence: Evidence) {
   proved require identical(@evidence, evidence)
   claim @stands_as(old self) and @lot.originals == old @lot.originals
@@ -345,13 +333,7 @@ fn Review.record_save(edit self, book: Ledger, lab_rules: Rules, sheet: Sheet, e
   proved require identical(@evidence, evidence)
   claim @changed_only(old self, sheet.name, sheet.name) and @lot.has_sheet(sheet)
 
-  event: Event = match @lot.sheets.get(sheet.name) {
-    some(had) if copies.is_uncounted(book, lab_rules, @lot, had) => :uncounted_replaced(sheet)
-    some(_) if is_round_given(book, lab_rules, @lot, sheet) => :round_given(sheet)
-    else => :sheet_saved(sheet)
-  }
-
-  @record(event, evidence.basis_for(sheet.name))
+  @record(corrections.save_event(book, lab_rules, @lot, sheet), evidence.basis_for(sheet.name))
 }
 
 fn Review.record_rename(edit self, had: Sheet, sheet: Sheet, evidence: Evidence) {
@@ -379,13 +361,7 @@ fn Review.record_removal(
   proved require identical(@evidence, evidence)
   claim @changed_only(old self, had.name, had.name) and not @lot.sheets.has(had.name)
 
-  event: Event = if copies.is_uncounted(book, lab_rules, @lot, had) {
-    :uncounted_removed(had.name)
-  } else {
-    :sheet_removed(had.name)
-  }
-
-  @record(event, evidence.basis_for(had.name))
+  @record(corrections.removal_event(book, lab_rules, @lot, had), evidence.basis_for(had.name))
 }
 
 fn Evidence.basis_for(self, sheet_name: Str) -> Basis {

@@ -103,11 +103,3 @@ pub fn parse_number(text: Str) -> Number? {
 }
 
 pub fn show(number: Exact3) -> Text { number.text().without_trailing_zeros() }
-
-// Whether `newer` changes or drops a number that this sheet has. Filling in a blank doesn't.
-pub fn Sheet.is_corrected_by(self, newer: Sheet) -> Bool {
-  values = Set.of(newer.fields.filter_map(field => reading_of(field)))
-  @fields.any(field => reading_of(field) is some(reading) and not values.has(reading))
-}
-
-fn reading_of(field: Field) -> (Text, Int)? { (field.name, (try parse_number(field.value)).units) }

@@ -49,12 +49,6 @@ test "spacing doesn't change the digest, and words do" {
   expect cupping("score: 84").digest != cupping("score: 84\nbright").digest
 }
 
-test "only changing or dropping a number is a correction" {
-  sheet = cupping("grader: An\nscore: 84\nbody:")
-  expect sheet.is_corrected_by(cupping(each("score: 85", "score: high", "")))
-  expect not sheet.is_corrected_by(cupping("grader: Ann\nscore: 84.0\nbody: 7"))
-}
-
 test "any bytes can be read" (contents: List<u8>, name: Text) {
   expect (Sheet.parse(name, contents).flaw is none) == (contents.utf8() is not none)
 }

@@ -1,7 +1,8 @@
 // What graders read about a lot.
 import printf
 import time
-import ./ledger { Entry, Ledger, Lot, LotId, Note }
+import ./corrections
+import ./ledger { Entry, Ledger, Lot, LotId, Note, SheetChange }
 import ./sheets { Field, Sheet }
 import ./stages { Place }
 
@@ -35,7 +36,6 @@ pub fn entry_line(before: Lot, entry: Entry) -> Text? {
 }
 
 fn describe(before: Lot, entry: Entry) -> Text? {
-  correction = if before.corrected_sheet(entry.event) is not none { "correction: " } else { "" }
   match entry.event {
     :arrived(_, place) => "arrived as {place.in_lab()}"
     :moved(place) => describe_move(before, place)
@@ -50,14 +50,23 @@ fn describe(before: Lot, entry: Entry) -> Text? {
     }
     :refused(reasons) => "refused: {reasons.join("; ")}"
     :withdrawn(reasons) => "approval withdrawn: {reasons.join("; ")}"
-    :sheet_saved(sheet) | :round_given(sheet) | :uncounted_replaced(sheet) =>
-      "{correction}{sheet.name} {describe_save(before, sheet)}"
-    :sheet_renamed(from, to) => "{from} renamed to {to}"
-    :sheet_removed(name) | :uncounted_removed(name) => "{correction}{name} removed"
     :carried_out(plan, place) =>
       "{if plan.is_return() { "returned" } else { "advanced automatically" }} to {place.in_lab()}"
     :copied_from(original) => "a copy of L{original}, whose sheets don't count for it"
     :planned(_) | :abandoned | :note_written | :discounted(_) => none
+    else => {
+      what = describe_change(before, try entry.event.sheet_change())
+      is_correction = corrections.corrected_sheet(before, entry.event) is not none
+      if is_correction { "correction: {what}" } else { what }
+    }
+  }
+}
+
+fn describe_change(before: Lot, change: SheetChange) -> Text {
+  match change {
+    :saved(sheet) => "{sheet.name} {describe_save(before, sheet)}"
+    :renamed(from, to) => "{from} renamed to {to}"
+    :removed(name) => "{name} removed"
   }
 }
 
