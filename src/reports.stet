@@ -56,15 +56,13 @@ fn hold_up(lab_rules: Rules, lot: Lot, lot_sheets: [Sheet]) -> Text {
 
   to = lab_rules.exits(lot.stage).first_where(exit => exit.rank > lot.stage.rank)
     else return "no rule leads forward"
-  objections = lab_rules.objections(lot.stage, to, lot_sheets)
-  reason = objections.first() else return "waiting for a grader to drag it"
-  for next in rounds.on_offer(lab_rules.repeats, lot_sheets) {
-    if lab_rules.first_unmet(lot.stage, to, lot_sheets)?.test.kind() == next.kind {
-      return "may have {next.words()}: {reason}"
-    }
-  }
-
-  reason
+  grounds = lab_rules.grounds_against(lot.stage, to, lot_sheets)
+  ground = grounds.first() else return "waiting for a grader to drag it"
+  reason = lab_rules.objection(ground, lot_sheets)
+  :unmet(need) = ground else return reason
+  offers = rounds.on_offer(lab_rules.repeats, lot_sheets)
+  next = offers.first_where(offer => offer.kind == need.test.kind()) else return reason
+  "may have {next.words()}: {reason}"
 }
 
 // What the histories add up to.

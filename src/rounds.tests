@@ -389,7 +389,7 @@ test "every lot of up to four rounds is judged as the model says, under up to tw
     lot_sheets = sheets_at(sessions)
     is_approved = model_approves(drawn, sessions)
     expect lab_rules.approves(lot_sheets) == is_approved
-    expect lab_rules.shortfalls(lab_rules.approval, lot_sheets).is_empty() == is_approved
+    expect lab_rules.approval_shortfalls(lot_sheets).is_empty() == is_approved
 
     last = (sessions.find_last_where(session => session != :nobody) else 0) + 1
     expect repeated(lab_rules.repeats, lot_sheets).map(found => Int(found.round))
@@ -407,8 +407,7 @@ test "a sheet that can't be used blocks its kind, whichever round it's in" {
   sheet.flaw = flaw
   reason = "but {sheet.name} {flaw.words}"
   expect not lab_rules.approves(lot_sheets)
-  expect lab_rules.shortfalls(lab_rules.approval, lot_sheets).count(line => line.ends_with(reason))
-    == 3
+  expect lab_rules.approval_shortfalls(lot_sheets).count(line => line.ends_with(reason)) == 3
 }
 
 test "a kind with no `repeat` rule ignores what its sheets say of rounds" {

@@ -98,16 +98,21 @@ fn Rules.is_all_shared(self, lot_sheets: [Sheet]) -> Bool {
     and not @approval.any(need => rounds.has_own(@repeats, need.test.kind(), lot_sheets))
 }
 
+// What an objection is about, before it's put into words.
+pub type Ground = no_such_move(from: Stage, to: Stage) | unmet(Need) | all_shared
+
 // Says why a lot can't be in Approved.
 pub fn Rules.approval_shortfalls(self, lot_sheets: [Sheet]) -> List<Text> {
   claim if @approval.size > 0 { result.is_empty() == passes(self, lot_sheets) }
 
-  reasons = @shortfalls(@approval, lot_sheets)
-  if reasons.is_empty() and @is_all_shared(lot_sheets) {
-    return ["needs a sheet of its own to be approved on, but all that count for that are shared"]
-  }
+  @grounds_against_approval(lot_sheets).map(ground => @objection(ground, lot_sheets))
+}
 
-  reasons
+fn Rules.grounds_against_approval(self, lot_sheets: [Sheet]) -> List<Ground> {
+  claim if @approval.size > 0 { result.is_empty() == passes(self, lot_sheets) }
+
+  unmet = @unmet(@approval, lot_sheets)
+  if unmet.is_empty() and @is_all_shared(lot_sheets) { [:all_shared] } else { unmet }
 }
 
 pub fn Rules.allows(self, from: Stage, to: Stage, lot_sheets: [Sheet]) -> Bool {
@@ -121,34 +126,28 @@ fn Rules.is_open(self, move: Move, lot_sheets: [Sheet]) -> Bool {
     and (move.to != :approved or @approves(lot_sheets))
 }
 
-// Says why a move isn't allowed. Of several rules for it, this picks the closest to being met.
+// Says why a move isn't allowed.
 pub fn Rules.objections(self, from: Stage, to: Stage, lot_sheets: [Sheet]) -> List<Text> {
   // A move that's refused always has a reason to give, and one that's allowed has none.
   claim if @approval.size > 0 {
     result.is_empty() == is_permitted(self, from, to, lot_sheets)
   }
 
-  var reasons: List<Text> = match @closest_unmet(from, to, lot_sheets) {
-    some(unmet) => unmet.map(need => @shortfall(need, lot_sheets))
-    none => [@no_such_move(from, to)]
-  }
-
-  if to == :approved {
-    for reason in @approval_shortfalls(lot_sheets) { reasons.push_unique(reason) }
-  }
-
-  reasons
+  @grounds_against(from, to, lot_sheets).map(ground => @objection(ground, lot_sheets))
 }
 
-// Returns the need that a move's first objection is about, if it's about one.
-pub fn Rules.first_unmet(self, from: Stage, to: Stage, lot_sheets: [Sheet]) -> Need? {
-  var unmet = try @closest_unmet(from, to, lot_sheets)
-  if to == :approved { unmet.extend(@unmet(@approval, lot_sheets)) }
-  unmet.first()
+// Of several rules for the move, this picks the closest to being met.
+pub fn Rules.grounds_against(self, from: Stage, to: Stage, lot_sheets: [Sheet]) -> List<Ground> {
+  var grounds: List<Ground> = @closest_unmet(from, to, lot_sheets) else [:no_such_move(from, to)]
+  if to == :approved {
+    for ground in @grounds_against_approval(lot_sheets) { grounds.push_unique(ground) }
+  }
+
+  grounds
 }
 
 // Returns none if there's no rule for the move.
-fn Rules.closest_unmet(self, from: Stage, to: Stage, lot_sheets: [Sheet]) -> List<Need>? {
+fn Rules.closest_unmet(self, from: Stage, to: Stage, lot_sheets: [Sheet]) -> List<Ground>? {
   claim (result is some(unmet) and unmet.is_empty()) == any move in @moves {
     move.from == from and move.to == to and all_met(self, move.needs, lot_sheets)
   }
@@ -159,21 +158,21 @@ fn Rules.closest_unmet(self, from: Stage, to: Stage, lot_sheets: [Sheet]) -> Lis
   options.min_by(option => option.size)
 }
 
-fn Rules.unmet(self, wanted: [Need], lot_sheets: [Sheet]) -> List<Need> {
+fn Rules.unmet(self, wanted: [Need], lot_sheets: [Sheet]) -> List<Ground> {
   claim result.is_empty() == all_met(self, wanted, lot_sheets)
 
-  wanted.filter(need => not rounds.meets(@repeats, need, lot_sheets))
+  wanted
+    .filter(need => not rounds.meets(@repeats, need, lot_sheets))
+    .map(need => Ground.unmet(need))
 }
 
-// Returns a sentence for each need that isn't met.
-pub fn Rules.shortfalls(self, wanted: [Need], lot_sheets: [Sheet]) -> List<Text> {
-  claim result.is_empty() == all_met(self, wanted, lot_sheets)
-
-  @unmet(wanted, lot_sheets).map(need => @shortfall(need, lot_sheets))
-}
-
-fn Rules.shortfall(self, need: Need, lot_sheets: [Sheet]) -> Text {
-  "needs {need.words}, but {rounds.finding(@repeats, need, lot_sheets)}"
+pub fn Rules.objection(self, ground: Ground, lot_sheets: [Sheet]) -> Text {
+  match ground {
+    :no_such_move(from, to) => @no_such_move(from, to)
+    :unmet(need) => "needs {need.words}, but {rounds.finding(@repeats, need, lot_sheets)}"
+    :all_shared =>
+      "needs a sheet of its own to be approved on, but all that count for that are shared"
+  }
 }
 
 fn Rules.no_such_move(self, from: Stage, to: Stage) -> Text {
