@@ -23,7 +23,8 @@ These are the ones that neither SPEC.md nor README.md gives.
 - Quick drags are judged one by one, on the sheets as they are once the folder has settled. A shortcut that nobody saw stands if legal moves explain it, and so does one that hadn't settled when the daemon stopped.
 - If a lot's name is taken where the daemon moves it, it becomes `name (2)`. Later notes are numbered in the same way.
 - A lot that a grader sends back doesn't advance by itself until one of its sheets changes. A change that's found in the same look as the drag doesn't count.
-- A lot that qualifies for two automatic moves makes neither, and `why` says that a grader has to choose, even if it's a copy and one of them is to Approved. Otherwise, if a rule would advance a copy into Approved, `why` and the board say that a grader has to drag it because it's a copy, even if it was also corrected or sent back.
+- A lot that qualifies for two automatic moves makes neither, even if it's a copy and one of them is to Approved.
+- If an automatic move isn't made though its needs are met, `why` gives the first of these reasons that applies: the lot is a copy, it was corrected, it was sent back, or a grader has to choose between two moves. Being a copy isn't the reason if the lot qualifies for two. The board also says when a lot waits for being a copy.
 
 ### Sheets and saves
 - A sheet is UTF-8, of up to 1 MiB. A number has a decimal point, up to 3 places and perhaps a %, and is within a billion of zero.

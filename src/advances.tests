@@ -1,13 +1,66 @@
-// Why a lot doesn't advance by itself, and what graders are told of that.
 import server/scenarios
 import ./fake_births { FakeBirths }
 import ./folders { Births }
+import ./ledger { Entry, Event, FolderId }
+import ./samples { cupping, passing, roast, rules_of, sample_rules }
+import ./stages { Place }
 import ./scene {
   add_lot, add_rule, append_line, ask, drag, in_lab, layout, make, moves_of, plain_roast, put,
   replace_in, reported, settle, text_of,
 }
 
 with Births = FakeBirths {}
+
+// What a lot may have behind it.
+type Past = copied | corrected | sent_back
+
+fn lot_in(stage: Stage, past: [Past]) -> Lot {
+  var events = List<Event>()
+  if past.has(:copied) { events.push(:copied_from(2)) }
+  if past.has(:corrected) {
+    for score in ["70", "84"] { events.push(:sheet_saved(cupping("ann", score))) }
+  }
+
+  events.push(:accepted([if past.has(:sent_back) { :approved } else { :received }, stage]))
+  var lot = Lot.new(1, FolderId { inode: 1, born_nanos: 1 }, Place { stage, path: "a" })
+  for event in events {
+    lot.apply(Entry { at: Moment.epoch(), lot: 1, basis: :seen, event })
+  }
+
+  lot
+}
+
+test "a corrected lot may be approved, but not automatically" {
+  lab_rules = sample_rules()
+  expect next_advance(lab_rules, lot_in(:cupped, []), passing()) == :approved
+  expect next_advance(lab_rules, lot_in(:cupped, [:corrected]), passing()) is none
+  expect lab_rules.allows(:cupped, :approved, passing())
+  expect next_advance(lab_rules, lot_in(:received, [:corrected]), [roast()]) == :roasted
+}
+
+test "of several obstacles to Approved, the first is given" {
+  (always, unless) = ("automatically", "automatically unless corrected")
+  (to_approved, to_rejected, past, expected): (Str, Str, List<Past>, Obstacle?) = each(
+    ("", "", [:copied, :corrected, :sent_back], :not_automatic),
+    (unless, "", [:copied, :corrected, :sent_back], :copied),
+    (unless, always, [:copied, :corrected], :copied),
+    (unless, always, [:corrected, :sent_back], :corrected),
+    (always, always, [:copied, :corrected, :sent_back], :sent_back),
+    (always, always, [:copied, :corrected], :two_moves),
+    (always, unless, [], :two_moves),
+    (always, unless, [:corrected], none),
+  )
+
+  lab_rules = rules_of("""
+    approval
+    need 2 cupping sheets
+    move Cupped -> Approved {to_approved}
+    move Cupped -> Rejected {to_rejected}
+    """)
+  lot = lot_in(:cupped, past)
+  expect obstacle(lab_rules, lot, passing(), :approved) == expected
+  expect (next_advance(lab_rules, lot, passing()) == :approved) == (expected is none)
+}
 
 test "a lot that's sent back waits through a sheet's rename, but not through a save"
     with scenarios {

@@ -1,13 +1,12 @@
 // Answers graders' questions.
+import ./advances
 import ./copies
 import ./ledger { Entry, Ledger, Lot, LotId }
 import ./reports
-import ./review
 import ./rounds
 import ./rules { Rules }
 import ./sheets { Sheet }
 import ./socket { Answer }
-import ./stages { Stage }
 import ./tracker { Tracker }
 import ./wording { safe }
 
@@ -110,14 +109,15 @@ fn round_lines(lab_rules: Rules, lot: Lot, lot_sheets: [Sheet]) -> List<Text> {
 // Says what each way forward is waiting for.
 fn prospects(lab_rules: Rules, lot: Lot, lot_sheets: [Sheet]) -> List<Text> {
   if lot.stage.is_final() { return ["Nothing is holding it up: it has been decided."] }
-  exits = lab_rules.exits(lot.stage).filter(to => to.rank > lot.stage.rank)
+  exits = lab_rules.forward_exits(lot.stage)
   if exits.is_empty() { return ["No rule leads forward from {lot.stage.folder}."] }
 
   var lines = List<Text>()
   for to in exits {
     objections = lab_rules.objections(lot.stage, to, lot_sheets)
     if objections.is_empty() {
-      lines.push("To {to.folder}: {who_moves_it(lab_rules, lot, lot_sheets, to)}.")
+      obstacle = advances.obstacle(lab_rules, lot, lot_sheets, to)
+      lines.push("To {to.folder}: {obstacle?.words else "it's about to move there by itself"}.")
     } else {
       lines.push("To {to.folder}, it:")
       lines.extend(objections.map(objection => "  - {objection}"))
@@ -125,20 +125,4 @@ fn prospects(lab_rules: Rules, lot: Lot, lot_sheets: [Sheet]) -> List<Text> {
   }
 
   lines
-}
-
-fn who_moves_it(lab_rules: Rules, lot: Lot, lot_sheets: [Sheet], to: Stage) -> Str {
-  if review.next_advance(lab_rules, lot, lot_sheets) == to {
-    "it's about to move there by itself"
-  } else if not lab_rules.automatic_exits(lot.stage, lot_sheets, is_corrected: false).has(to) {
-    "a grader may drag it there"
-  } else if to == :approved and review.is_stopped_as_copy(lab_rules, lot, lot_sheets) {
-    wording.copy_reason
-  } else if not lab_rules.automatic_exits(lot.stage, lot_sheets, lot.is_corrected).has(to) {
-    "a grader has to drag it there, because one of its numbers was corrected"
-  } else if lot.is_held {
-    "it was sent back, so it waits for a drag or a change to its sheets"
-  } else {
-    "a grader has to choose, because it qualifies for more than one automatic move"
-  }
 }

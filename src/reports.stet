@@ -1,9 +1,9 @@
 // Reports on the whole lab.
 import unicode
+import ./advances
 import ./copies
 import ./corrections
 import ./ledger { Entry, Ledger, Lot }
-import ./review
 import ./rounds
 import ./rules { Rules }
 import ./sheets { Sheet }
@@ -50,12 +50,15 @@ fn warnings(lab: Tracker) -> List<Text> {
 // Returns the first thing that keeps a lot from its next step toward approval.
 fn hold_up(lab_rules: Rules, lot: Lot, lot_sheets: [Sheet]) -> Text {
   if lot.plan is some(plan) { return "on its way to {plan.to.folder}" }
-  if review.is_stopped_as_copy(lab_rules, lot, lot_sheets) {
-    return "to Approved: {wording.copy_reason}"
+
+  // That a lot waits for being a copy is shown whatever other moves it has.
+  if lot.needs_a_grader_for(:approved)
+      and advances.obstacle(lab_rules, lot, lot_sheets, :approved) is some(obstacle)
+      and obstacle == :copied {
+    return "to Approved: {obstacle.words}"
   }
 
-  to = lab_rules.exits(lot.stage).first_where(exit => exit.rank > lot.stage.rank)
-    else return "no rule leads forward"
+  to = lab_rules.forward_exits(lot.stage).first() else return "no rule leads forward"
   grounds = lab_rules.grounds_against(lot.stage, to, lot_sheets)
   ground = grounds.first() else return "waiting for a grader to drag it"
   reason = lab_rules.objection(ground, lot_sheets)

@@ -1,6 +1,7 @@
 // Compares a look at a lot's folder with the ledger. It works out what has changed, the verdict on
 // that, and any move that the daemon should now make.
 import ./activity { Trail }
+import ./advances
 import ./copies
 import ./corrections
 import ./folders { Sighting }
@@ -532,27 +533,9 @@ fn Review.replan(edit self, lab_rules: Rules, lot_sheets: [Sheet], reasons: [Tex
   wanted: Plan? = if not @lot.is_home() {
     Plan { to: @lot.stage, reasons: copy reasons }
   } else {
-    next_advance(lab_rules, @lot, lot_sheets).map(to => Plan { to })
+    advances.next_advance(lab_rules, @lot, lot_sheets).map(to => Plan { to })
   }
 
   if wanted == @lot.plan { return }
   @record(if wanted is some(plan) { :planned(plan) } else { :abandoned })
-}
-
-// If a lot qualifies for two automatic moves, the rules disagree, and a person has to choose.
-pub fn next_advance(lab_rules: Rules, lot: Lot, lot_sheets: [Sheet]) -> Stage? {
-  claim if result is some(to) { is_permitted(lab_rules, lot.stage, to, lot_sheets) }
-  claim lot.originals.is_empty() or result != :approved
-
-  if lot.is_held { return none }
-  [only] = lab_rules.automatic_exits(lot.stage, lot_sheets, lot.is_corrected) else return none
-  if lot.needs_a_grader_for(only) { none } else { only }
-}
-
-// Whether a copy would advance into Approved if it weren't one, apart from any correction or hold.
-pub fn is_stopped_as_copy(lab_rules: Rules, lot: Lot, lot_sheets: [Sheet]) -> Bool {
-  if not lot.needs_a_grader_for(:approved) { return false }
-  exits = lab_rules.automatic_exits(lot.stage, lot_sheets, lot.is_corrected)
-  if exits.has(:approved) { return exits.size == 1 }
-  lab_rules.automatic_exits(lot.stage, lot_sheets, is_corrected: false).has(:approved)
 }

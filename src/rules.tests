@@ -26,14 +26,6 @@ test "a move has objections exactly when it isn't allowed" {
   expect rules.allows(from, to, lot_sheets) == rules.objections(from, to, lot_sheets).is_empty()
 }
 
-test "a corrected lot may be approved, but not automatically" {
-  rules = sample_rules()
-  expect rules.automatic_exits(:cupped, passing(), false) == [:approved]
-  expect rules.automatic_exits(:cupped, passing(), true).is_empty()
-  expect rules.allows(:cupped, :approved, passing())
-  expect rules.automatic_exits(:received, [roast()], true) == [:roasted]
-}
-
 test "approval takes one sheet that it reads and that isn't shared" {
   rules = sample_rules()
   (own, is_enough) =

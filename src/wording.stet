@@ -6,8 +6,6 @@ import ./ledger { Entry, Ledger, Lot, LotId, Note, SheetChange }
 import ./sheets { Field, Sheet }
 import ./stages { Place }
 
-pub const copy_reason = "a grader has to drag it there, because it's a copy"
-
 // Names come from graders, and could hold anything.
 pub fn safe(text: Str) -> Text { printf.replace_control_chars(text) }
 
