@@ -487,7 +487,7 @@ fn handle(name: Str, act: fn(io.Folder, Str) fails io.Error) {
   }
 }
 
-// More folders than the daemon looks at in one round.
+// More folders than the daemon looks at in one cycle.
 fn add_crowd() {
   on_disk(top => {
     for number in 0..70 { top.make_folders("Received/f{number}", durable: false) }

@@ -23,7 +23,7 @@ type Command =
 
 Command is cli.Cli
 
-// How long the daemon has to finish its round after a signal.
+// How long the daemon has to finish its cycle after a signal.
 const grace = 30s
 
 fn init(path: Path) {

@@ -1,7 +1,6 @@
 // Recognizes a copy by its sheets, with no need of a tag, and tells it from its original. A
 // *likeness* is a set of sheets that two lots have in common, and that either could be approved on.
 import ./copies
-import ./folders { Sighting }
 import ./ledger { Ledger, Lot, LotId }
 import ./rounds
 import ./rules { Rules }
@@ -96,13 +95,4 @@ fn is_likeness(lab_rules: Rules, common: [Sheet]) -> Bool {
 fn had_all_first(book: Ledger, earlier: Lot, later: Lot, common: [Sheet]) -> Bool {
   last = common.map(sheet => book.first_had(earlier.id, sheet)).max() else return false
   common.any(sheet => book.first_had(later.id, sheet) > last)
-}
-
-// Returns the digests of the sheets that a look found, and that their lot has never had on record.
-pub fn new_digests(book: Ledger, sighting: Sighting) -> Set<Text> {
-  known = book.lot_with(sighting.folder)
-  Set.of(sighting.sheets.filter_map(sheet => {
-    is_recorded = known is some(id) and book.lot(id).digests.has(sheet.digest)
-    if sheet.flaw is none and not is_recorded { sheet.digest } else { none }
-  }))
 }

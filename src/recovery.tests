@@ -125,7 +125,7 @@ fn drag_illegally() {
 }
 
 fn restart_if_dead(daemon: HostProcess) {
-  wait(10s)  // One that was told to stop finishes its round first.
+  wait(10s)  // One that was told to stop finishes its cycle first.
   if daemon.exit_code() is not none { _ = start_daemon() }
   wait(30s)
 }
