@@ -2,6 +2,7 @@
 // The reports are only hints: what's recorded is what a later look finds.
 import system
 import unix
+import ./own_moves { OwnMoves }
 import ./rules { Timing }
 import ./sheets
 import ./stages { Place, Stage }
@@ -17,6 +18,15 @@ pub spec fn Trail.saw_move_to(self, place: Place) -> Bool {
   any at in 0..@places.size { @places[at] == place and (at > 0 or @is_from_outside) }
 }
 
+// Follows a folder to its next place. A move that the daemon made is never a step of the trail.
+fn Trail.go_to(edit self, place: Place, own_move: own_moves.Kind?) {
+  match own_move {
+    none => @places.push(place)
+    some(:planned) => self = Trail { places: [place] }
+    some(:mistaken) => @places[@places.size - 1] = place
+  }
+}
+
 // A place that's waiting for a look.
 pub data Pending {
   trail: Trail,
@@ -24,8 +34,6 @@ pub data Pending {
   last_change: MonotonicTime,
   // When a folder last came or went. A look that began earlier may have been at another folder.
   last_move: MonotonicTime? = none,
-  // Where the daemon has moved its folder, if the watch has yet to report that.
-  sent_to: Place? = none,
   not_before: MonotonicTime,
   is_reported: Bool = false,
   may_have_new_sheets: Bool = false,
@@ -85,8 +93,7 @@ pub type Activity {
   pub readonly pending: Map<Place, Pending> = Map(),
   // The first halves of renames, by the number that the second half will have.
   departures: Map<Int, Place> = Map(),
-  // Renames that the daemon made by mistake and undid, whose reports are still to come.
-  disowned: Set<(Place, Place)> = Set(),
+  pub own_moves: OwnMoves = OwnMoves.new(),
   // How many times a folder has come or gone, at any depth.
   pub readonly folder_changes: Int = 0,
   // A folder may have come into another since the last search, so it could be a lot that had left.
@@ -139,6 +146,7 @@ pub fn Activity.has_new_sheets_in_transit(self, since: MonotonicTime) -> Bool {
 
 pub fn Activity.finish(edit self, place: Place) {
   _ = @pending.swap_remove(place)
+  @own_moves.forget_folder(place)
   if @pending.is_empty() { @departures.clear() }
 }
 
@@ -148,16 +156,6 @@ pub fn Activity.start_over(edit self, place: Place, now: MonotonicTime) {
   unclosed = copy @pending[place].unclosed
   @finish(place)
   @pending[place] = Pending { ..Pending.new(place, now), unclosed }
-}
-
-// Keeps the daemon's own move out of a folder's trail, since the ledger has it already.
-pub fn Activity.disown_move(edit self, from: Place, to: Place) {
-  if edit @pending.get(from) is some(waiting) { waiting.sent_to = to }
-}
-
-// Keeps a folder's trip to another place and back out of its trail, since no grader made it.
-pub fn Activity.disown_round_trip(edit self, place: Place, by_way_of: Place) {
-  @disowned.extend([(place, by_way_of), (by_way_of, place)])
 }
 
 pub spec fn Activity.has_no_reports(self) -> Bool {
@@ -174,12 +172,11 @@ pub fn Activity.forget_reports(edit self, now: MonotonicTime) {
   claim @has_no_reports()
 
   for place in @pending.keys() {
-    sent_to = copy @pending[place].sent_to  // Its report may come after the gap.
-    @pending[place] = Pending { ..Pending.new(place, now), last_move: now, sent_to }
+    @pending[place] = Pending { ..Pending.new(place, now), last_move: now }
   }
 
   @departures.clear()
-  @disowned.clear()
+  @own_moves.note_gap()
   @folder_changes += 1
 }
 
@@ -249,6 +246,7 @@ fn Activity.follow(edit self, change: unix.Change, place: Place, now: MonotonicT
 
   if change.kind is :moved_away | :removed { return }
 
+  @own_moves.forget_folder(place)
   var arriving = Pending {
     ..Pending.new(place, now),
     trail: Trail { places: [place], is_from_outside: true },
@@ -257,13 +255,7 @@ fn Activity.follow(edit self, change: unix.Change, place: Place, now: MonotonicT
   if change.kind is :moved_here and @departures.swap_remove(change.move_id) is some(from) {
     arriving = @pending.swap_remove(from) else Pending.new(from, now)
     arriving.born_nanos = none  // It may have been looked up just after the folder had gone.
-    if @disowned.swap_remove((from, place)) {
-      arriving.trail.places[arriving.trail.places.size - 1] = place
-    } else if arriving.sent_to == place {
-      (arriving.trail, arriving.sent_to) = (Trail { places: [place] }, none)
-    } else {
-      arriving.trail.places.push(place)
-    }
+    arriving.trail.go_to(place, @own_moves.follow(from, place))
   }
 
   // The folder that was here before is gone, and the ledger may still have it further back.

@@ -38,6 +38,46 @@ test "a folder that takes another's name doesn't take its trail" {
   expect activity.pending.has(at("Received/a"))
 }
 
+test "the daemon's own move starts a trail afresh, even if it's reported after a gap or a drag" {
+  var activity = Activity.new()
+  activity.mark(at("Received/a"), Clock.monotonic())
+  activity.own_moves.add(:planned, at("Received/a"), at("Roasted/a"))
+  if each(false, true) { activity.forget_reports(Clock.monotonic()) }
+  if each(false, true) {
+    activity.drag("Received/a", "Received/b")
+    activity.drag("Received/b", "Received/a")
+  }
+
+  activity.drag("Received/a", "Roasted/a")
+  expect activity.trail_at("Roasted/a") == Trail { places: [at("Roasted/a")] }
+}
+
+test "a move of the daemon's whose report was lost doesn't hide a later drag" {
+  var activity = Activity.new()
+  activity.mark(at("Received/a"), Clock.monotonic())
+  activity.own_moves.add(:planned, at("Received/a"), at("Roasted/a"))
+  activity.forget_reports(Clock.monotonic())
+  match each(0..3) {
+    0 => activity.finish(at("Received/a"))
+    1 => activity.drag("Roasted/a", "Received/a")
+    else => activity.hear(:created, "Received/a")
+  }
+
+  activity.drag("Received/a", "Roasted/a")
+  expect activity.trail_at("Roasted/a").places.last_items(2) == [at("Received/a"), at("Roasted/a")]
+}
+
+test "a folder that the daemon moved by mistake has only its grader's drags on its trail" {
+  var activity = Activity.new()
+  activity.own_moves.add(:mistaken, at("Approved/a"), at("Cupped/a"))
+  activity.own_moves.add(:mistaken, at("Cupped/a"), at("Approved/a"))
+  activity.drag("Approved/a", "Received/a")
+  activity.drag("Approved/b", "Approved/a")
+  activity.drag("Approved/a", "Cupped/a")
+  activity.drag("Cupped/a", "Approved/a")
+  expect activity.trail_at("Approved/a") == Trail { places: [at("Approved/b"), at("Approved/a")] }
+}
+
 test "a folder is due once it's quiet, or when patience runs out" {
   var activity = Activity.new()
   start = Clock.monotonic()

@@ -27,11 +27,15 @@ fn Tracker.tend(edit self, id: LotId) {
   if @log.book.lot(id).plan is some(plan) {
     match folders.move(@top, folder, from, plan.to) {
       :moved(to) => {
-        @waiting.disown_move(from, to)
+        @waiting.own_moves.add(:planned, from, to)
         @record_event(id, :carried_out(plan, to))
       }
       :overtaken => return
-      :mistaken(by_way_of) => return @waiting.disown_round_trip(from, by_way_of)
+      :mistaken(by_way_of) => {
+        @waiting.own_moves.add(:mistaken, from, by_way_of)
+        @waiting.own_moves.add(:mistaken, by_way_of, from)
+        return
+      }
     }
   }
 
