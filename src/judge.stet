@@ -34,7 +34,8 @@ pub spec fn is_permitted_route(lab_rules: Rules, route: [Stage], lot_sheets: [Sh
     and every i in 1..route.size { is_permitted(lab_rules, route[i - 1], route[i], lot_sheets) }
 }
 
-// Whether this is a right ruling on a lot that had reached `from`.
+// Whether this is a right ruling on a lot that had reached `from`. A drag that was seen is legal
+// just if the rules permit it, and a reconstructed route is one that could have happened.
 pub spec fn is_sound(
   lab_rules: Rules,
   from: Stage,
@@ -118,19 +119,6 @@ pub fn judge(lab_rules: Rules, start: Stage, stops: [Stop], lot_sheets: [Sheet])
 }
 
 fn rule_on(lab_rules: Rules, from: Stage, stop: Stop, lot_sheets: [Sheet]) -> Ruling {
-  // A reconstructed route is one that could have happened: every step of it is permitted.
-  claim if result is :legal(route) {
-    route.size >= 2
-      and route[0] == from
-      and route[route.size - 1] == stop.stage
-      and every i in 1..route.size { is_permitted(lab_rules, route[i - 1], route[i], lot_sheets) }
-  }
-
-  claim if stop.is_seen and from != stop.stage {
-    (result is :legal(_)) == is_permitted(lab_rules, from, stop.stage, lot_sheets)
-  }
-
-  claim (result is :stays) == (from == stop.stage)
   claim is_sound(lab_rules, from, stop, lot_sheets, result)
 
   if from == stop.stage { return :stays }
