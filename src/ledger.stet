@@ -153,7 +153,7 @@ pub spec fn Lot.has_just(self, found: [Sheet]) -> Bool {
 pub fn Lot.at_start(self) -> Lot { Lot { id: @id, folder: @folder, place: @place } }
 
 pub fn Lot.apply(edit self, entry: Entry) {
-  claim (old self).after(entry) is some(next) and identical(next, self)
+  claim (old self).becomes(entry, self)
 
   // A copy never stops being one, and no sheet that it or its original has had is forgotten.
   claim (old @originals).is_prefix_of(@originals) and (old @discounted).is_prefix_of(@discounted)
@@ -192,6 +192,11 @@ pub fn Lot.after(self, entry: Entry) -> Lot? {
   var next = copy self
   next.apply(entry)
   next
+}
+
+// Whether applying the entry to this lot gives `next`.
+pub spec fn Lot.becomes(self, entry: Entry, next: Lot) -> Bool {
+  @after(entry) is some(lot) and identical(lot, next)
 }
 
 // What a lot becomes when these entries are applied to it.
@@ -300,7 +305,7 @@ pub fn Ledger.apply(edit self, entry: Entry) {
       or (identical(@lots[at], (old @lots)[at]) and @histories[at] == (old @histories)[at])
   }
 
-  claim subject_of(old self, entry).after(entry) is some(next) and identical(next, @lot(entry.lot))
+  claim subject_of(old self, entry).becomes(entry, @lot(entry.lot))
 
   // Whatever a lot is renamed to, its folder still leads to it.
   claim every other: FolderId {

@@ -213,8 +213,7 @@ fn Tracker.note_trouble(edit self, place: Place, error: io.Error) {
 fn Tracker.record(edit self, entry: Entry) {
   claim (old @log.book).accepts(entry)
   claim @log.book.lots.size == max(old @log.book.lots.size, entry.lot)
-  claim ledger.subject_of(old @log.book, entry).after(entry) is some(next)
-    and identical(next, @log.book.lot(entry.lot))
+  claim ledger.subject_of(old @log.book, entry).becomes(entry, @log.book.lot(entry.lot))
 
   line = if entry.event is :arrived(folder, place) {
     wording.entry_line(Lot.new(entry.lot, folder, place), entry)
