@@ -153,7 +153,6 @@ fn Tracker.record_review(edit self, reviewed: Review) {
       at == 0
     }
 
-    prove reviewed.entries[..at + 1][..at] == reviewed.entries[..at]
     @record(entry)
   }
 
