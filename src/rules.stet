@@ -202,15 +202,32 @@ pub fn Rules.forward_exits(self, from: Stage) -> List<Stage> {
   @exits(from).filter(to => to.rank > from.rank)
 }
 
-// Where an automatic rule leads.
-pub data AutomaticExit { to: Stage, is_unless_corrected: Bool }
-
-// Returns an exit for each automatic rule whose needs are met.
-pub fn Rules.automatic_exits(self, from: Stage, lot_sheets: [Sheet]) -> List<AutomaticExit> {
-  claim every exit in result { is_permitted(self, from, exit.to, lot_sheets) }
-
-  @moves.filter_map(move => {
-    if move.from != from or move.mode == :by_hand or not @is_open(move, lot_sheets) { return none }
-    AutomaticExit { to: move.to, is_unless_corrected: move.mode == :automatic_unless_corrected }
+// Whether an automatic rule for this move has its needs met, even one that a correction would stop.
+pub fn Rules.has_automatic_rule(self, from: Stage, to: Stage, lot_sheets: [Sheet]) -> Bool {
+  @moves.any(move => {
+    move.from == from and move.to == to and move.mode != :by_hand and @is_open(move, lot_sheets)
   })
+}
+
+// Returns the stages that a lot qualifies to be moved to without a person.
+pub fn Rules.automatic_exits(
+  self,
+  from: Stage,
+  lot_sheets: [Sheet],
+  is_corrected: Bool,
+) -> List<Stage> {
+  claim every to in result { is_permitted(self, from, to, lot_sheets) }
+
+  Stage.all.filter(to => @moves.any(move => {
+    move.from == from
+      and move.to == to
+      and move.mode.is_automatic(is_corrected)
+      and @is_open(move, lot_sheets)
+  }))
+}
+
+table Mode.is_automatic(self, is_corrected: Bool) -> Bool {
+  :automatic                  | _     => true
+  :automatic_unless_corrected | false => true
+  _                           | _     => false
 }
